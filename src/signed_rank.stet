@@ -1,0 +1,83 @@
+// Wilcoxon's signed-rank test, one-sided: is the candidate slower than the baseline?
+//
+// Pairs are ranked by their ratio and not their difference, so a pair that was measured on a slow
+// machine counts for no more than the others.
+import json { Json }
+import ./fdr { Probability, certain }
+
+// Any unit will do, if both timings of a pair have the same one.
+pub type Timing = F64 where it > 0.0 and it.is_finite(), "has to be a positive number"
+
+pub data Pair is Json { baseline: Timing, candidate: Timing }
+
+// The exact distribution takes time in proportion to the cube of the number of pairs. Above this
+// many, the normal approximation is used.
+const max_exact_pairs = 200
+
+// Returns the chance of pairs that look at least this much slower, if the builds are equally fast.
+// It's rounded up, so it's never 0.
+pub fn p_value(pairs: [Pair]) -> Probability {
+  ranks = Ranks.of(pairs)
+  chance = if ranks.all.size <= max_exact_pairs { ranks.exact_tail() } else { ranks.normal_tail() }
+  units = (chance * F64(certain)).ceil().to_int_clamped(1, certain)
+  Probability(units)
+}
+
+// Whether this many pairs could give a p-value at or below `cutoff`. The smallest is 1 / 2^count,
+// for when every pair is slower.
+pub fn can_reach(count: Size, cutoff: Probability) -> Bool {
+  if count >= 60 { cutoff >= 1 } else { certain.ceil_div(1 << count) <= cutoff }
+}
+
+// The effect size: the median of candidate / baseline, so 1.1 means 10% slower.
+pub fn median_ratio(pairs: [Pair]) -> F64 {
+  require not pairs.is_empty()
+
+  ratios = pairs.map(pair => pair.candidate / pair.baseline).sorted()
+  (ratios[(ratios.size - 1) / 2] + ratios[ratios.size / 2]) / 2.0
+}
+
+// `all` has the rank of each pair whose timings differ, in ascending order, and `faster_sum` is the
+// total for those where the candidate was faster. They're scaled to be the smallest whole numbers.
+type Ranks { all: List<Int>, faster_sum: Int }
+
+fn Ranks.of(pairs: [Pair]) -> Ranks {
+  changed = pairs.filter(pair => pair.baseline != pair.candidate).sorted_by(pair => pair.spread())
+  var all = List<Int>(), faster_sum = 0, divisor = 0
+  for tied in changed.chunks_by(pair => pair.spread()) {
+    // Tied pairs share their mean rank, which is doubled here to keep it whole.
+    rank = 2 * all.size + tied.size + 1
+    all.grow_by(tied.size, rank)
+    faster_sum += rank * tied.count(pair => pair.candidate < pair.baseline)
+    divisor = divisor.gcd(rank)
+  }
+
+  if all.is_empty() { return Ranks { all, faster_sum } }
+  Ranks { all: all.map(rank => rank / divisor), faster_sum: faster_sum / divisor }
+}
+
+// How far apart the timings are, whichever is larger.
+fn Pair.spread(self) -> F64 {
+  if @candidate > @baseline { @candidate / @baseline } else { @baseline / @candidate }
+}
+
+// Returns the chance of a sum of at most `faster_sum`, if a fair coin includes each rank.
+fn Ranks.exact_tail(self) -> F64 {
+  var ways = List.filled(@faster_sum + 1, 0.0), largest_sum = 0
+  ways[0] = 1.0
+  for rank in @all {
+    largest_sum = min(largest_sum + rank, @faster_sum)
+    for sum in reverse rank..largest_sum + 1 { ways[sum] += ways[sum - rank] }
+  }
+
+  ways.sum() * F64(0.5).powi(@all.size)
+}
+
+fn Ranks.normal_tail(self) -> F64 {
+  mean = @all.sum(rank => F64(rank)) / 2.0
+  variance = @all.sum(rank => F64(rank) * F64(rank)) / 4.0
+
+  // The sums go up in steps of 1, so the 0.5 is the usual correction for continuity.
+  z = (mean - F64(@faster_sum) - 0.5) / variance.sqrt()
+  (z / F64(2.0).sqrt()).erfc() / 2.0
+}

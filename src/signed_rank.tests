@@ -1,0 +1,96 @@
+fn pairs_of(candidates: [Int]) -> List<Pair> {
+  candidates.map(candidate => Pair { baseline: 1000.0, candidate: F64(candidate) })
+}
+
+fn chance(pairs: [Pair]) -> F64 { F64(p_value(pairs)) / F64(certain) }
+
+// Few values, so that ties and equal timings are common.
+type SmallTiming = Int where 1 <= it <= 6
+type SmallSample = List<(SmallTiming, SmallTiming)> where it.size <= 10
+
+// Ranks by counting, in exact fractions, and then tries every way to swap the pairs' timings.
+fn p_value_by_enumeration(sample: SmallSample) -> Int {
+  changed = sample.filter(((baseline, candidate)) => baseline != candidate)
+  fractions = changed.map(((a, b)) => (Int(max(a, b)), Int(min(a, b))))
+  doubled_ranks = fractions.map(((top, bottom)) => {
+    below = fractions.count(other => other.0 * bottom < top * other.1)
+    equal = fractions.count(other => other.0 * bottom == top * other.1)
+    2 * below + equal + 1
+  })
+
+  var observed = 0, as_extreme = 0
+  for i, pair in changed {
+    if pair.1 > pair.0 { observed += doubled_ranks[i] }
+  }
+
+  for slower in 0..1 << changed.size {
+    var sum = 0
+    for i, rank in doubled_ranks { sum += rank * ((slower >> i) & 1) }
+    if sum >= observed { as_extreme += 1 }
+  }
+
+  as_extreme * (certain >> changed.size)
+}
+
+test "the p-value matches a count of every possible outcome" (sample: SmallSample) {
+  pairs = sample.map(((a, b)) => Pair { baseline: F64(a), candidate: F64(b) })
+  expect p_value(pairs) == p_value_by_enumeration(sample)
+}
+
+// Pair k of `count` has rank k, and only those in `faster` are faster.
+fn ranked_pairs(count: Int, faster: fn(Int) -> Bool) -> List<Pair> {
+  List.filled_by(count, i => {
+    longer = F64(1001 + i)
+    if faster(i + 1) {
+      Pair { baseline: longer, candidate: 1000.0 }
+    } else {
+      Pair { baseline: 1000.0, candidate: longer }
+    }
+  })
+}
+
+test "it agrees with the published critical value for 20 pairs, which is 60 at 0.05" {
+  expect chance(ranked_pairs(20, rank => rank is 3 | 18 | 19 | 20)).is_near(0.0487, 0.0001)
+  expect chance(ranked_pairs(20, rank => rank is 4 | 18 | 19 | 20)).is_near(0.0527, 0.0001)
+}
+
+test "no pairs, equal timings and a faster candidate are no evidence of a regression" {
+  expect p_value([]) == certain
+  expect p_value(pairs_of(List.filled(30, 1000))) == certain
+  expect p_value(pairs_of(List.filled(each(30, 200, 201, 5000), 900))) == certain
+}
+
+test "can_reach knows the smallest p-value for each number of pairs" {
+  for count in 0..=210 {
+    smallest = p_value(ranked_pairs(count, _ => false))
+    expect can_reach(count, smallest) and not can_reach(count, smallest - 1)
+  }
+}
+
+// These were worked out separately, with big integers for the exact tails.
+test "both tails match reference values at 201 pairs, where the approximation takes over" {
+  (pairs, exact, approximate) = each(
+    (ranked_pairs(201, rank => rank <= 125), 2.847237178e-3, 2.932378063e-3),
+    (ranked_pairs(201, rank => rank <= 120), 2.117051310e-4, 2.325645045e-4),
+    (ranked_pairs(201, rank => rank <= 110), 3.161249072e-7, 4.818917459e-7),
+    (tied_pairs(130, 71), 1.906462260e-5, 2.147543316e-5),
+    (tied_pairs(125, 76), 3.361241078e-4, 3.550378575e-4),
+    (tied_pairs(115, 86), 2.400073303e-2, 2.413590543e-2),
+  )
+  expect (Ranks.of(pairs).exact_tail() / exact).is_near(1.0, 1e-8)
+  expect (chance(pairs) / approximate).is_near(1.0, 1e-8)
+}
+
+fn tied_pairs(slower_count: Size, faster_count: Size) -> List<Pair> {
+  pairs_of(List.filled(slower_count, 2000) + List.filled(faster_count, 500))
+}
+
+test "timings at the ends of their range can be ranked" {
+  pair = Pair { baseline: F64.smallest_normal(), candidate: F64.max_value() }
+  expect p_value([pair, pair]) == certain / 4
+}
+
+test "the effect size is the median, so an outlier doesn't move it" {
+  expect median_ratio(pairs_of([90_000, 1250, 1000])) == 1.25
+  expect median_ratio(pairs_of([90_000, 1250, 1000, 1500])) == 1.375
+}
