@@ -1,0 +1,45 @@
+import ./helpers { pairs, plan }
+
+fn sampled(slower: Size, faster: Size) -> Benchmark {
+  Benchmark.new("b", :pairs(pairs(slower, faster)), plan)
+}
+
+// The verdict on one benchmark, in a suite whose others show no change.
+fn verdict_among(others: Size, benchmark: Benchmark) -> Verdict {
+  judge([benchmark] + List.filled(others, sampled(10, 10)), plan).verdicts[0]
+}
+
+test "the same samples are a regression in a small suite, and noise in a large one" {
+  benchmark = sampled(16, 4)  // p = 0.0059
+  expect verdict_among(7, benchmark) == :regression
+  expect verdict_among(8, benchmark) == :undecided(:near_cutoff)
+  expect verdict_among(32, benchmark) == :undecided(:near_cutoff)
+  expect verdict_among(33, benchmark) == :passing
+}
+
+test "a benchmark below the minimum is undecided, whichever way it leans" {
+  (slower, faster) = each((0, 0), (9, 0), (0, 9))
+  expect verdict_among(0, sampled(slower, faster)) == :undecided(:too_few_samples)
+  expect verdict_among(0, sampled(10, 0)) == :regression
+  expect verdict_among(0, sampled(0, 10)) == :passing
+}
+
+test "a benchmark that couldn't be fetched is undecided" {
+  expect verdict_among(3, Benchmark.new("b", :failed("down"), plan)) == :undecided(:too_few_samples)
+}
+
+test "in a large suite, a sample that's too small to be flagged doesn't pass" {
+  expect verdict_among(4999, sampled(10, 0)) == :undecided(:too_few_samples)
+  expect verdict_among(4999, sampled(0, 16)) == :undecided(:too_few_samples)
+  expect verdict_among(4999, sampled(0, 17)) == :passing
+  expect verdict_among(4999, sampled(17, 0)) == :regression
+}
+
+test "untested benchmarks count toward the size of the suite, and don't raise the cutoff" {
+  benchmarks = [sampled(10, 10)] + List.filled(9, sampled(9, 0))
+  expect judge(benchmarks, plan).cutoff == plan.rate / 10
+}
+
+test "at a high rate, a benchmark that doesn't lean slower still passes" {
+  expect judge([sampled(10, 10)], Plan { ..plan, rate: certain / 2 }).verdicts == [:passing]
+}
