@@ -5,10 +5,12 @@
 // rate_limit.Limiter counts from the start, which a slow connection would defeat.
 import rate_limit { Decision, Window, WindowLimit }
 
+pub shared port Quota = Pacer { try_start, finish, release, pause_until, requests_spent }
+
 pub type Pacer {
   pub readonly quota: WindowLimit,
   pub readonly under_way: Size,
-  pub readonly spent: Size,
+  spent: Size,
   ended: Window,
   paused_until: MonotonicTime,
 
@@ -84,3 +86,5 @@ pub fn Pacer.release(edit self) { @under_way -= 1 }
 
 // Lets nothing start before `end`. It never shortens an earlier pause.
 pub fn Pacer.pause_until(edit self, end: MonotonicTime) { @paused_until = max(@paused_until, end) }
+
+pub fn Pacer.requests_spent(self) -> Size { @spent }

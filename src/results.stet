@@ -1,0 +1,89 @@
+// The client for the results server. README.md describes its two routes.
+import json { Json }
+import tasks
+import web
+import ./pacer { Quota }
+import ./signed_rank { Pair }
+
+const max_attempts = 5
+const first_retry_delay = 1s
+const timeout = 30s
+
+pub data Builds { baseline: Text, candidate: Text }
+pub type Server { api: web.Client, builds: Builds, window: Duration }
+
+// Why a fetch gave nothing, in words for the user.
+pub data FetchError { message: Text }
+
+// Calls have to be made inside `with Quota`. `window` is the length of that quota's window.
+pub fn Server.new(take api: web.Client, take builds: Builds, window: Duration) -> Server {
+  // The quota has to see every request. The library would send some by itself: after a failure if
+  // it had a `retry`, and when a pooled connection turns out to be closed.
+  network = web.Network { reuse: :never }
+  Server { api: web.Client { ..api, timeout, retry: none, network }, builds, window }
+}
+
+data Listing is Json { benchmarks: List<Text> }
+data Samples is Json { pairs: List<Pair> }
+
+// Returns each name once, in the server's order.
+pub fn Server.benchmark_names(self) -> List<Text> {
+  response = @get("/benchmarks?baseline={@builds.baseline}&candidate={@builds.candidate}")
+  Set.of(parse<Listing>(response).benchmarks).keys()
+}
+
+// Returns the `limit` pairs that follow the first `offset`, or fewer if the server has no more.
+pub fn Server.pairs(self, name: Str, offset: Size, limit: Size) -> List<Pair> {
+  claim if succeeds { result.size <= limit }
+
+  Builds { baseline, candidate } = @builds
+  response = @get(
+    "/samples?benchmark={name}&baseline={baseline}&candidate={candidate}&offset={offset}&limit={limit}"
+  )
+  pairs = parse<Samples>(response).pairs
+  if pairs.size > limit {
+    fail FetchError { message: "the server sent {pairs.size} pairs when asked for {limit}" }
+  }
+
+  pairs
+}
+
+fn parse<T: Json + Owned>(response: web.Response) -> T {
+  response.parse_json<T>() catch e { fail FetchError { message: e.operator_message() } }
+}
+
+fn Server.get(self, path: Url) -> web.Response {
+  var attempt = 1
+  loop {
+    sent = @send_in_turn(path)
+    failure = FetchError { message: sent.describe() }
+    match web.verdict(web.Request {}, sent) {
+      :done(response) => return response
+      :give_up(_, _) | :outcome_unknown(_) => fail failure
+      :busy(refusal) => @pause_all(refusal.wait())
+      :retry(_) => if attempt < max_attempts { sleep(first_retry_delay * (1 << (attempt - 1))) }
+    }
+
+    if attempt == max_attempts { fail failure }
+    attempt += 1
+  }
+}
+
+// If the server doesn't say how long to wait, a whole window is sure to renew the quota.
+fn Server.pause_all(self, asked: Duration) {
+  Quota.pause_until(Clock.monotonic() + if asked > 0s { asked } else { @window })
+}
+
+fn Server.send_in_turn(self, path: Url) -> web.SendResult {
+  claim before web.Client.send(_, _, _) { last Quota.try_start returned :allowed }
+  claim web.Client.send.calls.size <= 1
+
+  while Quota.try_start(Clock.monotonic()) is :wait(delay) { sleep(delay) }
+  sent = @api.send(path, web.Request {})
+  if sent is :not_sent(_) | :invalid(_) { Quota.release() } else { Quota.finish(Clock.monotonic()) }
+  sent
+}
+
+fn sleep(delay: Duration) {
+  if tasks.sleep(delay) is not :woke { fail FetchError { message: "the wait was interrupted" } }
+}

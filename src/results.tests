@@ -1,0 +1,167 @@
+// These run the real HTTP client against a scripted server, on simulated sockets.
+import client
+import fake_net
+import rate_limit { WindowLimit }
+import test_peers { Step, response_steps, with_peers }
+
+with fake_net, Http = client.new_pool(quiet: true)
+
+const one_pair = `{"pairs": [{"baseline": 100, "candidate": 125.5}]}`
+const roomy = WindowLimit { n: 100, per: 1m }
+
+type Call = names | pairs
+
+fn Call.make(self, server: Server) -> Text {
+  match self {
+    :names => server.benchmark_names().join(" ")
+    :pairs => "{server.pairs("a&b c", 30, 2).size} fetched"
+  }
+}
+
+data Arrival { at_ms: Int, request_line: Text }
+type Run { answers: List<Text>, arrivals: List<Arrival>, spent: Size }
+
+// Makes `count` calls at once. `respond` gets the arrivals so far, and answers the last of them.
+fn run_calls(
+  count: Size,
+  call: Call,
+  respond: fn([Arrival]) -> List<Step>,
+  quota: WindowLimit = roomy,
+  dials: List<fake_net.ConnectOutcome> = [],
+) -> Run {
+  api = web.Client { site: web.site("http://results:80") }
+  server = Server.new(api, Builds { baseline: "v1", candidate: "pr/7" }, quota.per)
+  var arrivals = List<Arrival>()
+  outcome = with_peers(
+    24h,
+    [test_peers.Server { port: 80, dials }],
+    [],
+    (event, received) => {
+      request = test_peers.read_http_message(edit received) else return []
+      arrivals.push(Arrival { at_ms: event.at_ms, request_line: request.lines()[0] })
+      respond(arrivals)
+    },
+    () => with Quota = pacer.Pacer.new(quota) {
+      answers = tasks.map_index(count, _ => call.make(server) catch e { e.message })
+      (answers, Quota.requests_spent())
+    },
+  )
+  (answers, spent) = outcome.result else panic("the calls never ended")
+  Run { answers, arrivals, spent }
+}
+
+fn Run.seconds(self) -> List<Int> { @arrivals.map(arrival => arrival.at_ms / 1000) }
+
+// The most requests in any window, wherever it starts.
+fn busiest_window(arrivals: [Arrival], window_ms: Int) -> Int {
+  counts =
+    arrivals.map(first => arrivals.count(other => 0 <= other.at_ms - first.at_ms < window_ms))
+  counts.max() else 0
+}
+
+fn refusal(status: Int, retry_after: Int) -> List<Step> {
+  head = "HTTP/1.1 {status} No\r\nretry-after: {retry_after}\r\ncontent-length: 0\r\n\r\n"
+  [test_peers.send(0, head), Step { action: :close }]
+}
+
+test "a request names the benchmark, the builds and the range" {
+  run = run_calls(1, :pairs, _ => response_steps(5, 200, one_pair))
+  expect run.answers == ["1 fetched"] and run.spent == 1
+  expect run.arrivals[0].request_line
+    == "GET /samples?benchmark=a%26b%20c&baseline=v1&candidate=pr%2F7&offset=30&limit=2 HTTP/1.1"
+}
+
+test "a name that's listed twice is one benchmark" {
+  listing = `{"benchmarks": ["b", "a", "b"]}`
+  run = run_calls(1, :names, _ => response_steps(5, 200, listing))
+  expect run.answers == ["b a"]
+}
+
+test "a reply that can't be used fails without a retry" {
+  pair = `{"baseline": 1, "candidate": 2}`
+  (status, body, reason) = each(
+    (404, "", "404"),
+    (401, "", "401"),
+    (200, "<html>", "JSON"),
+    (200, `{"pairs": [{"baseline": 0, "candidate": 2}]}`, "positive"),
+    (200, `{"pairs": [{"baseline": 1}]}`, "candidate"),
+    (200, "\{\"pairs\": [{pair}, {pair}, {pair}]}", "3 pairs when asked for 2"),
+  )
+  run = run_calls(1, :pairs, _ => response_steps(5, status, body))
+  expect run.answers[0].contains(reason) and run.spent == 1
+}
+
+test "a failing server gets five attempts, with longer waits between them" {
+  run = run_calls(1, :pairs, _ => response_steps(5, 500, ""))
+  expect run.answers[0].contains("500") and run.seconds() == [0, 1, 3, 7, 15] and run.spent == 5
+}
+
+test "a refusal holds back every call, for as long as the server asks or else for a window" {
+  (reply, wait) =
+    each((refusal(429, 90), 90), (refusal(503, 7), 7), (response_steps(0, 429, ""), 60))
+
+  // The second call's connection is refused, so it's ready to try again after a second.
+  run = run_calls(
+    2,
+    :pairs,
+    arrivals => if arrivals.size == 1 { reply } else { response_steps(5, 200, one_pair) },
+    dials: [:delay(0), :refused(:not_listening), :delay(0)],
+  )
+  expect run.answers == ["1 fetched", "1 fetched"]
+  expect run.seconds() == [0, wait, wait] and run.spent == 3
+}
+
+test "a request that's slow to arrive doesn't share a window with the next" {
+  run = run_calls(
+    2,
+    :pairs,
+    _ => response_steps(5, 200, one_pair),
+    quota: WindowLimit { n: 1, per: 10s },
+    dials: [:delay(4000), :delay(0)],
+  )
+  expect run.seconds() == [4, 14]
+}
+
+type Mood = prompt | slow(u8) | keeps_alive | refuses | breaks | hangs_up | silent
+type SmallQuota = Int where 1 <= it <= 5
+
+fn Mood.reply(self) -> List<Step> {
+  match self {
+    :prompt => response_steps(1, 200, one_pair)
+    :slow(tenths) => response_steps(Int(tenths) * 100, 200, one_pair)
+    :keeps_alive => [
+      test_peers.send(1, "HTTP/1.1 200 OK\r\ncontent-length: {one_pair.size}\r\n\r\n{one_pair}"),
+    ]
+    :refuses => refusal(429, 1)
+    :breaks => response_steps(1, 502, "")
+    :hangs_up => [Step { action: :close }]
+    :silent => []
+  }
+}
+
+test "however the server refuses or delays, it never sees more than the quota" (
+  n: SmallQuota,
+  moods: List<Mood>,
+  dial_delays: List<u8>,
+) {
+  run = run_calls(
+    12,
+    :pairs,
+    arrivals => (moods.get(arrivals.size - 1) else :prompt).reply(),
+    quota: WindowLimit { n, per: 3s },
+    dials: dial_delays.map(delay => fake_net.ConnectOutcome.delay(Int(delay) * 15)),
+  )
+  expect busiest_window(run.arrivals, 3000) <= n
+  expect run.spent == run.arrivals.size
+
+  // A call only fails once it has used all of its attempts.
+  bad_replies = moods.count(mood => mood is :refuses | :breaks | :hangs_up | :silent)
+  expect run.answers.count(answer => answer != "1 fetched") <= bad_replies / max_attempts
+}
+
+test "a request that's lost after a kept-alive reply isn't sent again behind the quota's back" {
+  moods: List<Mood> = [:keeps_alive, :hangs_up, :prompt]
+  quota = WindowLimit { n: 1, per: 2s }
+  run = run_calls(2, :pairs, arrivals => moods[arrivals.size - 1].reply(), quota: quota)
+  expect run.seconds() == [0, 2, 4] and run.spent == 3
+}
