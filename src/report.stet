@@ -1,0 +1,79 @@
+// The report that's printed, and the outcome of the whole run.
+import printf
+import unicode
+import ./fdr { Probability, certain }
+import ./signed_rank
+import ./suite { Benchmark, Doubt, Judgment }
+
+pub table Outcome | exit_code: u8 {
+  all_passing     | 0
+  regressions     | 1
+  undecided       | 4
+}
+
+pub fn outcome(judgment: Judgment) -> Outcome {
+  claim (result is :all_passing) == judgment.verdicts.all(verdict => verdict is :passing)
+  claim (result is :regressions) == judgment.verdicts.has(:regression)
+
+  if judgment.verdicts.has(:regression) { return :regressions }
+  if judgment.verdicts.all(verdict => verdict is :passing) { :all_passing } else { :undecided }
+}
+
+pub fn text(benchmarks: [Benchmark], judgment: Judgment, requests_spent: Size) -> Text {
+  require judgment.verdicts.size == benchmarks.size
+
+  var regressions = List<Benchmark>(), undecided = List<List<Text>>(), passing = 0
+  for i, benchmark in benchmarks {
+    match judgment.verdicts[i] {
+      :regression => regressions.push(benchmark)
+      :undecided(doubt) => undecided.push(row(benchmark, describe(doubt)))
+      :passing => passing += 1
+    }
+  }
+
+  worst_first = regressions.sorted_by(benchmark => -signed_rank.median_ratio(benchmark.pairs))
+  section("Regressions", worst_first.map(benchmark => row(benchmark, "")))
+    + section("Undecided", undecided)
+    + "Passing: {passing} of {benchmarks.size}\n"
+    + "Cutoff: p <= {probability(judgment.cutoff)}\n"
+    + "Requests spent: {requests_spent}\n"
+}
+
+table describe(doubt: Doubt) -> Str {
+  :too_few_samples => "too few samples"
+  :near_cutoff     => "near the cutoff"
+}
+
+// `format_table` replaces control characters, so a name from the server can't forge a line.
+fn section(title: Str, take rows: List<List<Text>>) -> Text {
+  heading = "{title}: {rows.size}\n"
+  if rows.is_empty() { return heading + "\n" }
+
+  rows.insert(0, ["benchmark", "change", "p-value", "pairs"])
+  listing = unicode.format_table(rows, [:left, :right, :right, :right])
+  heading + listing.lines().map(line => "  {line}\n").join("") + "\n"
+}
+
+fn row(benchmark: Benchmark, reason: Str) -> List<Text> {
+  var notes = List<Text>()
+  if not reason.is_empty() { notes.push(reason) }
+  if benchmark.problem is some(problem) { notes.push("a fetch failed: {problem}") }
+  [
+    benchmark.name,
+    if benchmark.pairs.is_empty() {
+      "-"
+    } else {
+      change(signed_rank.median_ratio(benchmark.pairs))
+    },
+    if benchmark.p_value == certain { "-" } else { probability(benchmark.p_value) },
+    "{benchmark.pairs.size}",
+    notes.join("; "),
+  ]
+}
+
+fn change(ratio: F64) -> Text {
+  sign = if ratio < 1.0 { "-" } else { "+" }
+  "{sign}{((ratio - 1.0).abs() * 100.0).to_fixed(2)}%"
+}
+
+fn probability(p: Probability) -> Text { printf.format_double(F64(p) / F64(certain), 'e', 2) }
