@@ -25,6 +25,7 @@ data Options {
   window: WindowLength = 1m,  // the length of that window
   samples: Count = 30,        // pairs to fetch for every benchmark
   min_samples: Count = 10,    // a benchmark with fewer pairs is undecided
+  budget: Size = 60,          // the most extra pairs for a benchmark near the cutoff
   near: Count = 4,            // a p-value within this factor of the cutoff is near it
 } where min_samples <= samples, "--samples is below --min-samples"
 
@@ -42,7 +43,13 @@ type RequestCount = Int where 1 <= it <= 0x7fff_ffff
 type WindowLength = Duration where 0s < it <= 8784h, "has to be above 0s and at most 366 days"
 
 fn Options.plan(self) -> Plan {
-  Plan { rate: @fdr.units, samples: @samples, min_samples: @min_samples, budget: 0, near: @near }
+  Plan {
+    rate: @fdr.units,
+    samples: @samples,
+    min_samples: @min_samples,
+    budget: @budget,
+    near: @near,
+  }
 }
 
 // The ways that a run can end without a report. Each one holds the message for the user.

@@ -54,6 +54,11 @@ fn with_server(scene: fn()) {
   scenarios.run(main, autostart: false, settings: ["RESULTS_URL={peer_address("results")}"], scene)
 }
 
+fn extra_fetches() -> List<Text> {
+  extra = Peers.fetches.filter(fetch => fetch.offset > 0)
+  extra.map(fetch => "{fetch.name} {fetch.offset}+{fetch.limit}").sorted()
+}
+
 const usual = "v1 v2 --fdr 0.05 --quota 100"
 
 // ## Tests
@@ -83,6 +88,59 @@ test "the report lists regressions, the worst first, and what's undecided" {
 
       """
     expect run_command(usual) == CommandResult { exit_code: 1, stdout }
+  })
+}
+
+// The first cutoff is 0.03. 22 slower pairs of 30 have p = 0.008, and 20 have p = 0.049.
+test "only those near the cutoff get extra samples, which may settle them either way" {
+  Peers.store("real", pairs(22, 8) + pairs(100, 0))
+  Peers.store("fluke", pairs(22, 8) + pairs(0, 100))
+  Peers.store("unclear", pairs(20, 10) + pairs(33, 27) + pairs(100, 0))
+  Peers.store("steady", pairs(15, 15) + pairs(100, 0))
+  Peers.store("obvious", pairs(30, 0) + pairs(0, 100))
+  with_server(() => {
+    stdout = """
+      Regressions: 2
+        benchmark   change   p-value  pairs
+        real       +25.00%  7.00e-17     90
+        obvious    +25.00%  9.31e-10     30
+
+      Undecided: 1
+        benchmark   change   p-value  pairs
+        unclear    +25.00%  5.67e-02     90  near the cutoff
+
+      Passing: 2 of 5
+      Cutoff: p <= 2.00e-02
+      Requests spent: 9
+
+      """
+    expect run_command(usual) == CommandResult { exit_code: 1, stdout }
+    expect extra_fetches() == ["fluke 30+60", "real 30+60", "unclear 30+60"]
+  })
+}
+
+test "a benchmark gets extra samples when retests move the cutoff near it" {
+  // The cutoff starts at 0.01, and rises to 0.02 once the first two are flagged.
+  Peers.store("first", pairs(21, 9) + pairs(9, 0))  // p = 0.021
+  Peers.store("second", pairs(21, 9) + pairs(9, 0))
+  Peers.store("late", pairs(20, 10) + pairs(9, 0))  // p = 0.049
+  Peers.store("steady", pairs(15, 15))
+  Peers.store("faster", pairs(0, 30))
+  with_server(() => {
+    expect run_command("{usual} --budget 7").stdout.starts_with("Regressions: 3\n")
+    expect extra_fetches() == ["first 30+7", "late 30+7", "second 30+7"]
+    expect Peers.fetches.last()?.name == "late"
+  })
+}
+
+test "no extra request is made without a budget, or once the server has run out" {
+  (stored, options) = each((pairs(20, 10) + pairs(60, 0), "--budget 0"), (pairs(20, 9), ""))
+  Peers.store("b", stored)
+  with_server(() => {
+    run = run_command("v1 v2 --fdr 0.02 --quota 100 {options}")
+    expect run.exit_code == 4
+      and run.stdout.contains("near the cutoff")
+      and extra_fetches().is_empty()
   })
 }
 

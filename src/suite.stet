@@ -20,17 +20,51 @@ pub type Benchmark {
   pub readonly name: Text,
   pub readonly pairs: List<Pair>,
   pub readonly p_value: Probability,
-  pub readonly problem: Text?,  // why the latest fetch failed
+  pub readonly problem: Text?,     // why the latest fetch failed
+  pub readonly first_count: Size,  // how many of the pairs came from the first fetch
+  pub readonly budget: Size,
+  pub readonly allowance: Size,  // how many extra pairs may still be asked for
 }
+  // No benchmark gets more extra samples than its budget.
+  claim @pairs.size - @first_count + @allowance <= @budget
 
 pub fn Benchmark.new(take name: Text, take first: Fetched, plan: Plan) -> Benchmark {
-  match take first {
+  claim result.first_count == result.pairs.size and result.budget == plan.budget
+
+  (pairs, problem): (List<Pair>, Text?) = match take first {
+    :pairs(fetched) => (fetched, none)
+    :failed(reason) => ([], reason)
+  }
+
+  // An untested benchmark still counts toward the size of the suite, but can't be flagged.
+  p_value = if pairs.size < plan.min_samples { certain } else { signed_rank.p_value(pairs) }
+
+  // A short reply means that the server has no more.
+  allowance = if pairs.size < plan.samples { 0 } else { plan.budget }
+  Benchmark {
+    name,
+    first_count: pairs.size,
+    pairs,
+    p_value,
+    problem,
+    budget: plan.budget,
+    allowance,
+  }
+}
+
+// Tests the first and the extra pairs together. The whole budget is spent at once, since requests
+// are scarce, and since each further test would be another chance for noise to get flagged.
+pub fn Benchmark.retest(edit self, take extra: Fetched) {
+  require extra is not :pairs(_) or (extra is :pairs(fetched) and fetched.size <= @allowance)
+  claim @allowance == 0 and @budget == old @budget and @first_count == old @first_count
+
+  @allowance = 0
+  match take extra {
     :pairs(pairs) => {
-      // An untested benchmark still counts toward the size of the suite, but can't be flagged.
-      p_value = if pairs.size < plan.min_samples { certain } else { signed_rank.p_value(pairs) }
-      Benchmark { name, pairs, p_value, problem: none }
+      @pairs.append(pairs)
+      @p_value = signed_rank.p_value(@pairs)
     }
-    :failed(problem) => Benchmark { name, pairs: [], p_value: certain, problem }
+    :failed(reason) => @problem = reason
   }
 }
 
@@ -44,6 +78,25 @@ pub fn is_near(p_value: Probability, cutoff: Probability, factor: Count) -> Bool
     == (cutoff <= p_value * factor and p_value <= cutoff * factor and 2 * p_value < certain)
 
   cutoff <= i128(p_value) * factor and p_value <= i128(cutoff) * factor and p_value < certain / 2
+}
+
+// Returns the positions of the benchmarks that should get extra samples now.
+pub fn to_retest(benchmarks: [Benchmark], plan: Plan) -> List<Int> {
+  require not benchmarks.is_empty()
+  claim result == range_list(0, benchmarks.size).filter(i => {
+    benchmarks[i].allowance > 0
+      and is_near(benchmarks[i].p_value, fdr.cutoff(p_values(benchmarks), plan.rate), plan.near)
+  })
+
+  cutoff = fdr.cutoff(p_values(benchmarks), plan.rate)
+  var positions = List<Int>()
+  for i, benchmark in benchmarks {
+    if benchmark.allowance > 0 and is_near(benchmark.p_value, cutoff, plan.near) {
+      positions.push(i)
+    }
+  }
+
+  positions
 }
 
 pub type Verdict = regression | undecided(Doubt) | passing

@@ -43,3 +43,12 @@ test "untested benchmarks count toward the size of the suite, and don't raise th
 test "at a high rate, a benchmark that doesn't lean slower still passes" {
   expect judge([sampled(10, 10)], Plan { ..plan, rate: certain / 2 }).verdicts == [:passing]
 }
+
+test "if the extra samples can't be fetched, the first test stands and isn't tried again" {
+  var benchmark = sampled(14, 6)  // p = 0.058
+  expect to_retest([benchmark], plan) == [0]
+
+  benchmark.retest(:failed("down"))
+  expect benchmark.problem == "down" and to_retest([benchmark], plan).is_empty()
+  expect verdict_among(0, benchmark) == :undecided(:near_cutoff)
+}

@@ -8,14 +8,32 @@ const max_fetches_at_once = 8
 
 // Returns a benchmark for each name, in the same order, even if its samples couldn't be fetched.
 pub fn gather(server: Server, names: [Text], plan: Plan) -> List<Benchmark> {
+  require not names.is_empty()
   claim result.size == names.size
 
-  tasks.map(names, max_tasks: max_fetches_at_once, name => {
+  var benchmarks = tasks.map(names, max_tasks: max_fetches_at_once, name => {
     Benchmark.new(name, fetch(server, name, 0, plan.samples), plan)
   })
+
+  // New p-values move the cutoff, which may bring it near other benchmarks. This ends because each
+  // one is retested only once.
+  loop {
+    invariant benchmarks.size == names.size
+
+    near = suite.to_retest(benchmarks, plan)
+    if near.is_empty() { return benchmarks }
+
+    extras = tasks.map(near, max_tasks: max_fetches_at_once, i => {
+      fetch(server, benchmarks[i].name, benchmarks[i].pairs.size, benchmarks[i].allowance)
+    })
+
+    for at, extra in take extras { benchmarks[near[at]].retest(extra) }
+  }
 }
 
 fn fetch(server: Server, name: Str, offset: Size, limit: Size) -> Fetched {
+  claim if result is :pairs(fetched) { fetched.size <= limit }
+
   pairs = server.pairs(name, offset, limit) catch FetchError(e) { return :failed(e.message) }
   :pairs(pairs)
 }
