@@ -10,6 +10,7 @@ import rate_limit
 import settings
 import system
 import web
+import ./outage { Outage, Streak }
 import ./pacer { Pacer, Quota }
 import ./report
 import ./results
@@ -95,7 +96,7 @@ fn main() -> u8 {
   quota = rate_limit.WindowLimit { n: options.quota, per: options.window }
 
   // The pool is quiet because the report gives the reason for each fetch that failed.
-  with Quota = Pacer.new(quota), Http = client.new_pool(quiet: true) {
+  with Quota = Pacer.new(quota), Outage = Streak.new(), Http = client.new_pool(quiet: true) {
     outcome = run(options) catch failure {
       return match failure {
         :bad_setting(message) => report_error(2, message)

@@ -1,7 +1,8 @@
 // These tests run the real main against a fake results server, on a simulated network and clock.
 import json
 import server/scenarios {
-  CommandResult, FakeResponse, PeerRequest, Peers, peer_address, run_command, set_peer,
+  Behavior, CommandResult, FakeResponse, PeerRequest, Peers, peer_address, run_command,
+  set_peer_behavior,
 }
 import ./helpers { pairs }
 import ./signed_rank { Pair }
@@ -16,13 +17,13 @@ data Fetch { name: Text, offset: Int, limit: Int }
 shared type FakeResults {
   suite: Map<Text, List<Pair>?> = Map(),
   token: Text? = none,
-  arrivals: List<Moment> = [],
+  arrivals: List<MonotonicTime> = [],
   fetches: List<Fetch> = [],
 }
 
 FakeResults is Peers {
   fn respond(edit self, request: PeerRequest) -> FakeResponse {
-    @arrivals.push(request.at)
+    @arrivals.push(Clock.monotonic())
     if request.header("authorization") != @token.map(token => "Bearer {token}") {
       return FakeResponse { status: 401 }
     }
@@ -203,5 +204,57 @@ test "a suite that's larger than the quota uses each window in full" {
     expect run_command("{usual} --quota 10 --window 30s").exit_code == 0
     seconds = Peers.arrivals.map(at => (at - Peers.arrivals[0]).seconds())
     expect seconds == List.filled(10, 0) + List.filled(10, 30) + List.filled(5, 60)
+  })
+}
+
+test "when the server stays down, the run stops asking and the rest are undecided" {
+  for i in 0..500 { Peers.store("b{i}", pairs(15, 15)) }
+  with_server(() => {
+    set_peer_behavior("results", Behavior { path: "/samples", response: :status(502) })
+    run = run_command(usual)
+    expect run.exit_code == 4 and run.stdout.contains("Undecided: 500\n")
+
+    // 40 fetches fail, and up to 7 others that were under way use up their attempts too.
+    tried = run.stdout.count("answered 502")
+    expect 40 <= tried <= 47 and run.stdout.count("not tried") == 500 - tried
+    expect run.stdout.ends_with("Requests spent: {1 + tried * 5}\n")
+  })
+}
+
+test "many missing benchmarks don't look like an outage" {
+  for i in 0..100 { Peers.store("gone{i}", none) }
+  Peers.store("slower", pairs(30, 0))
+  with_server(() => {
+    expect run_command(usual).stdout.starts_with("Regressions: 1\n")
+  })
+}
+
+test "a refusal's wait is announced, and a day is the longest" {
+  Peers.store("steady", pairs(15, 15))
+  with_server(() => {
+    since = scenarios.checkpoint()
+    headers: List<(Text, Text)> = [("retry-after", "99999999")]
+    set_peer_behavior("results", Behavior { path: "/samples", response: :status(429), headers })
+    process = scenarios.start_command(usual)
+    expect process.wait_for_exit(97h) == 4
+    expect since.was_logged("the server refused a request, so waiting 86400s")
+  })
+}
+
+test "whatever fails, no regression passes, and the quota and the budget hold" {
+  Peers.store("slower", pairs(22, 8) + pairs(100, 0))
+  Peers.store("steady", pairs(15, 15))
+  Peers.store("new", pairs(0, 3))
+  with_server(() => {
+    run = simulate(() => run_command("{usual} --quota 2 --window 10s"))
+    if not run.stdout.is_empty() {
+      expect run.exit_code is 1 | 4
+      expect run.stdout.contains("\n  slower ") and run.stdout.contains("\n  new ")
+    }
+
+    expect extra_fetches().all(fetch => fetch == "slower 30+60")
+    for first in Peers.arrivals {
+      expect Peers.arrivals.count(other => 0s <= other - first < 10s) <= 2
+    }
   })
 }

@@ -2,6 +2,7 @@
 import json { Json }
 import tasks
 import web
+import ./outage { Outage }
 import ./pacer { Quota }
 import ./signed_rank { Pair }
 
@@ -15,7 +16,7 @@ pub type Server { api: web.Client, builds: Builds, window: Duration }
 // Why a fetch gave nothing, in words for the user.
 pub data FetchError { message: Text }
 
-// Calls have to be made inside `with Quota`. `window` is the length of that quota's window.
+// `window` is the length of the quota's window.
 pub fn Server.new(take api: web.Client, take builds: Builds, window: Duration) -> Server {
   // The quota has to see every request. The library would send some by itself: after a failure if
   // it had a `retry`, and when a pooled connection turns out to be closed.
@@ -53,25 +54,41 @@ fn parse<T: Json + Owned>(response: web.Response) -> T {
 }
 
 fn Server.get(self, path: Url) -> web.Response {
+  if Outage.is_lasting() {
+    fail FetchError { message: "not tried, since the server kept failing" }
+  }
+
   var attempt = 1
   loop {
     sent = @send_in_turn(path)
     failure = FetchError { message: sent.describe() }
     match web.verdict(web.Request {}, sent) {
-      :done(response) => return response
-      :give_up(_, _) | :outcome_unknown(_) => fail failure
+      :done(response) => {
+        Outage.note_answer()
+        return response
+      }
+      :give_up(_, _) | :outcome_unknown(_) => {
+        Outage.note_answer()
+        fail failure
+      }
       :busy(refusal) => @pause_all(refusal.wait())
       :retry(_) => if attempt < max_attempts { sleep(first_retry_delay * (1 << (attempt - 1))) }
     }
 
-    if attempt == max_attempts { fail failure }
+    if attempt == max_attempts {
+      Outage.note_failure()
+      fail failure
+    }
+
     attempt += 1
   }
 }
 
 // If the server doesn't say how long to wait, a whole window is sure to renew the quota.
 fn Server.pause_all(self, asked: Duration) {
-  Quota.pause_until(Clock.monotonic() + if asked > 0s { asked } else { @window })
+  pause = if asked > 0s { asked } else { @window }
+  Quota.pause_until(Clock.monotonic() + pause)
+  Log.line("regressions: the server refused a request, so waiting {pause}")
 }
 
 fn Server.send_in_turn(self, path: Url) -> web.SendResult {

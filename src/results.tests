@@ -41,7 +41,7 @@ fn run_calls(
       arrivals.push(Arrival { at_ms: event.at_ms, request_line: request.lines()[0] })
       respond(arrivals)
     },
-    () => with Quota = pacer.Pacer.new(quota) {
+    () => with Quota = pacer.Pacer.new(quota), Outage = outage.Streak.new() {
       answers = tasks.map_index(count, _ => call.make(server) catch e { e.message })
       (answers, Quota.requests_spent())
     },

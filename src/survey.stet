@@ -10,15 +10,19 @@ const max_fetches_at_once = 8
 pub fn gather(server: Server, names: [Text], plan: Plan) -> List<Benchmark> {
   require not names.is_empty()
   claim result.size == names.size
+  claim every benchmark in result { benchmark.pairs.size - benchmark.first_count <= plan.budget }
 
-  var benchmarks = tasks.map(names, max_tasks: max_fetches_at_once, name => {
-    Benchmark.new(name, fetch(server, name, 0, plan.samples), plan)
+  firsts = tasks.map(names, max_tasks: max_fetches_at_once, name => {
+    fetch(server, name, 0, plan.samples)
   })
+
+  var benchmarks = List<Benchmark>()
+  for i, first in take firsts { benchmarks.push(Benchmark.new(names[i], first, plan)) }
 
   // New p-values move the cutoff, which may bring it near other benchmarks. This ends because each
   // one is retested only once.
   loop {
-    invariant benchmarks.size == names.size
+    invariant benchmarks.size == names.size and benchmarks.all(each => each.budget == plan.budget)
 
     near = suite.to_retest(benchmarks, plan)
     if near.is_empty() { return benchmarks }
