@@ -1,3 +1,4 @@
+import random
 import ./helpers { pairs, plan }
 
 fn sampled(slower: Size, faster: Size) -> Benchmark {
@@ -51,4 +52,56 @@ test "if the extra samples can't be fetched, the first test stands and isn't tri
   benchmark.retest(:failed("down"))
   expect benchmark.problem == "down" and to_retest([benchmark], plan).is_empty()
   expect verdict_among(0, benchmark) == :undecided(:near_cutoff)
+}
+
+// ## False discoveries, with retesting
+
+fn noisy_pairs(edit rng: random.Rng, count: Size, slowdown: F64) -> List<Pair> {
+  List.filled_by(count, _ => {
+    Pair {
+      baseline: (0.03 * rng.normal()).exp(),
+      candidate: (0.03 * rng.normal() + slowdown).exp(),
+    }
+  })
+}
+
+// Runs a suite of 50 benchmarks, of which the first `slower` really are 3% slower. Returns how many
+// of those are flagged, and the share of the flags that are false.
+fn trial(edit rng: random.Rng, slower: Size, budget: Size) -> (Int, F64) {
+  tried = Plan { ..plan, budget }
+  slowdowns = List.filled_by(50, i => if i < slower { 0.03 } else { 0.0 })
+  var benchmarks = slowdowns.map(slowdown => {
+    Benchmark.new("b", :pairs(noisy_pairs(edit rng, tried.samples, slowdown)), tried)
+  })
+
+  loop {
+    near = to_retest(benchmarks, tried)
+    if near.is_empty() { break }
+    for i in near {
+      benchmarks[i].retest(:pairs(noisy_pairs(edit rng, budget, slowdowns[i])))
+    }
+  }
+
+  verdicts = judge(benchmarks, tried).verdicts
+  found = verdicts[..slower].count(verdict => verdict is :regression)
+  false_flags = verdicts[slower..].count(verdict => verdict is :regression)
+  (found, if false_flags == 0 { 0.0 } else { F64(false_flags) / F64(found + false_flags) })
+}
+
+test "retesting keeps false discoveries under the rate" {
+  set_time_limit(120s)
+  slower = each(0, 10)
+  var rng = random.new(1), total = 0.0
+  for _ in 0..1000 { total += trial(edit rng, slower, 40).1 }
+  expect total / 1000.0 <= 0.05
+}
+
+test "retesting finds more of the real regressions" {
+  var rng = random.new(2), without = 0, with_extra = 0
+  for _ in 0..100 {
+    without += trial(edit rng, 10, 0).0
+    with_extra += trial(edit rng, 10, 40).0
+  }
+
+  expect with_extra > without + 100
 }
