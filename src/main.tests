@@ -258,3 +258,13 @@ test "whatever fails, no regression passes, and the quota and the budget hold" {
     }
   })
 }
+
+test "requests that are refused together get one notice" {
+  for i in 0..8 { Peers.store("b{i}", pairs(15, 15)) }
+  with_server(() => {
+    set_peer_behavior("results", Behavior { path: "/samples", response: :status(429), delay: 1s })
+
+    // There's one for each of the five attempts.
+    expect run_command(usual).stderr.lines().size == 5
+  })
+}

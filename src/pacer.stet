@@ -5,7 +5,7 @@
 // rate_limit.Limiter counts from the start, which a slow connection would defeat.
 import rate_limit { Decision, Window, WindowLimit }
 
-pub shared port Quota = Pacer { try_start, finish, release, pause_until, requests_spent }
+pub shared port Quota = Pacer { try_start, finish, release, pause_until, is_paused, requests_spent }
 
 pub type Pacer {
   pub readonly quota: WindowLimit,
@@ -51,7 +51,7 @@ pub fn Pacer.try_start(edit self, now: MonotonicTime) -> Decision {
     @under_way + ended_within_window(@end_times, @quota, rate_limit.micros_of(now)) <= @quota.n
   }
 
-  if now < @paused_until { return :wait(@paused_until - now) }
+  if @is_paused(now) { return :wait(@paused_until - now) }
 
   // Every place is held by a request that will keep it for a window after it ends.
   if @under_way >= @quota.n { return :wait(@quota.per) }
@@ -86,5 +86,7 @@ pub fn Pacer.release(edit self) { @under_way -= 1 }
 
 // Lets nothing start before `end`. It never shortens an earlier pause.
 pub fn Pacer.pause_until(edit self, end: MonotonicTime) { @paused_until = max(@paused_until, end) }
+
+pub fn Pacer.is_paused(self, now: MonotonicTime) -> Bool { now < @paused_until }
 
 pub fn Pacer.requests_spent(self) -> Size { @spent }

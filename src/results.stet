@@ -87,8 +87,12 @@ fn Server.get(self, path: Url) -> web.Response {
 // If the server doesn't say how long to wait, a whole window is sure to renew the quota.
 fn Server.pause_all(self, asked: Duration) {
   pause = if asked > 0s { asked } else { @window }
-  Quota.pause_until(Clock.monotonic() + pause)
-  Log.line("regressions: the server refused a request, so waiting {pause}")
+  now = Clock.monotonic()
+  if not Quota.is_paused(now) {
+    Log.line("regressions: the server refused a request, so waiting {pause}")
+  }
+
+  Quota.pause_until(now + pause)
 }
 
 fn Server.send_in_turn(self, path: Url) -> web.SendResult {
