@@ -268,3 +268,18 @@ test "requests that are refused together get one notice" {
     expect run_command(usual).stderr.lines().size == 5
   })
 }
+
+test "the largest value of each option works" {
+  Peers.store("slower", pairs(22, 8) + pairs(9, 0))
+  (options, exit_code) = each(
+    ("--samples {Int.max_value()}", 1),
+    ("--samples {Int.max_value()} --min-samples {Int.max_value()}", 4),
+    ("--budget {1 << 56} --near {Int.max_value()}", 1),
+    ("--quota 2147483647 --window 8784h", 1),
+    ("--fdr 0.999999999999999999", 1),
+    ("--fdr 0.000000000000000001", 4),
+  )
+  with_server(() => {
+    expect run_command("{usual} {options}").exit_code == exit_code
+  })
+}

@@ -34,7 +34,7 @@ pub fn Server.benchmark_names(self) -> List<Text> {
 }
 
 // Returns the `limit` pairs that follow the first `offset`, or fewer if the server has no more.
-pub fn Server.pairs(self, name: Str, offset: Size, limit: Size) -> List<Pair> {
+pub fn Server.pairs(self, name: Str, offset: Size, limit: Int) -> List<Pair> {
   claim if succeeds { result.size <= limit }
 
   Builds { baseline, candidate } = @builds

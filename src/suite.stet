@@ -3,7 +3,7 @@
 import ./fdr { Probability, Rate, certain }
 import ./signed_rank { Pair }
 
-pub type Count = Size where it >= 1
+pub type Count = Int where it >= 1
 
 pub data Plan {
   rate: Rate,

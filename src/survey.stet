@@ -35,7 +35,7 @@ pub fn gather(server: Server, names: [Text], plan: Plan) -> List<Benchmark> {
   }
 }
 
-fn fetch(server: Server, name: Str, offset: Size, limit: Size) -> Fetched {
+fn fetch(server: Server, name: Str, offset: Size, limit: Int) -> Fetched {
   claim if result is :pairs(fetched) { fetched.size <= limit }
 
   pairs = server.pairs(name, offset, limit) catch FetchError(e) { return :failed(e.message) }
