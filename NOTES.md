@@ -1,5 +1,18 @@
 # Notes
 
+## Open questions about the spec
+- **What is the results server's API?** The spec gives none, so README.md defines two routes. Only
+  src/results.stet knows them.
+- **Is "raising the rate never removes a flag" meant of whole runs too?** It holds for given p-values.
+  But a run at another rate has another cutoff and retests other benchmarks, so a flag can go when its
+  extra samples don't bear it out. Fetching only near the cutoff makes that unavoidable.
+- **Should a retest be corrected for looking twice?** It isn't, so Benjamini and Hochberg's guarantee
+  doesn't formally cover it. Each benchmark is retested at most once, and those just inside the cutoff
+  are retested too. In simulations that gave fewer false discoveries than no retesting.
+- **Does the quota have to hold across runs?** Each run counts only its own requests, so one that
+  starts beside or just after another can be refused, and then waits. A request that the network
+  delivers after the tool has given up on it can also land in a later window.
+
 ## Rules that must always hold
 1. Given p-values and a rate, the flagged benchmarks are exactly those ranked at or below the largest
    rank whose p-value meets its threshold.
@@ -9,3 +22,27 @@
 5. A benchmark with too few samples is reported as undecided, never as passing. That includes one
    whose samples couldn't be fetched.
 6. The report accounts for every benchmark and every request.
+
+## Other rules
+- The cutoff is rate × flagged ÷ benchmarks, or rate ÷ benchmarks if none is flagged.
+- Every listed benchmark counts toward the size of the suite. One that's below `--min-samples` counts
+  with a p-value of 1. A name that's listed twice counts once.
+- A sample is also too few if it would miss the cutoff even with every pair slower. Among 5,000
+  benchmarks at 0.05, it can take 17 pairs to pass.
+- A benchmark that ends near the cutoff is a regression if it's flagged, and otherwise undecided. A
+  p-value of 0.5 or more is never near.
+- A retest asks for the whole budget in one request, and tests all of the pairs together. There's none
+  if the first reply was short. If it can't be fetched, the first test stands.
+- Pairs are ranked by their ratio. Those with equal timings count as samples, but aren't ranked.
+- P-values are exact for up to 200 ranked pairs, and from the normal approximation above that. They're
+  rounded up to a multiple of 1e-18. The report shows `-` for a p-value of 1.
+- Regressions are listed with the largest change first, and undecided benchmarks in the server's order.
+- Up to 8 requests are under way at once. Each holds its place in the quota until a window after it
+  ends. Every request that was sent counts as spent, including the listing and refused ones.
+- A fetch gets 5 attempts of 30 s each. After a 5xx, a 408 or no reply, it waits 1, 2, 4 and then 8 s.
+- A 429, or a 503 with `Retry-After`, pauses all requests for as long as the server asks, up to a day,
+  or else for one window. Standard error says so.
+- Any other status isn't retried, and nor is a reply that's malformed, over 16 MiB or has more pairs
+  than were asked for. None of that reply's pairs are used.
+- After 40 fetches in a row have used up their attempts, the rest aren't tried. The report is still
+  printed.
