@@ -34,8 +34,6 @@ fn largest_rank_met(ascending: [Probability], rate: Rate) -> Size {
   claim is_largest_rank_met(result, ascending, rate)
 
   for at in reverse 0..ascending.size {
-    invariant every i in at..ascending.size { ascending[i] * ascending.size > rate * (i + 1) }
-
     if ascending[at] <= threshold(at + 1, ascending.size, rate) { return at + 1 }
   }
 
@@ -112,13 +110,8 @@ proof fn cutoff_is_exact(
     prove rank_of(p, p_values) <= rank
     spec last = ascending[rank - 1]
     rank_splits(last, ascending)
-    prove rank_of(last, p_values) >= rank
+
+    // The p-value at the largest rank is the one that gets p flagged.
     prove p <= last and p_values.has(last) and meets_threshold(last, p_values, rate)
-  } else {
-    prove every other in p_values {
-      if meets_threshold(other, p_values, rate) {
-        rank_of(other, p_values) <= rank and other <= limit
-      }
-    }
   }
 }

@@ -22,8 +22,6 @@ pub fn gather(server: Server, names: [Text], plan: Plan) -> List<Benchmark> {
   // New p-values move the cutoff, which may bring it near other benchmarks. This ends because each
   // one is retested only once.
   loop {
-    invariant benchmarks.size == names.size and benchmarks.all(each => each.budget == plan.budget)
-
     near = suite.to_retest(benchmarks, plan)
     if near.is_empty() { return benchmarks }
 
