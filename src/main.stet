@@ -17,6 +17,9 @@ import ./results
 import ./suite { Count, Plan }
 import ./survey
 
+// No request gets around the pacer.
+claim never uses Http except [results.Server.send_in_turn]
+
 // Lists the benchmarks that got slower between two builds.
 data Options {
   baseline: Build,
