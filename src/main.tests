@@ -60,6 +60,9 @@ fn extra_fetches() -> List<Text> {
   extra.map(fetch => "{fetch.name} {fetch.offset}+{fetch.limit}").sorted()
 }
 
+// When each request arrived, counted from the first.
+fn arrival_seconds() -> List<Int> { Peers.arrivals.map(at => (at - Peers.arrivals[0]).seconds()) }
+
 const usual = "v1 v2 --fdr 0.05 --quota 100"
 
 // ## Tests
@@ -202,8 +205,43 @@ test "a suite that's larger than the quota uses each window in full" {
   for i in 0..24 { Peers.store("b{i}", pairs(15, 15)) }
   with_server(() => {
     expect run_command("{usual} --quota 10 --window 30s").exit_code == 0
-    seconds = Peers.arrivals.map(at => (at - Peers.arrivals[0]).seconds())
-    expect seconds == List.filled(10, 0) + List.filled(10, 30) + List.filled(5, 60)
+    expect arrival_seconds() == List.filled(10, 0) + List.filled(10, 30) + List.filled(5, 60)
+  })
+}
+
+test "without --window, the quota is for a minute" {
+  for i in 0..4 { Peers.store("b{i}", pairs(15, 15)) }
+  with_server(() => {
+    expect run_command("{usual} --quota 2").exit_code == 0
+    expect arrival_seconds() == [0, 0, 60, 60, 120]
+  })
+}
+
+// 22 slower pairs of 30 have p = 0.00806. In a suite of one, the cutoff is the rate.
+test "--near says how far from the cutoff a retest reaches, and is 4 by default" {
+  (options, is_retested) = each(
+    ("--fdr 0.0020", false),
+    ("--fdr 0.0021", true),
+    ("--fdr 0.032", true),
+    ("--fdr 0.033", false),
+    ("--fdr 0.0020 --near 5", true),
+    ("--fdr 0.0021 --near 3", false),
+    ("--fdr 0.032 --near 3", false),
+    ("--fdr 0.033 --near 5", true),
+  )
+  Peers.store("b", pairs(22, 8) + pairs(60, 0))
+  with_server(() => {
+    _ = run_command("{usual} {options}")
+    expect extra_fetches().size == Int(is_retested)
+  })
+}
+
+test "--min-samples is the fewest pairs that can pass, and is 10 by default" {
+  (options, count, exit_code) =
+    each(("", 9, 4), ("", 10, 0), ("--min-samples 20", 19, 4), ("--min-samples 9", 9, 0))
+  Peers.store("faster", pairs(0, count))
+  with_server(() => {
+    expect run_command("{usual} {options}").exit_code == exit_code
   })
 }
 
