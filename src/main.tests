@@ -16,6 +16,9 @@ data Fetch { name: Text, offset: Int, limit: Int }
 // A benchmark whose pairs are none is listed, but gets a 404.
 shared type FakeResults {
   suite: Map<Text, List<Pair>?> = Map(),
+  broken: Set<Text> = Set(),          // these benchmarks always get a 502
+  without_extras: Set<Text> = Set(),  // these get a 410 for anything but their first pairs
+  delay_ms: Int = 0,                  // how long it takes to send pairs
   token: Text? = none,
   arrivals: List<MonotonicTime> = [],
   fetches: List<Fetch> = [],
@@ -41,15 +44,25 @@ FakeResults is Peers {
     offset = request.query["offset"].to_int() else panic("the offset is a number")
     limit = request.query["limit"].to_int() else panic("the limit is a number")
     @fetches.push(Fetch { name, offset, limit })
+    if @broken.has(name) { return FakeResponse { status: 502 } }
+    if offset > 0 and @without_extras.has(name) { return FakeResponse { status: 410 } }
+
     stored = @suite[name] else return FakeResponse { status: 404 }
     page = stored[min(offset, stored.size)..].first_items(limit)
-    FakeResponse { body: "\{\"pairs\": {json.encode(copy page)}}" }
+    FakeResponse { body: "\{\"pairs\": {json.encode(copy page)}}", delay_ms: @delay_ms }
   }
 }
 
 with Peers = FakeResults {}
 
 fn FakeResults.store(edit self, name: Str, take stored: List<Pair>?) { @suite[name] = stored }
+
+fn FakeResults.store_broken(edit self, name: Str) {
+  @store(name, none)
+  @broken.add(name)
+}
+
+fn FakeResults.withhold_extras(edit self, name: Str) { @without_extras.add(name) }
 
 fn with_server(scene: fn()) {
   scenarios.run(main, autostart: false, settings: ["RESULTS_URL={peer_address("results")}"], scene)
@@ -134,6 +147,42 @@ test "a benchmark gets extra samples when retests move the cutoff near it" {
     expect run_command("{usual} --budget 7").stdout.starts_with("Regressions: 3\n")
     expect extra_fetches() == ["first 30+7", "late 30+7", "second 30+7"]
     expect Peers.fetches.last()?.name == "late"
+  })
+}
+
+test "if a retest can't be fetched, the first test stands and the report says so" {
+  Peers.store("flagged", pairs(22, 8) + pairs(0, 60))
+  Peers.store("unclear", pairs(20, 10) + pairs(60, 0))
+  Peers.store("steady", pairs(15, 15))
+  for name in ["flagged", "unclear"] { Peers.withhold_extras(name) }
+  with_server(() => {
+    stdout = """
+      Regressions: 1
+        benchmark   change   p-value  pairs
+        flagged    +25.00%  8.06e-03     30  a fetch failed: answered 410
+
+      Undecided: 1
+        benchmark   change   p-value  pairs
+        unclear    +25.00%  4.94e-02     30  near the cutoff; a fetch failed: answered 410
+
+      Passing: 1 of 3
+      Cutoff: p <= 1.67e-02
+      Requests spent: 6
+
+      """
+    expect run_command(usual) == CommandResult { exit_code: 1, stdout }
+  })
+}
+
+test "first fetches and retests both go out 8 at a time"
+    with Peers = FakeResults { delay_ms: 1000 } {
+  for i in 0..20 { Peers.store("b{i}", pairs(21, 9) + pairs(60, 0)) }
+  with_server(() => {
+    expect run_command(usual).exit_code == 1 and extra_fetches().size == 20
+
+    // The first request is the listing.
+    seconds = arrival_seconds()[1..]
+    expect seconds.chunks_by(second => second).map(batch => batch.size) == [8, 8, 4, 8, 8, 4]
   })
 }
 
@@ -256,6 +305,22 @@ test "when the server stays down, the run stops asking and the rest are undecide
     tried = run.stdout.count("answered 502")
     expect 40 <= tried <= 47 and run.stdout.count("not tried") == 500 - tried
     expect run.stdout.ends_with("Requests spent: {1 + tried * 5}\n")
+  })
+}
+
+test "failures that are spread over a suite don't look like an outage" {
+  set_time_limit(120s)
+  between: List<Pair>? = each(pairs(15, 15), none)
+  for i in 0..60 {
+    Peers.store_broken("broken{i}")
+    Peers.store("b{i}", between)
+  }
+
+  Peers.store("slower", pairs(30, 0))
+  with_server(() => {
+    stdout = run_command("{usual} --quota 1000").stdout
+    expect stdout.starts_with("Regressions: 1\n") and stdout.count("answered 502") == 60
+    expect not stdout.contains("not tried")
   })
 }
 

@@ -9,6 +9,11 @@ with fake_net, Http = client.new_pool(quiet: true)
 const one_pair = `{"pairs": [{"baseline": 100, "candidate": 125.5}]}`
 const roomy = WindowLimit { n: 100, per: 1m }
 
+fn test_server(quota: WindowLimit) -> Server {
+  api = web.Client { site: web.site("http://results:80") }
+  Server.new(api, Builds { baseline: "v1", candidate: "pr/7" }, quota.per)
+}
+
 type Call = names | pairs
 
 fn Call.make(self, server: Server) -> Text {
@@ -29,8 +34,7 @@ fn run_calls(
   quota: WindowLimit = roomy,
   dials: List<fake_net.ConnectOutcome> = [],
 ) -> Run {
-  api = web.Client { site: web.site("http://results:80") }
-  server = Server.new(api, Builds { baseline: "v1", candidate: "pr/7" }, quota.per)
+  server = test_server(quota)
   var arrivals = List<Arrival>()
   outcome = with_peers(
     24h,
@@ -164,4 +168,43 @@ test "a request that's lost after a kept-alive reply isn't sent again behind the
   quota = WindowLimit { n: 1, per: 2s }
   run = run_calls(2, :pairs, arrivals => moods[arrivals.size - 1].reply(), quota: quota)
   expect run.seconds() == [0, 2, 4] and run.spent == 3
+}
+
+// ## Outages
+
+// How one fetch ends, and the statuses that it gets on the way.
+table Ending | statuses: List<u16> {
+  answered   | [200]
+  recovered  | [502, 502, 502, 502, 200]
+  missing    | [404]
+  failed     | [502, 502, 502, 502, 502]
+  refused    | [429, 429, 429, 429, 429]
+}
+
+// Makes a fetch for each ending, one after another. Returns whether one more is then sent.
+fn is_tried_after(endings: [Ending]) -> Bool {
+  server = test_server(roomy)
+  statuses = endings.flat_map(ending => ending.statuses) + [200]
+  var http = web.FakeHttp { replies: statuses.map(status => web.reply(status, one_pair)) }
+  with Http = edit http, Quota = pacer.Pacer.new(roomy), Outage = outage.Streak.new() {
+    for _ in 0..=endings.size {
+      _ = Call.pairs.make(server) catch e { e.message }
+    }
+  }
+
+  expect http.sent.size >= statuses.size - 1
+  http.sent.size == statuses.size
+}
+
+test "the 40th fetch in a row to use up its attempts is the last" {
+  ending = each(Ending.failed, :refused)
+  expect is_tried_after(List.filled(39, ending))
+  expect not is_tried_after(List.filled(40, ending))
+}
+
+test "any answer ends a run of failed fetches, and the count starts again" {
+  answer = each(Ending.answered, :recovered, :missing)
+  before = List.filled(39, Ending.failed) + [answer]
+  expect is_tried_after(before + List.filled(39, Ending.failed))
+  expect not is_tried_after(before + List.filled(40, Ending.failed))
 }
