@@ -39,10 +39,12 @@
 - Regressions are listed with the largest change first, and undecided benchmarks in the server's order.
 - Up to 8 requests are under way at once. Each holds its place in the quota until a window after it
   ends. Every request that was sent counts as spent, including the listing and refused ones.
-- A fetch gets 5 attempts of 30 s each. After a 5xx, a 408 or no reply, it waits 1, 2, 4 and then 8 s.
-- A 429, or a 503 with `Retry-After`, pauses all requests for as long as the server asks, up to a day,
-  or else for one window. Standard error says so.
-- Any other status isn't retried, and nor is a reply that's malformed, over 16 MiB or has more pairs
-  than were asked for. None of that reply's pairs are used.
+- A fetch gets 5 attempts of 30 s each. After a 5xx, a 408, a 425, a 499, no reply or one that breaks
+  off, it waits 1, 2, 4 and then 8 s.
+- A 429, or a 503 or 507 with `Retry-After`, pauses all requests for as long as the server asks, up to
+  a day, or else for one window. Standard error says so.
+- Any other status isn't retried, and a redirect isn't followed. Nor is a reply retried if it says
+  `x-should-retry: false`, or is malformed, over 16 MiB or has more pairs than were asked for. None of
+  that reply's pairs are used.
 - After 40 fetches in a row have used up their attempts, the rest aren't tried. The report is still
   printed.

@@ -243,6 +243,34 @@ test "a token is sent if there is one" with Peers = FakeResults { token: "placeh
   })
 }
 
+test "a token isn't sent by plain http to another machine, or shown in the error" {
+  with_server(() => {
+    run = run_command("RESULTS_URL=http://results.example RESULTS_TOKEN=placeholder {usual}")
+    expect run.exit_code == 2 and not run.stderr.contains("placeholder")
+  })
+}
+
+test "a name reaches the server as it was listed" {
+  names: List<Text> = [
+    "",
+    " ",
+    "..",
+    "a/../b",
+    "a+b",
+    "a%20b",
+    "a#b",
+    "a&offset=9",
+    "a\r\nb",
+    "\u{0}",
+    "größe",
+  ]
+  for name in names { Peers.store(name, pairs(30, 0)) }
+  with_server(() => {
+    expect run_command(usual).stdout.starts_with("Regressions: {names.size}\n")
+    expect Peers.fetches.map(fetch => fetch.name).sorted() == names.sorted()
+  })
+}
+
 test "a name can't forge a line of the report" {
   Peers.store("a\nPassing: 1 of 1\u{1b}[2J", pairs(30, 0))
   with_server(() => {

@@ -100,9 +100,55 @@ test "a failing server gets five attempts, with longer waits between them" {
   expect run.answers[0].contains("500") and run.seconds() == [0, 1, 3, 7, 15] and run.spent == 5
 }
 
+test "a server that never answers gets 30 s for each attempt" {
+  run = run_calls(1, :pairs, _ => [])
+  expect run.seconds() == [0, 31, 63, 97, 135] and run.spent == 5
+}
+
+test "only a status that may pass is retried" {
+  server = test_server(roomy)
+  for status in 201..600 {
+    var http = web.FakeHttp { replies: [web.reply(u16(status)), web.reply(200, one_pair)] }
+    answer = with Http = edit http, Quota = pacer.Pacer.new(roomy), Outage = outage.Streak.new() {
+      Call.pairs.make(server) catch e { e.message }
+    }
+
+    is_retried = status is 408 | 425 | 429 | 499 | 500..=599
+    expect (status, answer == "1 fetched", http.sent.size)
+      == (status, is_retried, 1 + Int(is_retried))
+  }
+}
+
+test "a server can say that a retry won't help" {
+  head = "HTTP/1.1 500 No\r\nx-should-retry: false\r\ncontent-length: 0\r\n\r\n"
+  run = run_calls(1, :pairs, _ => [test_peers.send(0, head), Step { action: :close }])
+  expect run.answers[0].contains("500") and run.spent == 1
+}
+
+test "a redirect isn't followed, since the quota wouldn't count that request" {
+  head = "HTTP/1.1 {each(302, 307)} Moved\r\nlocation: /moved\r\ncontent-length: 0\r\n\r\n"
+  run = run_calls(1, :pairs, _ => [test_peers.send(0, head), Step { action: :close }])
+  expect run.answers[0].contains("answered 30") and run.arrivals.size == 1 and run.spent == 1
+}
+
+test "a reply that breaks off is asked for again, and none of it is used" {
+  cut = "HTTP/1.1 200 OK\r\ncontent-length: {one_pair.size + 1}\r\n\r\n\{\"pairs\": []}"
+  run = run_calls(1, :pairs, arrivals => {
+    if arrivals.size > 1 { return response_steps(5, 200, one_pair) }
+    [test_peers.send(0, cut), Step { action: :close }]
+  })
+
+  expect run.answers == ["1 fetched"] and run.spent == 2
+}
+
 test "a refusal holds back every call, for as long as the server asks or else for a window" {
-  (reply, wait) =
-    each((refusal(429, 90), 90), (refusal(503, 7), 7), (response_steps(0, 429, ""), 60))
+  (reply, wait) = each(
+    (refusal(429, 90), 90),
+    (refusal(503, 7), 7),
+    (refusal(507, 7), 7),
+    (refusal(429, 0), 60),
+    (response_steps(0, 429, ""), 60),
+  )
 
   // The second call's connection is refused, so it's ready to try again after a second.
   run = run_calls(

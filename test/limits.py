@@ -1,0 +1,55 @@
+#!/usr/bin/env python3
+# Runs the built tool on the largest reply that it accepts, and with nowhere to write its report.
+import http.server
+import json
+import os
+import subprocess
+import threading
+import urllib.parse
+
+MAX_REPLY_BYTES = 16 << 20
+FASTER = json.dumps({"pairs": [{"baseline": 2, "candidate": 1}] * 30})
+REPLIES = {"largest": FASTER.rjust(MAX_REPLY_BYTES), "too_large": FASTER.rjust(MAX_REPLY_BYTES + 1)}
+
+
+class Handler(http.server.BaseHTTPRequestHandler):
+    def do_GET(self):
+        name = dict(urllib.parse.parse_qsl(urllib.parse.urlsplit(self.path).query)).get("benchmark")
+        body = (REPLIES[name] if name else json.dumps({"benchmarks": list(REPLIES)})).encode()
+        self.send_response(200)
+        self.send_header("Content-Length", str(len(body)))
+        self.end_headers()
+        try:
+            self.wfile.write(body)
+        except ConnectionError:
+            pass  # The tool hangs up on a reply that's too large.
+
+    def log_message(self, *_):
+        pass
+
+
+def run(stdout):
+    return subprocess.run(
+        [os.environ["PROGRAM"], *"v1 v2 --fdr 0.05 --quota 10".split()],
+        env={"RESULTS_URL": f"http://127.0.0.1:{server.server_port}"},
+        stdout=stdout,
+        stderr=subprocess.PIPE,
+        text=True,
+        timeout=120,
+    )
+
+
+server = http.server.ThreadingHTTPServer(("127.0.0.1", int(os.environ["PORT"])), Handler)
+threading.Thread(target=server.serve_forever, daemon=True).start()
+
+printed = run(subprocess.PIPE)
+assert (printed.returncode, printed.stderr) == (4, ""), printed
+_, undecided, totals = printed.stdout.split("\n\n")
+assert undecided.startswith("Undecided: 1\n") and "\n  too_large " in undecided, undecided
+assert "too few samples; a fetch failed" in undecided, undecided
+assert "Passing: 1 of 2\n" in totals and "Requests spent: 3\n" in totals, totals
+
+reader, writer = os.pipe()
+os.close(reader)
+lost = run(writer)
+assert lost.returncode == 3 and "the report is incomplete" in lost.stderr, lost
