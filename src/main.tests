@@ -1,10 +1,12 @@
 // These tests run the real main against a fake results server, on a simulated network and clock.
 import json
+import random
 import server/scenarios {
   Behavior, CommandResult, FakeResponse, PeerRequest, Peers, peer_address, run_command,
   set_peer_behavior,
 }
 import ./helpers { pairs }
+import ./model
 import ./signed_rank { Pair }
 
 with scenarios
@@ -12,6 +14,8 @@ with scenarios
 // ## The fake server
 
 data Fetch { name: Text, offset: Int, limit: Int }
+
+fn Fetch.text(self) -> Text { "{@name} {@offset}+{@limit}" }
 
 // A benchmark whose pairs are none is listed, but gets a 404.
 shared type FakeResults {
@@ -70,7 +74,7 @@ fn with_server(scene: fn()) {
 
 fn extra_fetches() -> List<Text> {
   extra = Peers.fetches.filter(fetch => fetch.offset > 0)
-  extra.map(fetch => "{fetch.name} {fetch.offset}+{fetch.limit}").sorted()
+  extra.map(fetch => fetch.text()).sorted()
 }
 
 // When each request arrived, counted from the first.
@@ -412,5 +416,60 @@ test "the largest value of each option works" {
   )
   with_server(() => {
     expect run_command("{usual} {options}").exit_code == exit_code
+  })
+}
+
+// ## Against a model
+
+fn FakeResults.load(edit self, stored_suite: [model.Stored]) {
+  self = FakeResults {}
+  for stored in stored_suite {
+    timings =
+      stored.is_slower.flat_map(is_slower => if is_slower { pairs(1, 0) } else { pairs(0, 1) })
+    @store(stored.name, if stored.trouble is :missing { none } else { timings })
+    if stored.trouble is :no_extras { @withhold_extras(stored.name) }
+  }
+}
+
+// The rows of a section in the model's form, without the change, the p-value or a failure's status.
+fn rows_of(section: Str) -> List<Text> {
+  section.lines()
+    .filter(line => line.starts_with("  ") and not line.contains("p-value"))
+    .map(line => {
+      words = line.cut(':').0.replace(";", "").words().map(word => "{word}")
+      (words[..1] + words[3..]).join(" ")
+    })
+}
+
+test "the report, the exit code and the fetches agree with a plain model" (seed: u32) {
+  set_time_limit(120s)
+  var rng = random.new(seed)
+  cases = List.filled_by(10, _ => model.Case.draw(edit rng))
+  with_server(() => {
+    for case in cases {
+      Peers.load(case.suite)
+      model.Options { percent, samples, min_samples, budget, near } = case.options
+      run = run_command(
+        "v1 v2 --quota 100 --fdr 0.{percent.zero_pad(2)} --samples {samples}"
+          + " --min-samples {min_samples} --budget {budget} --near {near}"
+      )
+      [regressions, undecided, totals] =
+        run.stdout.split_text("\n\n") else panic("there are three parts")
+
+      expected = case.expected()
+      expect rows_of(regressions).sorted() == expected.regressions
+      expect rows_of(undecided) == expected.undecided
+      expect totals.starts_with("Passing: {expected.passing} of {case.suite.size}\n")
+      expect totals.ends_with("Requests spent: {Peers.arrivals.size}\n")
+      expect Peers.fetches.map(fetch => fetch.text()).sorted() == expected.fetches.sorted()
+      expect run.exit_code
+        == if expected.regressions.size > 0 {
+          1
+        } else if expected.undecided.size > 0 {
+          4
+        } else {
+          0
+        }
+    }
   })
 }

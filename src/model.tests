@@ -1,0 +1,123 @@
+// A slow, plain model of a whole run, written from README.md and NOTES.md. It shares no code with
+// the tool. Every pair differs by the same ratio, so a p-value is that of a sign test.
+import random
+
+const one = 1_000_000_000_000_000_000
+
+pub data Options { percent: Int, samples: Int, min_samples: Int, budget: Int, near: Int }
+
+// What the server has of one benchmark, and which of its fetches fail.
+pub data Stored { name: Text, is_slower: List<Bool>, trouble: Trouble }
+pub type Trouble = no_trouble | missing | no_extras
+
+pub data Case { options: Options, suite: List<Stored> }
+
+// There are at most 12 pairs, so the tool's p-values are exact, and often tie or fall on a limit.
+pub fn Case.draw(edit rng: random.Rng) -> Case {
+  samples = 4 + rng.below(5)
+  options = Options {
+    percent: [1, 5, 10, 25, 50, 75][rng.below(6)],
+    samples,
+    min_samples: 1 + rng.below(samples),
+    budget: rng.below(5),
+    near: 1 + rng.below(8),
+  }
+
+  suite = List.filled_by(1 + rng.below(8), i => {
+    slower_in_ten = [5, 8, 10][rng.below(3)]
+    count = if rng.below(3) == 0 { rng.below(14) } else { 14 }
+    Stored {
+      name: "b{i}",
+      is_slower: List.filled_by(count, _ => rng.below(10) < slower_in_ten),
+      trouble: Trouble.all.get(rng.below(10)) else :no_trouble,
+    }
+  })
+
+  Case { options, suite }
+}
+
+// A row is a benchmark's name, its count of pairs and its notes. A fetch is "name offset+limit".
+pub data Expected {
+  regressions: List<Text> = [],
+  undecided: List<Text> = [],
+  passing: Int = 0,
+  fetches: List<Text> = [],
+}
+
+// The chance of at least this many slower pairs from a fair coin.
+fn p_value(is_slower: [Bool], options: Options) -> Int {
+  if is_slower.size < options.min_samples { return one }
+
+  var ways = 1, as_extreme = 0
+  for faster in 0..=is_slower.count(slower => not slower) {
+    as_extreme += ways
+    ways = ways * (is_slower.size - faster) / (faster + 1)
+  }
+
+  as_extreme * (one >> is_slower.size)
+}
+
+fn cutoff(p_values: [Int], options: Options) -> Int {
+  thresholds =
+    List.filled_by(p_values.size, i => one / 100 * options.percent * (i + 1) / p_values.size)
+  var result = thresholds[0]
+  for i, p in p_values.sorted() {
+    if p <= thresholds[i] { result = thresholds[i] }
+  }
+
+  result
+}
+
+fn is_near(p: Int, limit: Int, options: Options) -> Bool {
+  p < one / 2 and max(p, limit) <= min(p, limit) * options.near
+}
+
+data Progress { seen: List<Bool>, has_failed: Bool, is_retested: Bool = false }
+
+pub fn Case.expected(self) -> Expected {
+  var expected = Expected { fetches: @suite.map(stored => "{stored.name} 0+{@options.samples}") }
+  var progress = @suite.map(stored => {
+    has_failed = stored.trouble is :missing
+    Progress {
+      seen: stored.is_slower.first_items(if has_failed { 0 } else { @options.samples }),
+      has_failed,
+    }
+  })
+
+  // More rounds than could be needed. A round with nothing to retest changes nothing.
+  for _ in @suite {
+    limit = cutoff(progress.map(known => p_value(known.seen, @options)), @options)
+    for i, stored in @suite {
+      edit known = progress[i]
+      may_have_more = not known.is_retested and known.seen.size == @options.samples
+      if may_have_more
+          and @options.budget > 0
+          and is_near(p_value(known.seen, @options), limit, @options) {
+        expected.fetches.push("{stored.name} {@options.samples}+{@options.budget}")
+        known.is_retested = true
+        known.has_failed = stored.trouble is :no_extras
+        if not known.has_failed {
+          known.seen = stored.is_slower.first_items(@options.samples + @options.budget)
+        }
+      }
+    }
+  }
+
+  limit = cutoff(progress.map(known => p_value(known.seen, @options)), @options)
+  for i, known in progress {
+    p = p_value(known.seen, @options)
+    row = "{@suite[i].name} {known.seen.size}"
+    failure = if known.has_failed { " a fetch failed" } else { "" }
+    if p <= limit {
+      expected.regressions.push(row + failure)
+    } else if known.seen.size < @options.min_samples or (one >> known.seen.size) > limit {
+      expected.undecided.push("{row} too few samples{failure}")
+    } else if is_near(p, limit, @options) {
+      expected.undecided.push("{row} near the cutoff{failure}")
+    } else {
+      expected.passing += 1
+    }
+  }
+
+  expected
+}
