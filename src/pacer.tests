@@ -27,6 +27,17 @@ test "the longest pause holds" {
   expect pacer.try_start(now + 30s) == :allowed
 }
 
+test "a time that comes out of order frees no place early" {
+  start = Clock.monotonic()
+  var pacer = Pacer.new(WindowLimit { n: 2, per: 10s })
+  expect pacer.try_start(start) == :allowed and pacer.try_start(start + 5s) == :allowed
+
+  pacer.finish(start + 1s)
+  expect pacer.try_start(start) == :wait(10s)
+  expect pacer.try_start(start + 14s) == :wait(1s)
+  expect pacer.try_start(start + 15s) == :allowed
+}
+
 type Step = start | finish | release | pass_time(u8)
 type SmallQuota = Int where 1 <= it <= 4
 
@@ -44,4 +55,54 @@ test "whatever the order of events, nothing panics and no wait is empty" (
       :pass_time(ms) => now += 1ms * Int(ms)
     }
   }
+}
+
+// The claims would let the pacer refuse everything. Each step's time is late by up to 255 ms.
+test "a request starts exactly when it fits, even if times come out of order" (
+  n: SmallQuota,
+  steps: List<(Step, u8)>,
+) {
+  var pacer = Pacer.new(WindowLimit { n, per: 100ms }), clock = Clock.monotonic()
+  var latest = MonotonicTime.distant_past(), under_way = 0, ends = List<MonotonicTime>()
+  for (step, lag) in steps {
+    now = clock - 1ms * Int(lag)
+    match step {
+      :start => {
+        latest = max(latest, now)
+        fits = under_way + ends.count(end => latest - end < 100ms) < n
+        expect (pacer.try_start(now) is :allowed) == fits
+        under_way += Int(fits)
+      }
+      :finish => if under_way > 0 {
+        latest = max(latest, now)
+        pacer.finish(now)
+        ends.push(latest)
+        under_way -= 1
+      }
+      :release => if under_way > 0 {
+        pacer.release()
+        under_way -= 1
+      }
+      :pass_time(ms) => clock += 1ms * Int(ms)
+    }
+  }
+
+  expect pacer.requests_spent() == ends.size
+}
+
+// Above 64 requests the window counts them in groups, which may hold a place a little longer.
+test "a large quota is nearly all used, and never exceeded" {
+  var pacer = Pacer.new(WindowLimit { n: 500, per: 10s }), now = Clock.monotonic()
+  var starts = List<MonotonicTime>()
+  while starts.size < 2000 {
+    if pacer.try_start(now) is :wait(delay) {
+      now += delay
+    } else {
+      starts.push(now)
+      now += 3ms
+      pacer.finish(now)
+    }
+  }
+
+  for i in 500..starts.size { expect 10s <= starts[i] - starts[i - 500] <= 10.2s }
 }
