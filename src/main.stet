@@ -19,6 +19,16 @@ import ./survey
 
 // No request gets around the pacer.
 claim never uses Http except [results.Server.send_in_turn]
+claim never uses Quota.try_start except [results.wait_for_turn]
+claim never uses Quota.finish except [results.Server.send_in_turn]
+claim never uses Quota.release except [results.Server.send_in_turn]
+
+// There's one pacer, and it has the quota that the user gave.
+claim before Pacer.new(quota) {
+  Pacer.new never called and any cli.read<Options>(_, _, _, _, _) returned options {
+    quota.n == options.quota and quota.per == options.window
+  }
+}
 
 // Lists the benchmarks that got slower between two builds.
 data Options {

@@ -11,15 +11,17 @@ const first_retry_delay = 1s
 const timeout = 30s
 
 pub data Builds { baseline: Text, candidate: Text }
+
 pub type Server { api: web.Client, builds: Builds, window: Duration }
+  // The quota has to see every request. The library would send some by itself: after a failure if
+  // it had a `retry`, and when a pooled connection turns out to be closed.
+  claim @api.retry is none and @api.network is some(network) and network.reuse is some(:never)
 
 // Why a fetch gave nothing, in words for the user.
 pub data FetchError { message: Text }
 
 // `window` is the length of the quota's window.
 pub fn Server.new(take api: web.Client, take builds: Builds, window: Duration) -> Server {
-  // The quota has to see every request. The library would send some by itself: after a failure if
-  // it had a `retry`, and when a pooled connection turns out to be closed.
   network = web.Network { reuse: :never }
   Server { api: web.Client { ..api, timeout, retry: none, network }, builds, window }
 }
@@ -97,12 +99,37 @@ fn Server.pause_all(self, asked: Duration) {
 
 fn Server.send_in_turn(self, path: Url) -> web.SendResult {
   claim before web.Client.send(_, _, _) { last Quota.try_start returned :allowed }
-  claim web.Client.send.calls.size <= 1
+  claim web.Client.send.calls.size <= 1 and web.Http.send.calls.size <= 1
+  claim before web.Client.send(_, _, request) { request.max_redirects == 0 }
 
-  while Quota.try_start(Clock.monotonic()) is :wait(delay) { sleep(delay) }
+  // The time that the pacer gets for a request's end is read once it has ended.
+  claim before Quota.finish(end) {
+    web.Client.send returned _
+      and after web.Client.send(_, _, _) returned _ { Clock.monotonic returned end }
+  }
+
+  // Each place is either spent or given back, and it's given back only if nothing was sent.
+  claim if succeeds { Quota.finish.calls.size + Quota.release.calls.size == 1 }
+  claim if succeeds {
+    Quota.release called == (result is :not_sent(_) | :invalid(_))
+  }
+
+  claim if succeeds {
+    last web.Client.send returned sent and identical(sent, result)
+  }
+
+  claim if fails { web.Client.send never called }
+
+  wait_for_turn()
   sent = @api.send(path, web.Request {})
   if sent is :not_sent(_) | :invalid(_) { Quota.release() } else { Quota.finish(Clock.monotonic()) }
   sent
+}
+
+fn wait_for_turn() {
+  claim before Quota.try_start(now) { last Clock.monotonic returned time and time == now }
+
+  while Quota.try_start(Clock.monotonic()) is :wait(delay) { sleep(delay) }
 }
 
 fn sleep(delay: Duration) {
