@@ -22,22 +22,31 @@ pub type Benchmark {
   pub readonly p_value: Probability,
   pub readonly problem: Text?,     // why the latest fetch failed
   pub readonly first_count: Size,  // how many of the pairs came from the first fetch
+  pub readonly min_samples: Count,
   pub readonly budget: Size,
   pub readonly allowance: Size,  // how many extra pairs may still be asked for
 }
   // No benchmark gets more extra samples than its budget.
   claim @pairs.size - @first_count + @allowance <= @budget
 
+  // Its p-value is never stale, and is from all of its own pairs.
+  claim @p_value == if @pairs.size < @min_samples { certain } else { signed_rank.p_value(@pairs) }
+
 pub fn Benchmark.new(take name: Text, take first: Fetched, plan: Plan) -> Benchmark {
   claim result.first_count == result.pairs.size and result.budget == plan.budget
+  claim result.name == name and result.min_samples == plan.min_samples
+  claim result.allowance == if result.pairs.size >= plan.samples { plan.budget } else { 0 }
+  claim match first {
+    :pairs(fetched) => identical(result.pairs, fetched) and result.problem is none
+    :failed(reason) => result.pairs.is_empty() and result.problem == reason
+  }
 
   (pairs, problem): (List<Pair>, Text?) = match take first {
     :pairs(fetched) => (fetched, none)
     :failed(reason) => ([], reason)
   }
 
-  // An untested benchmark still counts toward the size of the suite, but can't be flagged.
-  p_value = if pairs.size < plan.min_samples { certain } else { signed_rank.p_value(pairs) }
+  p_value = p_value_of(pairs, plan.min_samples)
 
   // A short reply means that the server has no more.
   allowance = if pairs.size < plan.samples { 0 } else { plan.budget }
@@ -47,9 +56,15 @@ pub fn Benchmark.new(take name: Text, take first: Fetched, plan: Plan) -> Benchm
     pairs,
     p_value,
     problem,
+    min_samples: plan.min_samples,
     budget: plan.budget,
     allowance,
   }
+}
+
+// An untested benchmark still counts toward the size of the suite, but can't be flagged.
+fn p_value_of(pairs: [Pair], min_samples: Count) -> Probability {
+  if pairs.size < min_samples { certain } else { signed_rank.p_value(pairs) }
 }
 
 // Tests the first and the extra pairs together. The whole budget is spent at once, since requests
@@ -57,18 +72,26 @@ pub fn Benchmark.new(take name: Text, take first: Fetched, plan: Plan) -> Benchm
 pub fn Benchmark.retest(edit self, take extra: Fetched) {
   require extra is not :pairs(_) or (extra is :pairs(fetched) and fetched.size <= @allowance)
   claim @allowance == 0 and @budget == old @budget and @first_count == old @first_count
+  claim @name == old @name and @min_samples == old @min_samples
+  claim match extra {
+    :pairs(fetched) => identical(@pairs, old @pairs + fetched)
+    :failed(reason) => identical(@pairs, old @pairs) and @problem == reason
+  }
 
   @allowance = 0
   match take extra {
     :pairs(pairs) => {
       @pairs.append(pairs)
-      @p_value = signed_rank.p_value(@pairs)
+      @p_value = p_value_of(@pairs, @min_samples)
     }
     :failed(reason) => @problem = reason
   }
 }
 
 pub fn p_values(benchmarks: [Benchmark]) -> List<Probability> {
+  claim result.size == benchmarks.size
+  claim every i, benchmark in benchmarks { result[i] == benchmark.p_value }
+
   benchmarks.map(benchmark => benchmark.p_value)
 }
 
@@ -117,6 +140,7 @@ pub data Judgment { cutoff: Probability, verdicts: List<Verdict> }
 pub fn judge(benchmarks: [Benchmark], plan: Plan) -> Judgment {
   require not benchmarks.is_empty()
   claim result.verdicts.size == benchmarks.size
+  claim result.cutoff == fdr.cutoff(p_values(benchmarks), plan.rate)
 
   claim every i, benchmark in benchmarks {
     if benchmark.pairs.size < plan.min_samples {
@@ -132,6 +156,16 @@ pub fn judge(benchmarks: [Benchmark], plan: Plan) -> Judgment {
     if result.verdicts[i] is :passing {
       benchmark.pairs.size >= plan.min_samples
         and signed_rank.can_reach(benchmark.pairs.size, result.cutoff)
+    }
+  }
+
+  // One with enough pairs passes exactly when it's above the cutoff and not near it.
+  claim every i, benchmark in benchmarks {
+    if benchmark.pairs.size >= plan.min_samples
+        and signed_rank.can_reach(benchmark.pairs.size, result.cutoff) {
+      (result.verdicts[i] is :passing)
+        == (benchmark.p_value > result.cutoff
+          and not is_near(benchmark.p_value, result.cutoff, plan.near))
     }
   }
 
