@@ -19,11 +19,21 @@ pub fn cutoff(p_values: [Probability], rate: Rate) -> Probability {
   // Bonferroni's stricter correction would flag.
   claim rate / p_values.size <= result <= rate
 
+  // It's the threshold for the number of p-values that are flagged.
+  claim result == rate * max(rank_of(result, p_values), 1) / p_values.size
+
   ascending = p_values.sorted()
   flag_count = largest_rank_met(ascending, rate)
   limit = threshold(max(flag_count, 1), ascending.size, rate)
   prove every p in p_values { (p <= limit) == is_flagged(p, p_values, rate) } by {
     cutoff_is_exact(p, p_values, ascending, rate, flag_count, limit)
+  }
+
+  prove rank_of(limit, p_values) == flag_count by {
+    rank_splits(limit, ascending)
+    prove rank_of(limit, p_values) == rank_of(limit, ascending)
+    prove if flag_count > 0 { ascending[flag_count - 1] <= limit }
+    prove if flag_count < ascending.size { ascending[flag_count] > limit }
   }
 
   limit

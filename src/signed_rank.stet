@@ -26,6 +26,9 @@ pub fn p_value(pairs: [Pair]) -> Probability {
 // Whether this many pairs could give a p-value at or below `cutoff`. The smallest is 1 / 2^count,
 // for when every pair is slower.
 pub fn can_reach(count: Size, cutoff: Probability) -> Bool {
+  // 2^60 is above `certain`, so more pairs than 60 make no difference.
+  claim result == (cutoff * (1 << min(count, 60)) >= certain)
+
   if count >= 60 { cutoff >= 1 } else { certain.ceil_div(1 << count) <= cutoff }
 }
 
