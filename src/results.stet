@@ -31,6 +31,17 @@ data Samples is Json { pairs: List<Pair> }
 
 // Returns each name once, in the server's order.
 pub fn Server.benchmark_names(self) -> List<Text> {
+  claim if succeeds {
+    any parse<Listing>(_) returned listing {
+      result.all(name => listing.benchmarks.has(name))
+        and listing.benchmarks.all(name => result.has(name))
+    }
+  }
+
+  claim if succeeds {
+    every i in 0..result.size { not result[..i].has(result[i]) }
+  }
+
   response = @get("/benchmarks?baseline={@builds.baseline}&candidate={@builds.candidate}")
   Set.of(parse<Listing>(response).benchmarks).keys()
 }
@@ -38,6 +49,9 @@ pub fn Server.benchmark_names(self) -> List<Text> {
 // Returns the `limit` pairs that follow the first `offset`, or fewer if the server has no more.
 pub fn Server.pairs(self, name: Str, offset: Size, limit: Int) -> List<Pair> {
   claim if succeeds { result.size <= limit }
+  claim if succeeds {
+    any parse<Samples>(_) returned samples { identical(samples.pairs, result) }
+  }
 
   Builds { baseline, candidate } = @builds
   response = @get(

@@ -28,6 +28,7 @@ pub type Benchmark {
 }
   // No benchmark gets more extra samples than its budget.
   claim @pairs.size - @first_count + @allowance <= @budget
+  claim @first_count <= @pairs.size and (@allowance == 0 or @first_count == @pairs.size)
 
   // Its p-value is never stale, and is from all of its own pairs.
   claim @p_value == if @pairs.size < @min_samples { certain } else { signed_rank.p_value(@pairs) }

@@ -1,6 +1,7 @@
 // Gathers the samples of a whole suite.
 import tasks
 import ./results { FetchError, Server }
+import ./signed_rank { Pair }
 import ./suite { Benchmark, Fetched, Plan }
 
 // Enough that a slow reply doesn't leave the quota unused, and few enough for a shared server.
@@ -10,18 +11,49 @@ const max_fetches_at_once = 8
 pub fn gather(server: Server, names: [Text], plan: Plan) -> List<Benchmark> {
   require not names.is_empty()
   claim result.size == names.size
+  claim every i, benchmark in result { benchmark.name == names[i] }
+  claim every benchmark in result { benchmark.min_samples == plan.min_samples }
+  claim every benchmark in result { benchmark.first_count <= plan.samples }
   claim every benchmark in result { benchmark.pairs.size - benchmark.first_count <= plan.budget }
+  claim every benchmark in result { has_own_pairs(benchmark) }
+
+  // A request is for the first pairs, or for at most the budget of those that follow them.
+  claim before Server.pairs(_, _, offset, limit) {
+    if offset == 0 {
+      limit == plan.samples
+    } else {
+      offset == plan.samples and 0 < limit <= plan.budget
+    }
+  }
+
+  // Extra pairs are only asked for if `to_retest` chose that benchmark.
+  claim before Server.pairs(_, name, offset, _) {
+    offset == 0 or any suite.to_retest(known, used) returned near {
+      used == plan and any i in near { known.get(i) is some(chosen) and chosen.name == name }
+    }
+  }
+
+  // None is left near the final cutoff with budget to spare.
+  claim suite.to_retest(result, plan).is_empty()
 
   firsts = tasks.map(names, max_tasks: max_fetches_at_once, name => {
     fetch(server, name, 0, plan.samples)
   })
 
+  prove every i, first in firsts { is_fetch_of(first, names[i], 0) }
+
   var benchmarks = List<Benchmark>()
-  for i, first in take firsts { benchmarks.push(Benchmark.new(names[i], first, plan)) }
+  for i, first in take firsts {
+    invariant every benchmark in benchmarks { is_sound(benchmark, plan) }
+
+    benchmarks.push(Benchmark.new(names[i], first, plan))
+  }
 
   // New p-values move the cutoff, which may bring it near other benchmarks. This ends because each
   // one is retested only once.
   loop {
+    invariant every benchmark in benchmarks { is_sound(benchmark, plan) }
+
     near = suite.to_retest(benchmarks, plan)
     if near.is_empty() { return benchmarks }
 
@@ -29,7 +61,15 @@ pub fn gather(server: Server, names: [Text], plan: Plan) -> List<Benchmark> {
       fetch(server, benchmarks[i].name, benchmarks[i].pairs.size, benchmarks[i].allowance)
     })
 
-    for at, extra in take extras { benchmarks[near[at]].retest(extra) }
+    prove every at, extra in extras { is_fetch_of(extra, names[near[at]], plan.samples) }
+
+    for at, extra in take extras {
+      invariant every benchmark in benchmarks { is_sound(benchmark, plan) }
+
+      invariant every later in at..near.size { benchmarks[near[later]].allowance > 0 }
+
+      benchmarks[near[at]].retest(extra)
+    }
   }
 }
 
@@ -38,4 +78,31 @@ fn fetch(server: Server, name: Str, offset: Size, limit: Int) -> Fetched {
 
   pairs = server.pairs(name, offset, limit) catch FetchError(e) { return :failed(e.message) }
   :pairs(pairs)
+}
+
+// ## Where each benchmark's pairs came from
+
+// Whether its first and its extra pairs are what the server gave for its name, from those offsets.
+spec fn has_own_pairs(benchmark: Benchmark) -> Bool {
+  was_fetched(benchmark.name, 0, benchmark.pairs[..benchmark.first_count])
+    and was_fetched(benchmark.name, benchmark.first_count, benchmark.pairs[benchmark.first_count..])
+}
+
+spec fn was_fetched(name: Str, offset: Int, pairs: [Pair]) -> Bool {
+  pairs.is_empty()
+    or any Server.pairs(_, asked, from, _) returned fetched {
+      asked == name and from == offset and identical(fetched, pairs)
+    }
+}
+
+spec fn is_fetch_of(fetched: Fetched, name: Str, offset: Int) -> Bool {
+  if fetched is :pairs(pairs) { was_fetched(name, offset, pairs) } else { true }
+}
+
+// What the loops of `gather` keep true of each benchmark.
+spec fn is_sound(benchmark: Benchmark, plan: Plan) -> Bool {
+  has_own_pairs(benchmark)
+    and benchmark.budget == plan.budget
+    and benchmark.first_count <= plan.samples
+    and (benchmark.allowance == 0 or benchmark.first_count == plan.samples)
 }
