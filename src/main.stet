@@ -10,6 +10,7 @@ import rate_limit
 import settings
 import system
 import web
+import ./fdr
 import ./outage { Outage, Streak }
 import ./pacer { Pacer, Quota }
 import ./report
@@ -77,6 +78,30 @@ fn configured_client() -> web.Client {
 }
 
 fn run(options: Options) -> report.Outcome {
+  // Each stage gets all that the one before it gave, and the user's options.
+  claim before survey.gather(_, names, plan) {
+    plan == options.plan() and results.Server.benchmark_names returned names
+  }
+
+  claim before suite.judge(benchmarks, plan) {
+    plan == options.plan()
+      and any survey.gather returned gathered { identical(gathered, benchmarks) }
+  }
+
+  claim before report.text(benchmarks, judgment, _) {
+    any suite.judge(judged, _) returned made { identical(judged, benchmarks) and made == judgment }
+  }
+
+  // A run never passes if a benchmark has too few samples, or if the procedure flags one.
+  claim if succeeds and result is :all_passing {
+    any survey.gather returned benchmarks {
+      every benchmark in benchmarks {
+        benchmark.pairs.size >= options.min_samples
+          and not fdr.is_flagged(benchmark.p_value, suite.p_values(benchmarks), options.fdr.units)
+      }
+    }
+  }
+
   api = configured_client() catch e { fail Failure.bad_setting("{e}") }
   builds = results.Builds { baseline: options.baseline, candidate: options.candidate }
   server = results.Server.new(api, builds, options.window)
@@ -105,6 +130,8 @@ fn report_error(exit_code: u8, message: Str) -> u8 {
 }
 
 fn main() -> u8 {
+  claim if result == 0 { run returned :all_passing or cli.read<Options> failed _ }
+
   options = cli.read<Options>("regressions") catch e { return cli.report(e) }
   quota = rate_limit.WindowLimit { n: options.quota, per: options.window }
 
