@@ -24,7 +24,8 @@
 6. The report accounts for every benchmark and every request.
 
 ## Other rules
-- The cutoff is rate × flagged ÷ benchmarks, or rate ÷ benchmarks if none is flagged.
+- The cutoff is rate × flagged ÷ benchmarks, or rate ÷ benchmarks if none is flagged. It's rounded
+  down to a multiple of 1e-18, which changes no flag.
 - Every listed benchmark counts toward the size of the suite. One that's below `--min-samples` counts
   with a p-value of 1. A name that's listed twice counts once.
 - A sample is also too few if it would miss the cutoff even with every pair slower. Among 5,000
@@ -47,4 +48,5 @@
   `x-should-retry: false`, or is malformed, over 16 MiB or has more pairs than were asked for. None of
   that reply's pairs are used.
 - After 40 fetches in a row have used up their attempts, the rest aren't tried. The report is still
-  printed.
+  printed. A fetch that gets an answer, even a 404, starts that count again. That includes one
+  that was already under way when the 40th failed, and retests then go ahead.

@@ -21,6 +21,7 @@ fn Fetch.text(self) -> Text { "{@name} {@offset}+{@limit}" }
 shared type FakeResults {
   suite: Map<Text, List<Pair>?> = Map(),
   broken: Set<Text> = Set(),          // these benchmarks always get a 502
+  stalled: Text? = none,              // this one gets no reply until its fifth attempt
   without_extras: Set<Text> = Set(),  // these get a 410 for anything but their first pairs
   delay_ms: Int = 0,                  // how long it takes to send pairs
   token: Text? = none,
@@ -49,6 +50,10 @@ FakeResults is Peers {
     limit = request.query["limit"].to_int() else panic("the limit is a number")
     @fetches.push(Fetch { name, offset, limit })
     if @broken.has(name) { return FakeResponse { status: 502 } }
+    if @stalled == name and @fetches.count(fetch => fetch.name == name) < 5 {
+      return FakeResponse { delay_ms: 60_000 }
+    }
+
     if offset > 0 and @without_extras.has(name) { return FakeResponse { status: 410 } }
 
     stored = @suite[name] else return FakeResponse { status: 404 }
@@ -353,6 +358,16 @@ test "failures that are spread over a suite don't look like an outage" {
     stdout = run_command("{usual} --quota 1000").stdout
     expect stdout.starts_with("Regressions: 1\n") and stdout.count("answered 502") == 60
     expect not stdout.contains("not tried")
+  })
+}
+
+test "a late answer ends an outage, so retests go ahead"
+    with Peers = FakeResults { stalled: "late" } {
+  Peers.store("late", pairs(24, 6) + pairs(60, 0))
+  for i in 0..60 { Peers.store_broken("broken{i}") }
+  with_server(() => {
+    stdout = run_command("{usual} --quota 1000").stdout
+    expect stdout.contains("not tried") and extra_fetches() == ["late 30+60"]
   })
 }
 
