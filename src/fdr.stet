@@ -32,8 +32,6 @@ pub fn cutoff(p_values: [Probability], rate: Rate) -> Probability {
   prove rank_of(limit, p_values) == flag_count by {
     rank_splits(limit, ascending)
     prove rank_of(limit, p_values) == rank_of(limit, ascending)
-    prove if flag_count > 0 { ascending[flag_count - 1] <= limit }
-    prove if flag_count < ascending.size { ascending[flag_count] > limit }
   }
 
   limit
@@ -117,7 +115,6 @@ proof fn cutoff_is_exact(
   }
 
   if p <= limit {
-    prove rank_of(p, p_values) <= rank
     spec last = ascending[rank - 1]
     rank_splits(last, ascending)
 
