@@ -50,6 +50,7 @@ spec fn ended_within_window(end_times: [MonotonicTime], quota: WindowLimit, t: I
 
 pub fn Pacer.new(quota: WindowLimit) -> Pacer {
   claim result.quota == quota and result.under_way == 0 and result.spent == 0
+  claim result.latest == MonotonicTime.distant_past()
 
   Pacer {
     quota,
@@ -122,12 +123,17 @@ pub fn Pacer.finish(edit self, now: MonotonicTime) {
 // Gives back the place of a request that was never sent.
 pub fn Pacer.release(edit self) {
   claim @under_way == old @under_way - 1 and @end_times == old @end_times
+  claim @latest == old @latest
 
   @under_way -= 1
 }
 
 // Lets nothing start before `end`. It never shortens an earlier pause.
-pub fn Pacer.pause_until(edit self, end: MonotonicTime) { @paused_until = max(@paused_until, end) }
+pub fn Pacer.pause_until(edit self, end: MonotonicTime) {
+  claim identical(self, Pacer { ..old self, paused_until: max(old @paused_until, end) })
+
+  @paused_until = max(@paused_until, end)
+}
 
 pub fn Pacer.is_paused(self, now: MonotonicTime) -> Bool { now < @paused_until }
 
