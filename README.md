@@ -68,20 +68,36 @@ only if there are no more. The server refuses a request with 429, and may add `R
 
 ## What's proved, and what's tested
 Proved, for all inputs:
-- Given p-values and a rate, the flagged ones are exactly those ranked at or below the largest rank
-  that meets its threshold, and raising the rate never removes a flag. No flagged p-value is above
-  the rate.
-- A benchmark with fewer than `--min-samples` pairs is judged undecided. Any other is judged a
-  regression exactly when the procedure flags it. The outcome is "all passing" only if each one passes.
-- The benchmarks that are chosen for a retest are exactly those near the cutoff with budget left.
-- No benchmark ends up with more extra pairs than its budget. That rests on a check of every reply's
-  size at run time.
-- The pacer lets a request start only if it fits in the quota, along with those under way and those
-  that ended within the last window, and the client asks the pacer before each request.
+- **The procedure.** Given p-values and a rate, the flagged ones are exactly those ranked at or below the
+  largest rank that meets its threshold, and raising the rate never removes a flag. The cutoff is the
+  threshold for the number that are flagged, and is never above the rate.
+- **What's judged.** Each name in the server's list is judged once, and no other is. A benchmark's pairs
+  all came from fetches of its own name, and its p-value is from all of those that it has.
+- **The verdicts.** A benchmark with fewer than `--min-samples` pairs is judged undecided. Any other is
+  judged a regression exactly when the procedure flags it. It passes exactly when it's above the cutoff,
+  isn't near it, and has enough pairs that it could have reached it. Apart from `--help`, the exit code
+  is never 0 if a benchmark is flagged or is below `--min-samples`.
+- **Retests.** Extra pairs are asked for only for a benchmark that was near the cutoff in some round, and
+  none is left near the final cutoff with budget to spare. No fetch asks for more extra pairs than the
+  budget, and no benchmark ends up with more. That last part rests on a check of every reply's size at
+  run time.
+- **The quota.** There's one pacer, with the `--quota` and `--window` that were given. It lets a request
+  start only if it fits in the quota, along with those under way and those that ended within the last
+  window. That's measured from the latest clock reading that it has been given, whatever order they came
+  in. The client gets a place before each request, and gives it back only if nothing was sent.
+  Otherwise it tells the pacer a time that it read after the request ended.
+
+The proofs rely on the claims of Stet's libraries. They stop at the HTTP library, and at the reply as it
+was parsed. They don't say that any fetch is made or succeeds.
 
 Only tested:
-- That the server sees no more than the quota, against one that refuses, delays and hangs up.
-- The p-values and effect sizes, and telling when a sample is too small to reach the cutoff.
+- That the server itself sees no more than the quota, against one that refuses, delays and hangs up. Also
+  that the quota gets used, and that at most 8 requests are under way.
+- The signed-rank test's arithmetic, including that n pairs can't give a p-value below 1 in 2^n, and the
+  effect sizes. They use floating point.
 - That retesting keeps false discoveries under the rate, on simulated suites with independent noise.
-- The requests, retries and their count, the report's text and the exit codes. A script compares a
-  real run of 5,000 benchmarks with an exact model.
+- The options' defaults, and that `--samples`, `--budget` and `--near` are the values that get used.
+- The requests' addresses, the reading of replies, and that no pair which was fetched is left out.
+- Retries, pauses, giving up on a server that stays down, and the count of requests.
+- The report's text and the other exit codes. Whole runs are compared with a plain model on generated
+  suites and options, and a script compares a real run of 5,000 benchmarks with an exact one.
