@@ -96,7 +96,7 @@ Only tested:
 - The signed-rank test's arithmetic, including that n pairs can't give a p-value below 1 in 2^n, and the
   effect sizes. They use floating point.
 - That retesting keeps false discoveries under the rate, on simulated suites with independent noise.
-- The options' defaults, and that `--samples`, `--budget` and `--near` are the values that get used.
+- The options' defaults, and that the statistics get the values that the user gave.
 - The requests' addresses, the reading of replies, and that no pair which was fetched is left out.
 - Retries, pauses, giving up on a server that stays down, and the count of requests.
 - The report's text and the other exit codes. Whole runs are compared with a plain model on generated

@@ -13,8 +13,8 @@ pub fn gather(server: Server, names: [Text], plan: Plan) -> List<Benchmark> {
   claim result.size == names.size
   claim every i, benchmark in result { benchmark.name == names[i] }
   claim every benchmark in result { benchmark.min_samples == plan.min_samples }
-  claim every benchmark in result { benchmark.first_count <= plan.samples }
   claim every benchmark in result { benchmark.pairs.size - benchmark.first_count <= plan.budget }
+  claim every benchmark in result { benchmark.first_count <= plan.samples }
   claim every benchmark in result { has_own_pairs(benchmark) }
 
   // A request is for the first pairs, or for at most the budget of those that follow them.
@@ -33,6 +33,12 @@ pub fn gather(server: Server, names: [Text], plan: Plan) -> List<Benchmark> {
     }
   }
 
+  // `to_retest` always chooses from the whole suite.
+  claim before suite.to_retest(known, _) {
+    known.size == names.size
+      and every i, benchmark in known { benchmark.name == names[i] and has_own_pairs(benchmark) }
+  }
+
   // None is left near the final cutoff with budget to spare.
   claim suite.to_retest(result, plan).is_empty()
 
@@ -40,19 +46,24 @@ pub fn gather(server: Server, names: [Text], plan: Plan) -> List<Benchmark> {
     fetch(server, name, 0, plan.samples)
   })
 
-  prove every i, first in firsts { is_fetch_of(first, names[i], 0) }
+  prove every i, first in firsts { is_fetch_of(first, names[i], 0, plan.samples) }
 
   var benchmarks = List<Benchmark>()
   for i, first in take firsts {
-    invariant every benchmark in benchmarks { is_sound(benchmark, plan) }
+    invariant every benchmark in benchmarks { keeps_to(benchmark, plan) }
+    invariant every benchmark in benchmarks { has_own_pairs(benchmark) }
 
-    benchmarks.push(Benchmark.new(names[i], first, plan))
+    created = Benchmark.new(names[i], first, plan)
+    prove created.first_count <= plan.samples  // These two steps make the proof much quicker.
+    prove has_own_pairs(created)
+    benchmarks.push(created)
   }
 
   // New p-values move the cutoff, which may bring it near other benchmarks. This ends because each
   // one is retested only once.
   loop {
-    invariant every benchmark in benchmarks { is_sound(benchmark, plan) }
+    invariant every benchmark in benchmarks { keeps_to(benchmark, plan) }
+    invariant every benchmark in benchmarks { has_own_pairs(benchmark) }
 
     near = suite.to_retest(benchmarks, plan)
     if near.is_empty() { return benchmarks }
@@ -61,10 +72,13 @@ pub fn gather(server: Server, names: [Text], plan: Plan) -> List<Benchmark> {
       fetch(server, benchmarks[i].name, benchmarks[i].pairs.size, benchmarks[i].allowance)
     })
 
-    prove every at, extra in extras { is_fetch_of(extra, names[near[at]], plan.samples) }
+    prove every at, extra in extras {
+      is_fetch_of(extra, names[near[at]], plan.samples, benchmarks[near[at]].allowance)
+    }
 
     for at, extra in take extras {
-      invariant every benchmark in benchmarks { is_sound(benchmark, plan) }
+      invariant every benchmark in benchmarks { keeps_to(benchmark, plan) }
+      invariant every benchmark in benchmarks { has_own_pairs(benchmark) }
 
       invariant every later in at..near.size { benchmarks[near[later]].allowance > 0 }
 
@@ -95,14 +109,17 @@ spec fn was_fetched(name: Str, offset: Int, pairs: [Pair]) -> Bool {
     }
 }
 
-spec fn is_fetch_of(fetched: Fetched, name: Str, offset: Int) -> Bool {
-  if fetched is :pairs(pairs) { was_fetched(name, offset, pairs) } else { true }
+spec fn is_fetch_of(fetched: Fetched, name: Str, offset: Int, limit: Int) -> Bool {
+  if fetched is :pairs(pairs) {
+    pairs.size <= limit and was_fetched(name, offset, pairs)
+  } else {
+    true
+  }
 }
 
-// What the loops of `gather` keep true of each benchmark.
-spec fn is_sound(benchmark: Benchmark, plan: Plan) -> Bool {
-  has_own_pairs(benchmark)
-    and benchmark.budget == plan.budget
+// Only a benchmark whose first fetch was full can get extra pairs, so they start at `plan.samples`.
+spec fn keeps_to(benchmark: Benchmark, plan: Plan) -> Bool {
+  benchmark.budget == plan.budget
     and benchmark.first_count <= plan.samples
     and (benchmark.allowance == 0 or benchmark.first_count == plan.samples)
 }
