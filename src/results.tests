@@ -141,6 +141,16 @@ test "a reply that breaks off is asked for again, and none of it is used" {
   expect run.answers == ["1 fetched"] and run.spent == 2
 }
 
+test "a reply that gave no length is asked for again if it breaks off" {
+  cut = "HTTP/1.0 200 OK\r\n\r\n{one_pair.first_bytes(20)}"
+  run = run_calls(1, :pairs, arrivals => {
+    if arrivals.size > 1 { return response_steps(5, 200, one_pair) }
+    [test_peers.send(0, cut), Step { action: :close }]
+  })
+
+  expect run.answers == ["1 fetched"] and run.spent == 2
+}
+
 test "a refusal holds back every call, for as long as the server asks or else for a window" {
   (reply, wait) = each(
     (refusal(429, 90), 90),
