@@ -226,6 +226,54 @@ test "a request that's lost after a kept-alive reply isn't sent again behind the
   expect run.seconds() == [0, 2, 4] and run.spent == 3
 }
 
+// ## Replies that break off
+
+// HTTP's three ways to mark where a body ends.
+type Framing = length | chunks | closing
+
+// `head` is the status and any headers, each with its line break.
+fn Framing.reply(self, head: Str, body: Str) -> List<u8> {
+  rest = match self {
+    :length => "content-length: {body.size}\r\n\r\n{body}"
+    :chunks => "transfer-encoding: chunked\r\n\r\n{body.size.hex(1)}\r\n{body}\r\n0\r\n\r\n"
+    :closing => "\r\n{body}"
+  }
+
+  concat(["HTTP/1.1 {head}", rest])
+}
+
+fn send_and_close(bytes: [u8]) -> List<Step> {
+  [Step { action: :send(copy bytes) }, Step { action: :close }]
+}
+
+test "however a reply is framed and wherever it breaks off, the call gets the whole answer" {
+  (call, body, answer) = each(
+    (Call.pairs, one_pair, "1 fetched"),
+    (Call.names, `{"benchmarks": ["größe", "b"]}`, "größe b"),
+  )
+  whole = each(Framing.all).reply("200 OK\r\n", body)
+  size = each(0..=whole.size)
+  run = run_calls(1, call, arrivals => {
+    send_and_close(if arrivals.size == 1 { whole[..size] } else { whole[..] })
+  })
+
+  expect run.answers == [answer]
+  expect run.seconds() == if size == whole.size { [0] } else { [0, 1] }
+}
+
+test "however a reply is framed, one that's whole but wrong isn't asked for again" {
+  (head, body) = each(
+    ("200 OK\r\n", `{"pairs": 7}`),
+    ("200 OK\r\n", `{"pairs": [], "pairs": []}`),
+    ("204 No Content\r\n", ""),
+    ("302 Moved\r\nlocation: /moved\r\n", "<html>"),
+    ("404 Not Found\r\n", "<html>"),
+  )
+  whole = each(Framing.all).reply(head, body)
+  run = run_calls(1, :pairs, _ => send_and_close(whole))
+  expect not run.answers[0].ends_with("fetched") and run.spent == 1
+}
+
 // ## Outages
 
 // How one fetch ends, and the statuses that it gets on the way.
