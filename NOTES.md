@@ -41,7 +41,7 @@
 - Up to 8 requests are under way at once. Each holds its place in the quota until a window after it
   ends. Every request that was sent counts as spent, including the listing and refused ones.
 - A fetch gets 5 attempts of 30 s each. After a 5xx, a 408, a 425, a 499, no reply or one that breaks
-  off, it waits 1, 2, 4 and then 8 s.
+  off, it waits 1, 2, 4 and then 8 s. A 2xx that gives no length has broken off if it isn't JSON.
 - A 429, or a 503 or 507 with `Retry-After`, pauses all requests for as long as the server asks, up to
   a day, or else for one window. Standard error says so.
 - Any other status isn't retried, and a redirect isn't followed. Nor is a reply retried if it says

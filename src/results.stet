@@ -76,7 +76,7 @@ fn Server.get(self, path: Url) -> web.Response {
 
   var attempt = 1
   loop {
-    sent = @send_in_turn(path)
+    sent = notice_cut(@send_in_turn(path))
     failure = FetchError { message: sent.describe() }
     match web.verdict(web.Request {}, sent) {
       :done(response) => {
@@ -98,6 +98,17 @@ fn Server.get(self, path: Url) -> web.Response {
 
     attempt += 1
   }
+}
+
+// A body with no length ends when the connection does, so only its JSON shows whether it all came.
+fn notice_cut(take sent: web.SendResult) -> web.SendResult {
+  if sent is :response(response) and response.ok() and response.maybe_truncated {
+    _ = json.parse(response.body) catch e {
+      if e.cause is :not_json { return :truncated(response.status, :ended_early) }
+    }
+  }
+
+  sent
 }
 
 // If the server doesn't say how long to wait, a whole window is sure to renew the quota.
