@@ -3,14 +3,18 @@ import client
 import fake_net
 import rate_limit { WindowLimit }
 import test_peers { Step, response_steps, with_peers }
+import tls { Tls }
 
 with fake_net, Http = client.new_pool(quiet: true)
 
 const one_pair = `{"pairs": [{"baseline": 100, "candidate": 125.5}]}`
 const roomy = WindowLimit { n: 100, per: 1m }
 
-fn test_server(quota: WindowLimit) -> Server {
-  api = web.Client { site: web.site("http://results:80") }
+type Scheme = http | https
+
+fn test_server(quota: WindowLimit, scheme: Scheme = :http) -> Server {
+  url: Url = if scheme is :https { "https://results:80" } else { "http://results:80" }
+  api = web.Client { site: web.site(url) }
   Server.new(api, Builds { baseline: "v1", candidate: "pr/7" }, quota.per)
 }
 
@@ -33,8 +37,9 @@ fn run_calls(
   respond: fn([Arrival]) -> List<Step>,
   quota: WindowLimit = roomy,
   dials: List<fake_net.ConnectOutcome> = [],
+  scheme: Scheme = :http,
 ) -> Run {
-  server = test_server(quota)
+  server = test_server(quota, scheme)
   var arrivals = List<Arrival>()
   outcome = with_peers(
     24h,
@@ -244,6 +249,19 @@ fn Framing.reply(self, head: Str, body: Str) -> List<u8> {
 
 fn send_and_close(bytes: [u8]) -> List<Step> {
   [Step { action: :send(copy bytes) }, Step { action: :close }]
+}
+
+// Closes without TLS's close_notify. A scripted peer's `:close` always sends that, so this breaks
+// the stream, and has `Tls` give the reason that it would for a plain close.
+fn send_and_drop(bytes: [u8]) -> List<Step> {
+  Tls.ending.answer_next(:closed_without_notify)
+  [Step { action: :send(copy bytes) }, Step { after_ms: 1, action: :reset }]
+}
+
+test "an https server may end its reply by just closing the connection" {
+  whole = Framing.closing.reply("200 OK\r\n", one_pair)
+  run = run_calls(1, :pairs, _ => send_and_drop(whole), scheme: :https)
+  expect run.answers == ["1 fetched"] and run.spent == 1
 }
 
 test "however a reply is framed and wherever it breaks off, the call gets the whole answer" {
