@@ -252,10 +252,10 @@ fn send_and_close(bytes: [u8]) -> List<Step> {
 }
 
 // Closes without TLS's close_notify. A scripted peer's `:close` always sends that, so this breaks
-// the stream, and has `Tls` give the reason that it would for a plain close.
+// the stream once the bytes have arrived, and has `Tls` give the reason for a plain close.
 fn send_and_drop(bytes: [u8]) -> List<Step> {
   Tls.ending.answer_next(:closed_without_notify)
-  [Step { action: :send(copy bytes) }, Step { after_ms: 1, action: :reset }]
+  [Step { action: :send(copy bytes) }, Step { after_ms: 20, action: :reset }]
 }
 
 test "an https server may end its reply by just closing the connection" {
@@ -271,9 +271,11 @@ test "however a reply is framed and wherever it breaks off, the call gets the wh
   )
   whole = each(Framing.all).reply("200 OK\r\n", body)
   size = each(0..=whole.size)
+  (scheme, is_dropped) = each((Scheme.http, false), (Scheme.https, false), (Scheme.https, true))
   run = run_calls(1, call, arrivals => {
-    send_and_close(if arrivals.size == 1 { whole[..size] } else { whole[..] })
-  })
+    bytes = if arrivals.size == 1 { whole[..size] } else { whole[..] }
+    if is_dropped { send_and_drop(bytes) } else { send_and_close(bytes) }
+  }, scheme: scheme)
 
   expect run.answers == [answer]
   expect run.seconds() == if size == whole.size { [0] } else { [0, 1] }
