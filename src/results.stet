@@ -10,6 +10,10 @@ const max_attempts = 5
 const first_retry_delay = 1s
 const timeout = 30s
 
+const get_request = web.Request {
+  allow_close_delimited: true,  // `notice_cut` checks that such a body is whole
+}
+
 pub data Builds { baseline: Text, candidate: Text }
 
 pub type Server { api: web.Client, builds: Builds, window: Duration }
@@ -78,7 +82,7 @@ fn Server.get(self, path: Url) -> web.Response {
   loop {
     sent = notice_cut(@send_in_turn(path))
     failure = FetchError { message: sent.describe() }
-    match web.verdict(web.Request {}, sent) {
+    match web.verdict(get_request, sent) {
       :done(response) => {
         Outage.note_answer()
         return response
@@ -146,7 +150,7 @@ fn Server.send_in_turn(self, path: Url) -> web.SendResult {
   claim if fails { web.Client.send never called }
 
   wait_for_turn()
-  sent = @api.send(path, web.Request {})
+  sent = @api.send(path, get_request)
   if sent is :not_sent(_) | :invalid(_) { Quota.release() } else { Quota.finish(Clock.monotonic()) }
   sent
 }
