@@ -294,6 +294,16 @@ test "however a reply is framed, one that's whole but wrong isn't asked for agai
   expect not run.answers[0].ends_with("fetched") and run.spent == 1
 }
 
+test "a refusal's wait is kept if its body breaks off" {
+  cut = "HTTP/1.1 503 No\r\nretry-after: 90\r\ncontent-length: 50\r\n\r\ncome back"
+  run = run_calls(1, :pairs, arrivals => {
+    if arrivals[arrivals.size - 1].at_ms < 90_000 { return send_and_close(cut) }
+    response_steps(5, 200, one_pair)
+  })
+
+  expect run.answers == ["1 fetched"] and run.seconds() == [0, 90]
+}
+
 // ## Outages
 
 // How one fetch ends, and the statuses that it gets on the way.
