@@ -304,6 +304,32 @@ test "a refusal's wait is kept if its body breaks off" {
   expect run.answers == ["1 fetched"] and run.seconds() == [0, 90]
 }
 
+test "an error's status and headers decide what's next, whatever becomes of its body" {
+  (head, seconds) = each(
+    ("429 No\r\nretry-after: 90\r\n", [0, 90]),
+    ("429 No\r\nretry-after: 7\r\n", [0, 7]),
+    ("429 No\r\n", [0, 60]),
+    ("503 No\r\nretry-after: 90\r\n", [0, 90]),
+    ("507 No\r\nretry-after: 90\r\n", [0, 90]),
+    ("503 No\r\n", [0, 1]),
+    ("500 No\r\nx-should-retry: false\r\n", List.filled(1, 0)),
+    ("404 No\r\n", List.filled(1, 0)),
+    ("429 No\r\nretry-after: 7\r\nx-should-retry: false\r\n", [0, 7]),
+  )
+  whole = each(Framing.all).reply(head, "come back")
+  head_size = (whole.find_bytes("\r\n\r\n") else panic("the head has an end")) + 4
+  size = each(head_size..=whole.size)
+  run = run_calls(1, :pairs, arrivals => {
+    if arrivals.size == 1 {
+      send_and_close(whole[..size])
+    } else {
+      response_steps(5, 200, one_pair)
+    }
+  })
+
+  expect run.seconds() == seconds
+}
+
 // ## Outages
 
 // How one fetch ends, and the statuses that it gets on the way.
