@@ -43,10 +43,10 @@
 - A fetch gets 5 attempts of 30 s each. After a 5xx, a 408, a 425, a 499, no reply or one that breaks
   off, it waits 1, 2, 4 and then 8 s. A 2xx that gives no length has broken off if it isn't JSON.
 - A 429, or a 503 or 507 with `Retry-After`, pauses all requests for as long as the server asks, up to
-  a day, or else for one window. Standard error says so.
-- Any other status isn't retried, and a redirect isn't followed. Nor is a reply retried if it says
-  `x-should-retry: false`, or is malformed, over 16 MiB or has more pairs than were asked for. None of
-  that reply's pairs are used.
+  a day. If it names no wait, or 0, a 429 pauses for one window. Standard error says so.
+- Any other status isn't retried, and a redirect isn't followed. Nor is an error that says
+  `x-should-retry: false`, unless it's one that pauses. Nor is a reply that's malformed, over 16 MiB or
+  has more pairs than were asked for, and none of its pairs are used.
 - After 40 fetches in a row have used up their attempts, the rest aren't tried. The report is still
   printed. A fetch that gets an answer, even a 404, starts that count again. That includes one
   that was already under way when the 40th failed, and retests then go ahead.

@@ -11,7 +11,8 @@ const first_retry_delay = 1s
 const timeout = 30s
 
 const get_request = web.Request {
-  allow_close_delimited: true,  // `notice_cut` checks that such a body is whole
+  allow_close_delimited: true,  // `check_body` checks that such a body is whole
+  truncate_body: true,          // this keeps Retry-After when an error's body breaks off
 }
 
 pub data Builds { baseline: Text, candidate: Text }
@@ -80,7 +81,7 @@ fn Server.get(self, path: Url) -> web.Response {
 
   var attempt = 1
   loop {
-    sent = notice_cut(@send_in_turn(path))
+    sent = check_body(@send_in_turn(path))
     failure = FetchError { message: sent.describe() }
     match web.verdict(get_request, sent) {
       :done(response) => {
@@ -104,11 +105,16 @@ fn Server.get(self, path: Url) -> web.Response {
   }
 }
 
-// A body with no length ends when the connection does, so only its JSON shows whether it all came.
-fn notice_cut(take sent: web.SendResult) -> web.SendResult {
-  if sent is :response(response) and response.ok() and response.maybe_truncated {
-    _ = json.parse(response.body) catch e {
-      if e.cause is :not_json { return :truncated(response.status, :ended_early) }
+// Keeps a 2xx from counting as a response unless it has its whole body.
+fn check_body(take sent: web.SendResult) -> web.SendResult {
+  if sent is :response(response) and response.ok() {
+    if response.truncated { return :too_large(response.status, :body) }
+
+    // A body with no length ends when the connection does, so only its JSON shows that it all came.
+    if response.maybe_truncated {
+      _ = json.parse(response.body) catch e {
+        if e.cause is :not_json { return :truncated(response.status, :ended_early) }
+      }
     }
   }
 

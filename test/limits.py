@@ -46,7 +46,7 @@ printed = run(subprocess.PIPE)
 assert (printed.returncode, printed.stderr) == (4, ""), printed
 _, undecided, totals = printed.stdout.split("\n\n")
 assert undecided.startswith("Undecided: 1\n") and "\n  too_large " in undecided, undecided
-assert "too few samples; a fetch failed" in undecided, undecided
+assert "too few samples; a fetch failed: responded with 200, but its body is over" in undecided, undecided
 assert "Passing: 1 of 2\n" in totals and "Requests spent: 3\n" in totals, totals
 
 reader, writer = os.pipe()
