@@ -183,6 +183,33 @@ test "if a retest can't be fetched, the first test stands and the report says so
   })
 }
 
+// The cutoff starts at 0.02, and falls to 0.01 once the flukes are cleared. That leaves "real", at
+// p = 0.049, no longer near it.
+test "a benchmark that passes without its retest is listed with the failure" {
+  Peers.store("real", pairs(20, 10) + pairs(60, 0))
+  Peers.withhold_extras("real")
+  for i in 0..2 {
+    Peers.store("fluke{i}", pairs(22, 8) + pairs(25, 35))
+    Peers.store("steady{i}", pairs(15, 15))
+  }
+
+  with_server(() => {
+    stdout = """
+      Regressions: 0
+
+      Undecided: 0
+
+      Passing: 5 of 5
+        benchmark   change   p-value  pairs
+        real       +25.00%  4.94e-02     30  a fetch failed: answered 410
+      Cutoff: p <= 1.00e-02
+      Requests spent: 9
+
+      """
+    expect run_command(usual) == CommandResult { exit_code: 0, stdout }
+  })
+}
+
 test "first fetches and retests both go out 8 at a time"
     with Peers = FakeResults { delay_ms: 1000 } {
   for i in 0..20 { Peers.store("b{i}", pairs(21, 9) + pairs(60, 0)) }
