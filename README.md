@@ -30,7 +30,8 @@ It prints:
     Cutoff: p <= 1.00e-03
     Requests spent: 204
 
-`change` is the effect size: the median change from baseline to candidate within a pair.
+`change` is the effect size: the median change from baseline to candidate within a pair. If a fetch
+fails, its benchmark is listed with the reason, even if it passes on the pairs that it has.
 
 ## Options
 The operands are the baseline build and the candidate. `RESULTS_URL` is the server's address. If

@@ -41,6 +41,7 @@ pub data Expected {
   regressions: List<Text> = [],
   undecided: List<Text> = [],
   passing: Int = 0,
+  passing_despite_failure: List<Text> = [],
   fetches: List<Text> = [],
 }
 
@@ -116,6 +117,7 @@ pub fn Case.expected(self) -> Expected {
       expected.undecided.push("{row} near the cutoff{failure}")
     } else {
       expected.passing += 1
+      if known.has_failed { expected.passing_despite_failure.push(row + failure) }
     }
   }
 

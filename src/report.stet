@@ -22,12 +22,16 @@ pub fn outcome(judgment: Judgment) -> Outcome {
 pub fn text(benchmarks: [Benchmark], judgment: Judgment, requests_spent: Size) -> Text {
   require judgment.verdicts.size == benchmarks.size
 
-  var regressions = List<Benchmark>(), undecided = List<List<Text>>(), passing = 0
+  var regressions = List<Benchmark>(), undecided = List<List<Text>>()
+  var passing = 0, passing_despite_failure = List<List<Text>>()
   for i, benchmark in benchmarks {
     match judgment.verdicts[i] {
       :regression => regressions.push(benchmark)
       :undecided(doubt) => undecided.push(row(benchmark, describe(doubt)))
-      :passing => passing += 1
+      :passing => {
+        passing += 1
+        if benchmark.problem is not none { passing_despite_failure.push(row(benchmark, "")) }
+      }
     }
   }
 
@@ -35,6 +39,7 @@ pub fn text(benchmarks: [Benchmark], judgment: Judgment, requests_spent: Size) -
   section("Regressions", worst_first.map(benchmark => row(benchmark, "")))
     + section("Undecided", undecided)
     + "Passing: {passing} of {benchmarks.size}\n"
+    + listing(passing_despite_failure)
     + "Cutoff: p <= {probability(judgment.cutoff)}\n"
     + "Requests spent: {requests_spent}\n"
 }
@@ -44,14 +49,18 @@ table describe(doubt: Doubt) -> Str {
   :near_cutoff     => "near the cutoff"
 }
 
-// `format_table` replaces control characters, so a name from the server can't forge a line.
 fn section(title: Str, take rows: List<List<Text>>) -> Text {
   heading = "{title}: {rows.size}\n"
-  if rows.is_empty() { return heading + "\n" }
+  heading + listing(rows) + "\n"
+}
+
+// `format_table` replaces control characters, so a name from the server can't forge a line.
+fn listing(take rows: List<List<Text>>) -> Text {
+  if rows.is_empty() { return "" }
 
   rows.insert(0, ["benchmark", "change", "p-value", "pairs"])
-  listing = unicode.format_table(rows, [:left, :right, :right, :right])
-  heading + listing.lines().map(line => "  {line}\n").join("") + "\n"
+  columns = unicode.format_table(rows, [:left, :right, :right, :right])
+  columns.lines().map(line => "  {line}\n").join("")
 }
 
 fn row(benchmark: Benchmark, reason: Str) -> List<Text> {
