@@ -4,14 +4,28 @@
 - **What is the results server's API?** The spec gives none, so README.md defines two routes. Only
   src/results.stet knows them.
 - **Is "raising the rate never removes a flag" meant of whole runs too?** It holds for given p-values.
-  But a run at another rate has another cutoff and retests other benchmarks, so a flag can go when its
-  extra samples don't bear it out. Fetching only near the cutoff makes that unavoidable.
+  But a run at another rate retests other benchmarks. Take 100 benchmarks: 50 flukes at p = 0.021, a
+  real regression at 0.008, and 49 steady ones. At 0.05 the real one is retested and flagged. At 0.08
+  only the flukes are, the cutoff then falls far below it, and it passes with exit code 0. Retesting
+  any benchmark that the cutoff has jumped over would catch that case, for more requests.
+- **Should a benchmark pass if its retest couldn't be fetched?** It does if the cutoff then moves away
+  from it. The report shows the failure, but the exit code can be 0. It could be undecided instead.
+- **Do pairs with equal timings count as samples?** They do, so a coarse timer can hide a regression.
+  Among 5,000 benchmarks, one with 12 slower pairs and 18 equal ones passes, though the 12 alone would
+  be too few. If they didn't count, a benchmark whose timings never vary could never pass.
+- **Is the median the right effect size?** A regression that slows fewer than half of the pairs shows a
+  change near 0, even a negative one, and is listed last. 40 pairs at +50% and 50 at -0.1% show -0.10%.
+  The Hodges-Lehmann estimate, which goes with this rank test, would show the slowdown.
 - **Should a retest be corrected for looking twice?** It isn't, so Benjamini and Hochberg's guarantee
   doesn't formally cover it. Each benchmark is retested at most once, and those just inside the cutoff
   are retested too. In simulations that gave fewer false discoveries than no retesting.
+- **Should 40 failures in a row end the fetching?** They do, even if the server is well. So 48
+  neighbors that always get a 500 leave all the later benchmarks undecided, on every run. Going on
+  would cost five requests for each benchmark when the server really is down.
 - **Does the quota have to hold across runs?** Each run counts only its own requests, so one that
-  starts beside or just after another can be refused, and then waits. A request that the network
-  delivers after the tool has given up on it can also land in a later window.
+  starts beside or just after another can be refused, and then waits. With a small quota, a fetch can
+  be refused five times and fail. A request that reaches a stalled server after the tool has given up
+  on it can also land in a later window, and take that one over the quota.
 
 ## Rules that must always hold
 1. Given p-values and a rate, the flagged benchmarks are exactly those ranked at or below the largest
@@ -21,7 +35,7 @@
 4. The server never sees more requests in a window than the quota, retries included.
 5. A benchmark with too few samples is reported as undecided, never as passing. That includes one
    whose samples couldn't be fetched.
-6. The report accounts for every benchmark and every request.
+6. The report accounts for every benchmark and every request, and shows every fetch that failed.
 
 ## Other rules
 - The cutoff is rate × flagged ÷ benchmarks, or rate ÷ benchmarks if none is flagged. It's rounded

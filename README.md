@@ -71,18 +71,20 @@ only if there are no more. The server refuses a request with 429, and may add `R
 Proved, for all inputs:
 - **The procedure.** Given p-values and a rate, the flagged ones are exactly those ranked at or below the
   largest rank that meets its threshold, and raising the rate never removes a flag. The cutoff is the
-  threshold for the number that are flagged, and is never above the rate.
+  threshold for the number that are flagged, and is never above the rate. A whole run at a higher rate
+  can still lose a flag, because it retests other benchmarks.
 - **What's judged.** Each name in the server's list is judged once, and no other is. A benchmark's pairs
   all came from fetches of its own name, and its p-value is from all of those that it has.
 - **The verdicts.** A benchmark with fewer than `--min-samples` pairs is judged undecided. Any other is
   judged a regression exactly when the procedure flags it. It passes exactly when it's above the cutoff,
-  isn't near it, and has enough pairs that it could have reached it. Apart from `--help`, the exit code
-  is never 0 if a benchmark is flagged or is below `--min-samples`.
+  isn't near it, and has enough pairs that it could have reached it. Pairs with equal timings count
+  toward that, though they're no evidence either way. Apart from `--help`, the exit code is never 0 if
+  a benchmark is flagged or is below `--min-samples`.
 - **Retests.** Extra pairs are asked for only for a benchmark that was near the cutoff in some round, and
   none is left near the final cutoff with budget to spare. No fetch asks for more extra pairs than the
   budget, and no benchmark ends up with more. That last part rests on a check of every reply's size at
   run time.
-- **The quota.** There's one pacer, with the `--quota` and `--window` that were given. It lets a request
+- **The quota.** Each run has one pacer, with the `--quota` and `--window` that were given. It lets a request
   start only if it fits in the quota, along with those under way and those that ended within the last
   window. That's measured from the latest clock reading that it has been given, whatever order they came
   in. The client gets a place before each request, and gives it back only if nothing was sent.
@@ -99,6 +101,7 @@ Only tested:
 - That retesting keeps false discoveries under the rate, on simulated suites with independent noise.
 - The options' defaults, and that the statistics get the values that the user gave.
 - The requests' addresses, the reading of replies, and that no pair which was fetched is left out.
-- Retries, pauses, giving up on a server that stays down, and the count of requests.
+- Retries, including of replies that break off, pauses, giving up on a server that stays down, and the
+  count of requests.
 - The report's text and the other exit codes. Whole runs are compared with a plain model on generated
   suites and options, and a script compares a real run of 5,000 benchmarks with an exact one.
