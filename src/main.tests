@@ -87,6 +87,25 @@ fn arrival_seconds() -> List<Int> { Peers.arrivals.map(at => (at - Peers.arrival
 
 const usual = "v1 v2 --fdr 0.05 --quota 100"
 
+// Like `pairs`, but the timings are only 1% apart.
+fn close_pairs(slower: Size, faster: Size) -> List<Pair> {
+  List.filled(slower, Pair { baseline: 100.0, candidate: 101.0 })
+    + List.filled(faster, Pair { baseline: 101.0, candidate: 100.0 })
+}
+
+fn FakeResults.store_steady(edit self, count: Size) {
+  by_turns = List.filled(45, close_pairs(1, 1)).join([])
+  for i in 0..count { @store("steady{i}", by_turns) }
+}
+
+// At first "real" has p = 0.008 and the flukes have 0.021. The cutoff falls 51-fold when they
+// clear.
+fn FakeResults.store_real_among_flukes(edit self) {
+  @store("real", close_pairs(22, 8) + close_pairs(60, 0))
+  for i in 0..50 { @store("fluke{i}", close_pairs(21, 9) + close_pairs(25, 35)) }
+  @store_steady(49)
+}
+
 // ## Tests
 
 test "the report lists regressions, the worst first, and what's undecided" {
@@ -156,6 +175,26 @@ test "a benchmark gets extra samples when retests move the cutoff near it" {
     expect run_command("{usual} --budget 7").stdout.starts_with("Regressions: 3\n")
     expect extra_fetches() == ["first 30+7", "late 30+7", "second 30+7"]
     expect Peers.fetches.last()?.name == "late"
+  })
+}
+
+test "a benchmark that loses its flag is retested, however far the cutoff has dropped" {
+  (rate, cutoff) = each(("0.05", "5.00e-04"), ("0.08", "8.00e-04"))
+  Peers.store_real_among_flukes()
+  with_server(() => {
+    stdout = """
+      Regressions: 1
+        benchmark  change   p-value  pairs
+        real       +1.00%  7.00e-17     90
+
+      Undecided: 0
+
+      Passing: 99 of 100
+      Cutoff: p <= {cutoff}
+      Requests spent: 152
+
+      """
+    expect run_command("v1 v2 --fdr {rate} --quota 1000") == CommandResult { exit_code: 1, stdout }
   })
 }
 
