@@ -23,7 +23,7 @@ pub fn Case.draw(edit rng: random.Rng) -> Case {
     near: 1 + rng.below(8),
   }
 
-  suite = List.filled_by(1 + rng.below(8), i => {
+  var suite = List.filled_by(1 + rng.below(8), i => {
     slower_in_ten = [5, 8, 10][rng.below(3)]
     count = if rng.below(3) == 0 { rng.below(14) } else { 14 }
     Stored {
@@ -32,6 +32,15 @@ pub fn Case.draw(edit rng: random.Rng) -> Case {
       trouble: Trouble.all.get(rng.below(10)) else :no_trouble,
     }
   })
+
+  // Flukes that are all cleared in the same round make the cutoff jump.
+  if rng.below(2) == 0 {
+    slower_count = samples - 1 - rng.below(2)
+    is_slower = List.filled_by(14, i => i < slower_count)
+    for i in 0..rng.below(21) {
+      suite.push(Stored { name: "fluke{i.zero_pad(2)}", is_slower, trouble: :no_trouble })
+    }
+  }
 
   Case { options, suite }
 }
@@ -59,8 +68,10 @@ fn p_value(is_slower: [Bool], options: Options) -> Int {
 }
 
 fn cutoff(p_values: [Int], options: Options) -> Int {
-  thresholds =
-    List.filled_by(p_values.size, i => one / 100 * options.percent * (i + 1) / p_values.size)
+  thresholds = List.filled_by(
+    p_values.size,
+    i => Int(i128(one / 100 * options.percent) * (i + 1) / p_values.size),
+  )
   var result = thresholds[0]
   for i, p in p_values.sorted() {
     if p <= thresholds[i] { result = thresholds[i] }
@@ -73,7 +84,12 @@ fn is_near(p: Int, limit: Int, options: Options) -> Bool {
   p < one / 2 and max(p, limit) <= min(p, limit) * options.near
 }
 
-data Progress { seen: List<Bool>, has_failed: Bool, is_retested: Bool = false }
+data Progress {
+  seen: List<Bool>,
+  has_failed: Bool,
+  was_flagged: Bool = false,
+  is_retested: Bool = false,
+}
 
 pub fn Case.expected(self) -> Expected {
   var expected = Expected { fetches: @suite.map(stored => "{stored.name} 0+{@options.samples}") }
@@ -90,10 +106,12 @@ pub fn Case.expected(self) -> Expected {
     limit = cutoff(progress.map(known => p_value(known.seen, @options)), @options)
     for i, stored in @suite {
       edit known = progress[i]
+      p = p_value(known.seen, @options)
+      if p <= limit { known.was_flagged = true }
+
+      is_due = is_near(p, limit, @options) or (known.was_flagged and p > limit)
       may_have_more = not known.is_retested and known.seen.size == @options.samples
-      if may_have_more
-          and @options.budget > 0
-          and is_near(p_value(known.seen, @options), limit, @options) {
+      if is_due and may_have_more and @options.budget > 0 {
         expected.fetches.push("{stored.name} {@options.samples}+{@options.budget}")
         known.is_retested = true
         known.has_failed = stored.trouble is :no_extras

@@ -1,5 +1,6 @@
 // Gathers the samples of a whole suite.
 import tasks
+import ./fdr
 import ./results { FetchError, Server }
 import ./signed_rank { Pair }
 import ./suite { Benchmark, Fetched, Plan }
@@ -41,6 +42,15 @@ pub fn gather(server: Server, names: [Text], plan: Plan) -> List<Benchmark> {
 
   // None is left near the final cutoff with budget to spare.
   claim suite.to_retest(result, plan).is_empty()
+
+  // Nor has any with budget to spare lost a flag that it had in some round.
+  claim every suite.to_retest(known) returned _ {
+    every i, benchmark in result {
+      if benchmark.allowance > 0 and is_flagged_in(known, i, plan) {
+        is_flagged_in(result, i, plan)
+      }
+    }
+  }
 
   firsts = tasks.map(names, max_tasks: max_fetches_at_once, name => {
     fetch(server, name, 0, plan.samples)
@@ -92,6 +102,11 @@ fn fetch(server: Server, name: Str, offset: Size, limit: Int) -> Fetched {
 
   pairs = server.pairs(name, offset, limit) catch FetchError(e) { return :failed(e.message) }
   :pairs(pairs)
+}
+
+spec fn is_flagged_in(benchmarks: [Benchmark], i: Int, plan: Plan) -> Bool {
+  benchmarks.get(i) is some(benchmark)
+    and benchmark.p_value <= fdr.cutoff(suite.p_values(benchmarks), plan.rate)
 }
 
 // ## Where each benchmark's pairs came from
