@@ -3,11 +3,6 @@
 ## Open questions about the spec
 - **What is the results server's API?** The spec gives none, so README.md defines two routes. Only
   src/results.stet knows them.
-- **Is "raising the rate never removes a flag" meant of whole runs too?** It holds for given p-values.
-  But a run at another rate retests other benchmarks. Take 100 benchmarks: 50 flukes at p = 0.021, a
-  real regression at 0.008, and 49 steady ones. At 0.05 the real one is retested and flagged. At 0.08
-  only the flukes are, the cutoff then falls far below it, and it passes with exit code 0. Retesting
-  any benchmark that the cutoff has jumped over would catch that case, for more requests.
 - **Should a benchmark pass if its retest couldn't be fetched?** It does if the cutoff then moves away
   from it. The report shows the failure, but the exit code can be 0. It could be undecided instead.
 - **Do pairs with equal timings count as samples?** They do, so a coarse timer can hide a regression.
@@ -31,7 +26,9 @@
 1. Given p-values and a rate, the flagged benchmarks are exactly those ranked at or below the largest
    rank whose p-value meets its threshold.
 2. Given the same p-values, raising the rate never removes a flag.
-3. Only a benchmark near the cutoff gets extra samples, and never more than its budget.
+3. Only a benchmark that's near the cutoff, or that was flagged in one round and isn't in a later one,
+   gets extra samples, and never more than its budget. One that loses its flag is retested if it still
+   can be, however far the cutoff has dropped past it.
 4. The server never sees more requests in a window than the quota, retries included.
 5. A benchmark with too few samples is reported as undecided, never as passing. That includes one
    whose samples couldn't be fetched.

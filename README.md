@@ -3,7 +3,8 @@
 Tells you which of thousands of benchmarks got slower between two builds, without a flood of false
 alarms. It fetches paired timings from a results server within your quota, gives each benchmark a
 one-sided Wilcoxon signed-rank test, and applies the Benjamini-Hochberg procedure to the whole suite.
-A benchmark whose p-value is near the cutoff gets extra samples and a second test.
+A benchmark whose p-value is near the cutoff gets extra samples and a second test. So does one that was
+flagged, and loses its flag when other retests lower the cutoff.
 
 ## Try it
 This builds the tool, and runs it against a demo server with made-up timings.
@@ -80,10 +81,10 @@ Proved, for all inputs:
   isn't near it, and has enough pairs that it could have reached it. Pairs with equal timings count
   toward that, though they're no evidence either way. Apart from `--help`, the exit code is never 0 if
   a benchmark is flagged or is below `--min-samples`.
-- **Retests.** Extra pairs are asked for only for a benchmark that was near the cutoff in some round, and
-  none is left near the final cutoff with budget to spare. No fetch asks for more extra pairs than the
-  budget, and no benchmark ends up with more. That last part rests on a check of every reply's size at
-  run time.
+- **Retests.** Extra pairs are asked for only for a benchmark that was near the cutoff in some round, or
+  that had lost a flag. None with budget to spare is left near the final cutoff, or without a flag that it
+  had in any round. No fetch asks for more extra pairs than the budget, and no benchmark ends up with
+  more. That last part rests on a check of every reply's size at run time.
 - **The quota.** Each run has one pacer, with the `--quota` and `--window` that were given. It lets a request
   start only if it fits in the quota, along with those under way and those that ended within the last
   window. That's measured from the latest clock reading that it has been given, whatever order they came

@@ -104,18 +104,24 @@ pub fn is_near(p_value: Probability, cutoff: Probability, factor: Count) -> Bool
   cutoff <= i128(p_value) * factor and p_value <= i128(cutoff) * factor and p_value < certain / 2
 }
 
-// Returns the positions of the benchmarks that should get extra samples now.
-pub fn to_retest(benchmarks: [Benchmark], plan: Plan) -> List<Int> {
+// Returns the positions of the benchmarks that should get extra samples now: those that are near
+// the cutoff, and those that have lost a flag. `highest_cutoff` is that of the earlier rounds,
+// or 0. Only a retest changes a p-value, so any that's at or below it and is still to be retested
+// was flagged.
+pub fn to_retest(benchmarks: [Benchmark], plan: Plan, highest_cutoff: Probability) -> List<Int> {
   require not benchmarks.is_empty()
   claim result == range_list(0, benchmarks.size).filter(i => {
     benchmarks[i].allowance > 0
-      and is_near(benchmarks[i].p_value, fdr.cutoff(p_values(benchmarks), plan.rate), plan.near)
+      and (is_near(benchmarks[i].p_value, fdr.cutoff(p_values(benchmarks), plan.rate), plan.near)
+        or fdr.cutoff(p_values(benchmarks), plan.rate) < benchmarks[i].p_value <= highest_cutoff)
   })
 
   cutoff = fdr.cutoff(p_values(benchmarks), plan.rate)
   var positions = List<Int>()
   for i, benchmark in benchmarks {
-    if benchmark.allowance > 0 and is_near(benchmark.p_value, cutoff, plan.near) {
+    has_lost_flag = cutoff < benchmark.p_value <= highest_cutoff
+    if benchmark.allowance > 0
+        and (is_near(benchmark.p_value, cutoff, plan.near) or has_lost_flag) {
       positions.push(i)
     }
   }

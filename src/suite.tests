@@ -47,10 +47,10 @@ test "at a high rate, a benchmark that doesn't lean slower still passes" {
 
 test "if the extra samples can't be fetched, the first test stands and isn't tried again" {
   var benchmark = sampled(14, 6)  // p = 0.058
-  expect to_retest([benchmark], plan) == [0]
+  expect to_retest([benchmark], plan, 0) == [0]
 
   benchmark.retest(:failed("down"))
-  expect benchmark.problem == "down" and to_retest([benchmark], plan).is_empty()
+  expect benchmark.problem == "down" and to_retest([benchmark], plan, 0).is_empty()
   expect verdict_among(0, benchmark) == :undecided(:near_cutoff)
 }
 
@@ -74,10 +74,12 @@ fn trial(edit rng: random.Rng, slower: Size, budget: Size) -> (Int, F64) {
     Benchmark.new("b", :pairs(noisy_pairs(edit rng, tried.samples, slowdown)), tried)
   })
 
+  var highest_cutoff: Probability = 0
   loop {
-    near = to_retest(benchmarks, tried)
-    if near.is_empty() { break }
-    for i in near {
+    due = to_retest(benchmarks, tried, highest_cutoff)
+    if due.is_empty() { break }
+    highest_cutoff = max(highest_cutoff, fdr.cutoff(p_values(benchmarks), tried.rate))
+    for i in due {
       benchmarks[i].retest(:pairs(noisy_pairs(edit rng, budget, slowdowns[i])))
     }
   }

@@ -1,6 +1,6 @@
 // Gathers the samples of a whole suite.
 import tasks
-import ./fdr
+import ./fdr { Probability }
 import ./results { FetchError, Server }
 import ./signed_rank { Pair }
 import ./suite { Benchmark, Fetched, Plan }
@@ -29,22 +29,25 @@ pub fn gather(server: Server, names: [Text], plan: Plan) -> List<Benchmark> {
 
   // Extra pairs are only asked for if `to_retest` chose that benchmark.
   claim before Server.pairs(_, name, offset, _) {
-    offset == 0 or any suite.to_retest(known, used) returned near {
-      used == plan and any i in near { known.get(i) is some(chosen) and chosen.name == name }
+    offset == 0 or any suite.to_retest(known, used, _) returned due {
+      used == plan and any i in due { known.get(i) is some(chosen) and chosen.name == name }
     }
   }
 
   // `to_retest` always chooses from the whole suite.
-  claim before suite.to_retest(known, _) {
+  claim before suite.to_retest(known, _, _) {
     known.size == names.size
       and every i, benchmark in known { benchmark.name == names[i] and has_own_pairs(benchmark) }
   }
 
+  // It's only told of a cutoff that an earlier round really had.
+  claim before suite.to_retest(_, _, highest) { highest == 0 or was_cutoff(highest, plan) }
+
   // None is left near the final cutoff with budget to spare.
-  claim suite.to_retest(result, plan).is_empty()
+  claim suite.to_retest(result, plan, 0).is_empty()
 
   // Nor has any with budget to spare lost a flag that it had in some round.
-  claim every suite.to_retest(known) returned _ {
+  claim every suite.to_retest(known, _, _) returned _ {
     every i, benchmark in result {
       if benchmark.allowance > 0 and is_flagged_in(known, i, plan) {
         is_flagged_in(result, i, plan)
@@ -69,30 +72,35 @@ pub fn gather(server: Server, names: [Text], plan: Plan) -> List<Benchmark> {
     benchmarks.push(created)
   }
 
-  // New p-values move the cutoff, which may bring it near other benchmarks. This ends because each
-  // one is retested only once.
+  // New p-values move the cutoff, which may bring it near other benchmarks, or past them. This ends
+  // because each one is retested only once.
+  var highest_cutoff: Probability = 0
   loop {
     invariant every benchmark in benchmarks { keeps_to(benchmark, plan) }
     invariant every benchmark in benchmarks { has_own_pairs(benchmark) }
+    invariant highest_cutoff == 0 or was_cutoff(highest_cutoff, plan)
+    invariant remembers_flags(highest_cutoff, benchmarks, plan)
 
-    near = suite.to_retest(benchmarks, plan)
-    if near.is_empty() { return benchmarks }
+    due = suite.to_retest(benchmarks, plan, highest_cutoff)
+    if due.is_empty() { return benchmarks }
 
-    extras = tasks.map(near, max_tasks: max_fetches_at_once, i => {
+    highest_cutoff = max(highest_cutoff, fdr.cutoff(suite.p_values(benchmarks), plan.rate))
+    extras = tasks.map(due, max_tasks: max_fetches_at_once, i => {
       fetch(server, benchmarks[i].name, benchmarks[i].pairs.size, benchmarks[i].allowance)
     })
 
     prove every at, extra in extras {
-      is_fetch_of(extra, names[near[at]], plan.samples, benchmarks[near[at]].allowance)
+      is_fetch_of(extra, names[due[at]], plan.samples, benchmarks[due[at]].allowance)
     }
 
     for at, extra in take extras {
       invariant every benchmark in benchmarks { keeps_to(benchmark, plan) }
       invariant every benchmark in benchmarks { has_own_pairs(benchmark) }
+      invariant remembers_flags(highest_cutoff, benchmarks, plan)
 
-      invariant every later in at..near.size { benchmarks[near[later]].allowance > 0 }
+      invariant every later in at..due.size { benchmarks[due[later]].allowance > 0 }
 
-      benchmarks[near[at]].retest(extra)
+      benchmarks[due[at]].retest(extra)
     }
   }
 }
@@ -104,9 +112,27 @@ fn fetch(server: Server, name: Str, offset: Size, limit: Int) -> Fetched {
   :pairs(pairs)
 }
 
+// ## Which benchmarks were flagged in earlier rounds
+
 spec fn is_flagged_in(benchmarks: [Benchmark], i: Int, plan: Plan) -> Bool {
   benchmarks.get(i) is some(benchmark)
     and benchmark.p_value <= fdr.cutoff(suite.p_values(benchmarks), plan.rate)
+}
+
+spec fn was_cutoff(cutoff: Int, plan: Plan) -> Bool {
+  any suite.to_retest(known, _, _) returned _ {
+    not known.is_empty() and cutoff == fdr.cutoff(suite.p_values(known), plan.rate)
+  }
+}
+
+spec fn remembers_flags(highest_cutoff: Int, benchmarks: [Benchmark], plan: Plan) -> Bool {
+  every suite.to_retest(known, _, _) returned _ {
+    every i, benchmark in benchmarks {
+      if benchmark.allowance > 0 and is_flagged_in(known, i, plan) {
+        benchmark.p_value <= highest_cutoff
+      }
+    }
+  }
 }
 
 // ## Where each benchmark's pairs came from

@@ -36,15 +36,17 @@ def cutoff_of(p_values):
 
 def model(names):
     p = {name: p_value(stored_pairs(name, SAMPLES)) for name in names}
-    retested = set()
+    retested, ever_flagged = set(), set()
     while True:
         cutoff = cutoff_of(p.values())
+        flagged = {name for name in names if p[name] <= cutoff}
+        ever_flagged |= flagged
         near = {name for name in names if cutoff / NEAR <= p[name] <= cutoff * NEAR}
-        if near <= retested:
+        due = (near | (ever_flagged - flagged)) - retested
+        if not due:
             break
-        p.update({name: p_value(stored_pairs(name, SAMPLES + BUDGET)) for name in near - retested})
-        retested |= near
-    flagged = {name for name in names if p[name] <= cutoff}
+        p.update({name: p_value(stored_pairs(name, SAMPLES + BUDGET)) for name in due})
+        retested |= due
     too_few = {name for name in names if len(stored_pairs(name, MIN_SAMPLES)) < MIN_SAMPLES}
     return flagged, (near - flagged) | too_few, retested
 
