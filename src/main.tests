@@ -20,10 +20,10 @@ fn Fetch.text(self) -> Text { "{@name} {@offset}+{@limit}" }
 // A benchmark whose pairs are none is listed, but gets a 404.
 shared type FakeResults {
   suite: Map<Text, List<Pair>?> = Map(),
-  broken: Set<Text> = Set(),          // these benchmarks always get a 502
-  stalled: Text? = none,              // this one gets no reply until its fifth attempt
-  without_extras: Set<Text> = Set(),  // these get a 410 for anything but their first pairs
-  delay_ms: Int = 0,                  // how long it takes to send pairs
+  broken: Set<Text> = Set(),               // these benchmarks always get a 502
+  stalled: Text? = none,                   // this one gets no reply until its fifth attempt
+  without_extras: Map<Text, u16> = Map(),  // these get that status for all but their first pairs
+  delay_ms: Int = 0,                       // how long it takes to send pairs
   token: Text? = none,
   arrivals: List<MonotonicTime> = [],
   fetches: List<Fetch> = [],
@@ -54,7 +54,7 @@ FakeResults is Peers {
       return FakeResponse { delay_ms: 60_000 }
     }
 
-    if offset > 0 and @without_extras.has(name) { return FakeResponse { status: 410 } }
+    if offset > 0 and @without_extras.get(name) is some(status) { return FakeResponse { status } }
 
     stored = @suite[name] else return FakeResponse { status: 404 }
     page = stored[min(offset, stored.size)..].first_items(limit)
@@ -71,7 +71,9 @@ fn FakeResults.store_broken(edit self, name: Str) {
   @broken.add(name)
 }
 
-fn FakeResults.withhold_extras(edit self, name: Str) { @without_extras.add(name) }
+fn FakeResults.withhold_extras(edit self, name: Str, status: u16 = 410) {
+  @without_extras[name] = status
+}
 
 fn with_server(scene: fn()) {
   scenarios.run(main, autostart: false, settings: ["RESULTS_URL={peer_address("results")}"], scene)
@@ -246,6 +248,27 @@ test "a benchmark that passes without its retest is listed with the failure" {
 
       """
     expect run_command(usual) == CommandResult { exit_code: 0, stdout }
+  })
+}
+
+test "a benchmark doesn't pass if its retest failed" {
+  Peers.store_real_among_flukes()
+  Peers.withhold_extras("real", 404)
+  (rate, cutoff) = each(("0.05", "5.00e-04"), ("0.08", "8.00e-04"))
+  with_server(() => {
+    stdout = """
+      Regressions: 0
+
+      Undecided: 1
+        benchmark  change   p-value  pairs
+        real       +1.00%  8.06e-03     30  too few samples; a fetch failed: answered 404
+
+      Passing: 99 of 100
+      Cutoff: p <= {cutoff}
+      Requests spent: 152
+
+      """
+    expect run_command("v1 v2 --fdr {rate} --quota 1000") == CommandResult { exit_code: 4, stdout }
   })
 }
 
