@@ -102,6 +102,9 @@ fn run(options: Options) -> report.Outcome {
     }
   }
 
+  // Nor does it pass if any fetch of pairs failed.
+  claim if succeeds and result is :all_passing { results.Server.pairs never failed _ }
+
   api = configured_client() catch e { fail Failure.bad_setting("{e}") }
   builds = results.Builds { baseline: options.baseline, candidate: options.candidate }
   server = results.Server.new(api, builds, options.window)

@@ -564,7 +564,7 @@ test "the report, the exit code and the fetches agree with a plain model" (seed:
       expect rows_of(regressions).sorted() == expected.regressions
       expect rows_of(undecided) == expected.undecided
       expect totals.starts_with("Passing: {expected.passing} of {case.suite.size}\n")
-      expect rows_of(totals) == expected.passing_despite_failure
+      expect rows_of(totals).is_empty()
       expect totals.ends_with("Requests spent: {Peers.arrivals.size}\n")
       expect Peers.fetches.map(fetch => fetch.text()).sorted() == expected.fetches.sorted()
       expect run.exit_code

@@ -50,7 +50,6 @@ pub data Expected {
   regressions: List<Text> = [],
   undecided: List<Text> = [],
   passing: Int = 0,
-  passing_despite_failure: List<Text> = [],
   fetches: List<Text> = [],
 }
 
@@ -133,9 +132,10 @@ pub fn Case.expected(self) -> Expected {
       expected.undecided.push("{row} too few samples{failure}")
     } else if is_near(p, limit, @options) {
       expected.undecided.push("{row} near the cutoff{failure}")
+    } else if known.has_failed {
+      expected.undecided.push("{row} too few samples{failure}")
     } else {
       expected.passing += 1
-      if known.has_failed { expected.passing_despite_failure.push(row + failure) }
     }
   }
 

@@ -166,6 +166,11 @@ pub fn judge(benchmarks: [Benchmark], plan: Plan) -> Judgment {
     }
   }
 
+  // Nor does one pass if a fetch of its pairs failed.
+  claim every i, benchmark in benchmarks {
+    if benchmark.problem is not none { result.verdicts[i] is not :passing }
+  }
+
   // One with enough pairs passes exactly when it's above the cutoff and not near it.
   claim every i, benchmark in benchmarks {
     if benchmark.pairs.size >= plan.min_samples

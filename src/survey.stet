@@ -18,6 +18,11 @@ pub fn gather(server: Server, names: [Text], plan: Plan) -> List<Benchmark> {
   claim every benchmark in result { benchmark.first_count <= plan.samples }
   claim every benchmark in result { has_own_pairs(benchmark) }
 
+  // No failure is forgotten.
+  claim every Server.pairs(_, name, _, _) failed _ {
+    any benchmark in result { benchmark.name == name and benchmark.problem is not none }
+  }
+
   // A request is for the first pairs, or for at most the budget of those that follow them.
   claim before Server.pairs(_, _, offset, limit) {
     if offset == 0 {
