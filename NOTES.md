@@ -3,8 +3,6 @@
 ## Open questions about the spec
 - **What is the results server's API?** The spec gives none, so README.md defines two routes. Only
   src/results.stet knows them.
-- **Should a benchmark pass if its retest couldn't be fetched?** It does if the cutoff then moves away
-  from it. The report shows the failure, but the exit code can be 0. It could be undecided instead.
 - **Do pairs with equal timings count as samples?** They do, so a coarse timer can hide a regression.
   Among 5,000 benchmarks, one with 12 slower pairs and 18 equal ones passes, though the 12 alone would
   be too few. If they didn't count, a benchmark whose timings never vary could never pass.
@@ -30,9 +28,9 @@
    gets extra samples, and never more than its budget. One that loses its flag is retested if it still
    can be, however far the cutoff has dropped past it.
 4. The server never sees more requests in a window than the quota, retries included.
-5. A benchmark with too few samples is reported as undecided, never as passing. That includes one
-   whose samples couldn't be fetched.
-6. The report accounts for every benchmark and every request, and shows every fetch that failed.
+5. A benchmark with too few samples is reported as undecided, never as passing.
+6. A benchmark never passes if one of its fetches failed, or wasn't tried because the server kept failing.
+7. The report accounts for every benchmark and every request, and shows every fetch that failed.
 
 ## Other rules
 - The cutoff is rate × flagged ÷ benchmarks, or rate ÷ benchmarks if none is flagged. It's rounded
@@ -44,7 +42,8 @@
 - A benchmark that ends near the cutoff is a regression if it's flagged, and otherwise undecided. A
   p-value of 0.5 or more is never near.
 - A retest asks for the whole budget in one request, and tests all of the pairs together. There's none
-  if the first reply was short. If it can't be fetched, the first test stands.
+  if the first reply was short. If it can't be fetched, the first p-value stands. A benchmark that would
+  then have passed is undecided, with "too few samples".
 - Pairs are ranked by their ratio. Those with equal timings count as samples, but aren't ranked.
 - P-values are exact for up to 200 ranked pairs, and from the normal approximation above that. They're
   rounded up to a multiple of 1e-18. The report shows `-` for a p-value of 1.

@@ -32,7 +32,7 @@ It prints:
     Requests spent: 204
 
 `change` is the effect size: the median change from baseline to candidate within a pair. If a fetch
-fails, its benchmark is listed with the reason, even if it passes on the pairs that it has.
+fails, its benchmark never passes, and is listed with the reason.
 
 ## Options
 The operands are the baseline build and the candidate. `RESULTS_URL` is the server's address. If
@@ -78,9 +78,9 @@ Proved, for all inputs:
   all came from fetches of its own name, and its p-value is from all of those that it has.
 - **The verdicts.** A benchmark with fewer than `--min-samples` pairs is judged undecided. Any other is
   judged a regression exactly when the procedure flags it. It passes exactly when it's above the cutoff,
-  isn't near it, and has enough pairs that it could have reached it. Pairs with equal timings count
-  toward that, though they're no evidence either way. Apart from `--help`, the exit code is never 0 if
-  a benchmark is flagged or is below `--min-samples`.
+  isn't near it, has enough pairs that it could have reached it, and had no fetch fail. Pairs with equal
+  timings count toward that, though they're no evidence either way. Apart from `--help`, the exit code is
+  never 0 if a benchmark is flagged or is below `--min-samples`, or if a fetch failed.
 - **Retests.** Extra pairs are asked for only for a benchmark that was near the cutoff in some round, or
   that had lost a flag. None with budget to spare is left near the final cutoff, or without a flag that it
   had in any round. No fetch asks for more extra pairs than the budget, and no benchmark ends up with

@@ -226,7 +226,7 @@ test "if a retest can't be fetched, the first test stands and the report says so
 
 // The cutoff starts at 0.02, and falls to 0.01 once the flukes are cleared. That leaves "real", at
 // p = 0.049, no longer near it.
-test "a benchmark that passes without its retest is listed with the failure" {
+test "a benchmark whose retest failed stays undecided when the cutoff moves away" {
   Peers.store("real", pairs(20, 10) + pairs(60, 0))
   Peers.withhold_extras("real")
   for i in 0..2 {
@@ -238,16 +238,16 @@ test "a benchmark that passes without its retest is listed with the failure" {
     stdout = """
       Regressions: 0
 
-      Undecided: 0
-
-      Passing: 5 of 5
+      Undecided: 1
         benchmark   change   p-value  pairs
-        real       +25.00%  4.94e-02     30  a fetch failed: answered 410
+        real       +25.00%  4.94e-02     30  too few samples; a fetch failed: answered 410
+
+      Passing: 4 of 5
       Cutoff: p <= 1.00e-02
       Requests spent: 9
 
       """
-    expect run_command(usual) == CommandResult { exit_code: 0, stdout }
+    expect run_command(usual) == CommandResult { exit_code: 4, stdout }
   })
 }
 
@@ -269,6 +269,23 @@ test "a benchmark doesn't pass if its retest failed" {
 
       """
     expect run_command("v1 v2 --fdr {rate} --quota 1000") == CommandResult { exit_code: 4, stdout }
+  })
+}
+
+// The flukes' retests are answered, and then 60 others fail. Only then has "real" lost its flag.
+test "a benchmark doesn't pass if its retest wasn't tried" {
+  Peers.store("real", pairs(24, 6) + pairs(60, 0))  // p = 0.00072
+  for i in 0..200 { Peers.store("fluke{i}", pairs(21, 9) + pairs(0, 60)) }
+  for i in 0..60 {
+    Peers.store("broken{i}", pairs(20, 10))
+    Peers.withhold_extras("broken{i}", 502)
+  }
+
+  with_server(() => {
+    run = run_command("v1 v2 --fdr 0.04 --quota 1000")
+    expect run.exit_code == 4 and run.stdout.contains("Passing: 200 of 261\n")
+    expect rows_of(run.stdout).has("real 30 too few samples a fetch failed")
+    expect not extra_fetches().has("real 30+60")
   })
 }
 

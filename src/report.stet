@@ -22,16 +22,12 @@ pub fn outcome(judgment: Judgment) -> Outcome {
 pub fn text(benchmarks: [Benchmark], judgment: Judgment, requests_spent: Size) -> Text {
   require judgment.verdicts.size == benchmarks.size
 
-  var regressions = List<Benchmark>(), undecided = List<List<Text>>()
-  var passing = 0, passing_despite_failure = List<List<Text>>()
+  var regressions = List<Benchmark>(), undecided = List<List<Text>>(), passing = 0
   for i, benchmark in benchmarks {
     match judgment.verdicts[i] {
       :regression => regressions.push(benchmark)
       :undecided(doubt) => undecided.push(row(benchmark, describe(doubt)))
-      :passing => {
-        passing += 1
-        if benchmark.problem is not none { passing_despite_failure.push(row(benchmark, "")) }
-      }
+      :passing => passing += 1
     }
   }
 
@@ -39,7 +35,6 @@ pub fn text(benchmarks: [Benchmark], judgment: Judgment, requests_spent: Size) -
   section("Regressions", worst_first.map(benchmark => row(benchmark, "")))
     + section("Undecided", undecided)
     + "Passing: {passing} of {benchmarks.size}\n"
-    + listing(passing_despite_failure)
     + "Cutoff: p <= {probability(judgment.cutoff)}\n"
     + "Requests spent: {requests_spent}\n"
 }

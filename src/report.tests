@@ -18,9 +18,10 @@ test "each failed fetch is reported once, beside its benchmark, whatever the ver
 ) {
   benchmarks = List.filled_by(cases.size, i => cases[i].0.benchmark("<{i}>"))
 
-  // `judge` leaves a benchmark with no pairs undecided.
-  verdicts = cases.map(((trouble, verdict)) => {
-    if trouble is :first_fetch { Verdict.undecided(:too_few_samples) } else { verdict }
+  // `judge` leaves a benchmark with no pairs undecided, and passes none that had a failure.
+  verdicts = cases.map(case => match case {
+    (:first_fetch, _) | (:retest, :passing) => Verdict.undecided(:too_few_samples)
+    (_, verdict) => verdict
   })
 
   lines = text(benchmarks, Judgment { cutoff: plan.rate, verdicts }, 0).lines()

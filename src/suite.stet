@@ -75,7 +75,7 @@ pub fn Benchmark.retest(edit self, take extra: Fetched) {
   claim @allowance == 0 and @budget == old @budget and @first_count == old @first_count
   claim @name == old @name and @min_samples == old @min_samples
   claim match extra {
-    :pairs(fetched) => identical(@pairs, old @pairs + fetched)
+    :pairs(fetched) => identical(@pairs, old @pairs + fetched) and @problem == old @problem
     :failed(reason) => identical(@pairs, old @pairs) and @problem == reason
   }
 
@@ -138,7 +138,12 @@ fn Benchmark.verdict(self, cutoff: Probability, plan: Plan) -> Verdict {
 
   // In a large suite the cutoff is so low that a small sample misses it however slow it is.
   if not signed_rank.can_reach(@pairs.size, cutoff) { return :undecided(:too_few_samples) }
-  if is_near(@p_value, cutoff, plan.near) { :undecided(:near_cutoff) } else { :passing }
+  if is_near(@p_value, cutoff, plan.near) { return :undecided(:near_cutoff) }
+
+  // The pairs that didn't come might have shown a regression.
+  if @problem is not none { return :undecided(:too_few_samples) }
+
+  :passing
 }
 
 // There's a verdict for each benchmark, in the same order.
@@ -171,10 +176,11 @@ pub fn judge(benchmarks: [Benchmark], plan: Plan) -> Judgment {
     if benchmark.problem is not none { result.verdicts[i] is not :passing }
   }
 
-  // One with enough pairs passes exactly when it's above the cutoff and not near it.
+  // One with enough pairs and no failure passes exactly when it's above the cutoff and not near it.
   claim every i, benchmark in benchmarks {
     if benchmark.pairs.size >= plan.min_samples
-        and signed_rank.can_reach(benchmark.pairs.size, result.cutoff) {
+        and signed_rank.can_reach(benchmark.pairs.size, result.cutoff)
+        and benchmark.problem is none {
       (result.verdicts[i] is :passing)
         == (benchmark.p_value > result.cutoff
           and not is_near(benchmark.p_value, result.cutoff, plan.near))

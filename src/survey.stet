@@ -19,9 +19,7 @@ pub fn gather(server: Server, names: [Text], plan: Plan) -> List<Benchmark> {
   claim every benchmark in result { has_own_pairs(benchmark) }
 
   // No failure is forgotten.
-  claim every Server.pairs(_, name, _, _) failed _ {
-    any benchmark in result { benchmark.name == name and benchmark.problem is not none }
-  }
+  claim every Server.pairs(_, name, _, _) failed _ { has_problem(result, name) }
 
   // A request is for the first pairs, or for at most the budget of those that follow them.
   claim before Server.pairs(_, _, offset, limit) {
@@ -65,11 +63,18 @@ pub fn gather(server: Server, names: [Text], plan: Plan) -> List<Benchmark> {
   })
 
   prove every i, first in firsts { is_fetch_of(first, names[i], 0, plan.samples) }
+  prove every Server.pairs(_, name, _, _) failed _ {
+    any i, first in firsts { names[i] == name and first is :failed(_) }
+  }
 
+  spec all_firsts = firsts
   var benchmarks = List<Benchmark>()
   for i, first in take firsts {
     invariant every benchmark in benchmarks { keeps_to(benchmark, plan) }
     invariant every benchmark in benchmarks { has_own_pairs(benchmark) }
+    invariant every j in 0..i {
+      if all_firsts[j] is :failed(_) { benchmarks[j].problem is not none }
+    }
 
     created = Benchmark.new(names[i], first, plan)
     prove created.first_count <= plan.samples  // These two steps make the proof much quicker.
@@ -83,6 +88,7 @@ pub fn gather(server: Server, names: [Text], plan: Plan) -> List<Benchmark> {
   loop {
     invariant every benchmark in benchmarks { keeps_to(benchmark, plan) }
     invariant every benchmark in benchmarks { has_own_pairs(benchmark) }
+    invariant every Server.pairs(_, name, _, _) failed _ { has_problem(benchmarks, name) }
     invariant highest_cutoff == 0 or was_cutoff(highest_cutoff, plan)
     invariant remembers_flags(highest_cutoff, benchmarks, plan)
 
@@ -98,7 +104,19 @@ pub fn gather(server: Server, names: [Text], plan: Plan) -> List<Benchmark> {
       is_fetch_of(extra, names[due[at]], plan.samples, benchmarks[due[at]].allowance)
     }
 
+    prove every Server.pairs(_, name, _, _) failed _ {
+      has_problem(benchmarks, name)
+        or any at, extra in extras { names[due[at]] == name and extra is :failed(_) }
+    }
+
+    spec all_extras = extras
     for at, extra in take extras {
+      invariant every Server.pairs(_, name, _, _) failed _ {
+        has_problem(benchmarks, name) or any later in at..due.size {
+          names[due[later]] == name and all_extras[later] is :failed(_)
+        }
+      }
+
       invariant every benchmark in benchmarks { keeps_to(benchmark, plan) }
       invariant every benchmark in benchmarks { has_own_pairs(benchmark) }
       invariant remembers_flags(highest_cutoff, benchmarks, plan)
@@ -115,6 +133,10 @@ fn fetch(server: Server, name: Str, offset: Size, limit: Int) -> Fetched {
 
   pairs = server.pairs(name, offset, limit) catch FetchError(e) { return :failed(e.message) }
   :pairs(pairs)
+}
+
+spec fn has_problem(benchmarks: [Benchmark], name: Str) -> Bool {
+  any benchmark in benchmarks { benchmark.name == name and benchmark.problem is not none }
 }
 
 // ## Which benchmarks were flagged in earlier rounds
