@@ -20,7 +20,7 @@ fn Fetch.text(self) -> Text { "{@name} {@offset}+{@limit}" }
 // A benchmark whose pairs are none is listed, but gets a 404.
 shared type FakeResults {
   suite: Map<Text, List<Pair>?> = Map(),
-  broken: Set<Text> = Set(),               // these benchmarks always get a 502
+  broken: Map<Text, u16> = Map(),          // these benchmarks always get that status
   stalled: Text? = none,                   // this one gets no reply until its fifth attempt
   without_extras: Map<Text, u16> = Map(),  // these get that status for all but their first pairs
   delay_ms: Int = 0,                       // how long it takes to send pairs
@@ -49,7 +49,7 @@ FakeResults is Peers {
     offset = request.query["offset"].to_int() else panic("the offset is a number")
     limit = request.query["limit"].to_int() else panic("the limit is a number")
     @fetches.push(Fetch { name, offset, limit })
-    if @broken.has(name) { return FakeResponse { status: 502 } }
+    if @broken.get(name) is some(status) { return FakeResponse { status } }
     if @stalled == name and @fetches.count(fetch => fetch.name == name) < 5 {
       return FakeResponse { delay_ms: 60_000 }
     }
@@ -66,9 +66,9 @@ with Peers = FakeResults {}
 
 fn FakeResults.store(edit self, name: Str, take stored: List<Pair>?) { @suite[name] = stored }
 
-fn FakeResults.store_broken(edit self, name: Str) {
+fn FakeResults.store_broken(edit self, name: Str, status: u16 = 502) {
   @store(name, none)
-  @broken.add(name)
+  @broken[name] = status
 }
 
 fn FakeResults.withhold_extras(edit self, name: Str, status: u16 = 410) {
@@ -448,6 +448,33 @@ test "when the server stays down, the run stops asking and the rest are undecide
     tried = run.stdout.count("answered 502")
     expect 40 <= tried <= 47 and run.stdout.count("not tried") == 500 - tried
     expect run.stdout.ends_with("Requests spent: {1 + tried * 5}\n")
+  })
+}
+
+test "a group of benchmarks that always get a 500 doesn't hide the ones after it" {
+  for i in 0..60 { Peers.store_broken("broken{i}", 500) }
+  Peers.store_steady(139)
+  Peers.store("last", close_pairs(30, 0))
+  with_server(() => {
+    run = run_command("{usual} --quota 1000")
+    expect run.stdout.starts_with("Regressions: 1\n") and run.exit_code == 1
+    expect run.stdout.contains("\n  last       +1.00%  9.31e-10     30\n")
+    expect run.stdout.contains("Undecided: 60\n") and run.stdout.contains("Passing: 139 of 200\n")
+    expect run.stdout.count("too few samples; a fetch failed: answered 500") == 60
+  })
+}
+
+test "if every fetch gets a 500 each is tried, for few requests, but a 502 ends the fetching" {
+  (status, tried, max_spent) = each((500, (200, 200), 400), (502, (40, 50), 241))
+  for i in 0..200 { Peers.store_broken("b{i}", u16(status)) }
+  with_server(() => {
+    run = run_command("{usual} --quota 1000")
+    expect run.exit_code == 4 and run.stdout.contains("Undecided: 200\n")
+
+    answered = run.stdout.count("answered {status}")
+    expect tried.0 <= answered <= tried.1 and run.stdout.count("not tried") == 200 - answered
+    expect Peers.arrivals.size <= max_spent
+    expect run.stdout.ends_with("Requests spent: {Peers.arrivals.size}\n")
   })
 }
 
