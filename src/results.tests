@@ -333,12 +333,18 @@ test "an error's status and headers decide what's next, whatever becomes of its 
 // ## Outages
 
 // How one fetch ends, and the statuses that it gets on the way.
-table Ending | statuses: List<u16> {
-  answered   | [200]
-  recovered  | [502, 502, 502, 502, 200]
-  missing    | [404]
-  failed     | [502, 502, 502, 502, 502]
-  refused    | [429, 429, 429, 429, 429]
+table Ending            | statuses: List<u16> {
+  answered              | [200]
+  recovered             | [502, 502, 502, 502, 200]
+  missing               | [404]
+  failed                | [502, 502, 502, 502, 502]
+  refused               | [429, 429, 429, 429, 429]
+  broken                | [500, 500, 500, 500, 500]
+  flaky                 | [500, 200]
+  refused_then_answered | [429, 429, 200]
+  refused_then_broken   | [429, 500, 500, 500, 500]
+  failed_then_broken    | [502, 502, 502, 502, 500]
+  broken_then_failed    | [500, 500, 500, 500, 503]
 }
 
 // Makes a fetch for each ending, one after another. Returns whether one more is then sent.
@@ -367,4 +373,46 @@ test "any answer ends a run of failed fetches, and the count starts again" {
   before = List.filled(39, Ending.failed) + [answer]
   expect is_tried_after(before + List.filled(39, Ending.failed))
   expect not is_tried_after(before + List.filled(40, Ending.failed))
+}
+
+type Stretch = one(Ending) | many(Ending)
+type Stretches = List<Stretch> where it.size <= 8
+
+// Makes one fetch, and returns how many requests it sent.
+fn attempts_at(server: Server, ending: Ending) -> Int {
+  var http = web.FakeHttp { replies: ending.statuses.map(status => web.reply(status, one_pair)) }
+  with Http = edit http {
+    _ = Call.pairs.make(server) catch e { e.message }
+  }
+
+  http.sent.size
+}
+
+test "whatever the earlier fetches got, each has the attempts that NOTES.md gives it" (
+  stretches: Stretches,
+) {
+  endings = List.filled(38, Ending.broken) + stretches.flat_map(stretch => match stretch {
+    :one(ending) => List.filled(1, ending)
+    :many(ending) => List.filled(39, ending)
+  })
+
+  server = test_server(roomy)
+  var failures = List<u16>()  // the last status of each fetch since the latest answer
+  with Quota = pacer.Pacer.new(roomy), Outage = outage.Streak.new() {
+    for ending in endings {
+      if failures.size >= 40 and failures.last() != 500 {
+        expect attempts_at(server, ending) == 0
+        continue
+      }
+
+      last = ending.statuses.find_where(status => {
+        status is 200 | 404 or (failures.size >= 40 and status != 429)
+      }) else 4
+
+      expect attempts_at(server, ending) == last + 1
+
+      status = ending.statuses[last]
+      if status is 200 | 404 { failures.clear() } else { failures.push(status) }
+    }
+  }
 }
