@@ -12,9 +12,6 @@
 - **Should a retest be corrected for looking twice?** It isn't, so Benjamini and Hochberg's guarantee
   doesn't formally cover it. Each benchmark is retested at most once, and those just inside the cutoff
   are retested too. In simulations that gave fewer false discoveries than no retesting.
-- **Should 40 failures in a row end the fetching?** They do, even if the server is well. So 48
-  neighbors that always get a 500 leave all the later benchmarks undecided, on every run. Going on
-  would cost five requests for each benchmark when the server really is down.
 - **Does the quota have to hold across runs?** Each run counts only its own requests, so one that
   starts beside or just after another can be refused, and then waits. With a small quota, a fetch can
   be refused five times and fail. A request that reaches a stalled server after the tool has given up
@@ -57,6 +54,9 @@
 - Any other status isn't retried, and a redirect isn't followed. Nor is an error that says
   `x-should-retry: false`, unless it's one that pauses. Nor is a reply that's malformed, over 16 MiB or
   has more pairs than were asked for, and none of its pairs are used.
-- After 40 fetches in a row have used up their attempts, the rest aren't tried. The report is still
-  printed. A fetch that gets an answer, even a 404, starts that count again. That includes one
-  that was already under way when the 40th failed, and retests then go ahead.
+- After 40 fetches in a row have used up their attempts, what a new fetch gets depends on the latest of
+  them to end. If its last attempt got a 500, the new one gets one attempt, though a refusal is still
+  waited out and retried, up to 5 attempts. Otherwise it isn't tried. The report is still printed.
+- A fetch that gets an answer starts that count again, and brings retries back, also for fetches that
+  are under way. A 404 is an answer, and so is any other reply that isn't to be retried. A fetch that was
+  under way when the 40th failed keeps its 5 attempts, and if it gets an answer, retests go ahead.

@@ -68,6 +68,12 @@ It needs two routes:
 Timings are positive numbers. A benchmark's pairs keep their order, and a reply has fewer than `limit`
 only if there are no more. The server refuses a request with 429, and may add `Retry-After`.
 
+A fetch gets 5 attempts. Once 40 fetches in a row have failed, each further one gets a single attempt, for
+as long as the latest failure was a 500. So a group of broken benchmarks doesn't hide the ones after it. A
+refusal is still waited out and retried, and an answer brings retries back. But at that point a failure of
+any other kind, such as a 502 or a timeout, ends the fetching, and the benchmarks that are left are
+undecided. So a large group that fails in another way still hides the later ones.
+
 ## What's proved, and what's tested
 Proved, for all inputs:
 - **The procedure.** Given p-values and a rate, the flagged ones are exactly those ranked at or below the
@@ -102,7 +108,7 @@ Only tested:
 - That retesting keeps false discoveries under the rate, on simulated suites with independent noise.
 - The options' defaults, and that the statistics get the values that the user gave.
 - The requests' addresses, the reading of replies, and that no pair which was fetched is left out.
-- Retries, including of replies that break off, pauses, giving up on a server that stays down, and the
-  count of requests.
+- Retries, including of replies that break off, pauses, giving up on a server that stays down, going on
+  past a broken group, and the count of requests.
 - The report's text and the other exit codes. Whole runs are compared with a plain model on generated
   suites and options, and a script compares a real run of 5,000 benchmarks with an exact one.

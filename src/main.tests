@@ -478,6 +478,18 @@ test "if every fetch gets a 500 each is tried, for few requests, but a 502 ends 
   })
 }
 
+test "after a group that gets a 500, a failure of another kind ends the fetching" {
+  for i in 0..60 { Peers.store_broken("broken{i}", 500) }
+  for i in 0..20 { Peers.store_broken("down{i}", 502) }
+  Peers.store("last", pairs(30, 0))
+  with_server(() => {
+    run = run_command("{usual} --quota 1000")
+    expect run.exit_code == 4 and run.stdout.count("answered 500") == 60
+    expect 1 <= run.stdout.count("answered 502") <= 8
+    expect not Peers.fetches.any(fetch => fetch.name == "last")
+  })
+}
+
 test "failures that are spread over a suite don't look like an outage" {
   set_time_limit(120s)
   between: List<Pair>? = each(pairs(15, 15), none)

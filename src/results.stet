@@ -75,7 +75,8 @@ fn parse<T: Json + Owned>(response: web.Response) -> T {
 }
 
 fn Server.get(self, path: Url) -> web.Response {
-  if Outage.is_lasting() {
+  effort = Outage.effort()
+  if effort is :no_attempt {
     fail FetchError { message: "not tried, since the server kept failing" }
   }
 
@@ -83,6 +84,7 @@ fn Server.get(self, path: Url) -> web.Response {
   loop {
     sent = check_body(@send_in_turn(path))
     failure = FetchError { message: sent.describe() }
+    var is_last = attempt == max_attempts
     match web.verdict(get_request, sent) {
       :done(response) => {
         Outage.note_answer()
@@ -93,11 +95,15 @@ fn Server.get(self, path: Url) -> web.Response {
         fail failure
       }
       :busy(refusal) => @pause_all(refusal.wait())
-      :retry(_) => if attempt < max_attempts { sleep(first_retry_delay * (1 << (attempt - 1))) }
+      :retry(_) => {
+        // Another fetch's answer may have brought retries back since this one began.
+        if effort is :one_attempt and Outage.effort() is not :all_attempts { is_last = true }
+        if not is_last { sleep(first_retry_delay * (1 << (attempt - 1))) }
+      }
     }
 
-    if attempt == max_attempts {
-      Outage.note_failure()
+    if is_last {
+      Outage.note_failure(sent.status())
       fail failure
     }
 

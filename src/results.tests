@@ -38,6 +38,7 @@ fn run_calls(
   quota: WindowLimit = roomy,
   dials: List<fake_net.ConnectOutcome> = [],
   scheme: Scheme = :http,
+  streak: outage.Streak = outage.Streak.new(),
 ) -> Run {
   server = test_server(quota, scheme)
   var arrivals = List<Arrival>()
@@ -50,7 +51,7 @@ fn run_calls(
       arrivals.push(Arrival { at_ms: event.at_ms, request_line: request.lines()[0] })
       respond(arrivals)
     },
-    () => with Quota = pacer.Pacer.new(quota), Outage = outage.Streak.new() {
+    () => with Quota = pacer.Pacer.new(quota), Outage = copy streak {
       answers = tasks.map_index(count, _ => call.make(server) catch e { e.message })
       (answers, Quota.requests_spent())
     },
@@ -373,6 +374,29 @@ test "any answer ends a run of failed fetches, and the count starts again" {
   before = List.filled(39, Ending.failed) + [answer]
   expect is_tried_after(before + List.filled(39, Ending.failed))
   expect not is_tried_after(before + List.filled(40, Ending.failed))
+}
+
+test "after 40 fetches got a 500, one that's under way is retried only if another gets an answer" {
+  var streak = outage.Streak.new()
+  for _ in 0..40 { streak.note_failure(500) }
+
+  (other_reply, seconds): (List<Step>, List<Int>) = each(
+    (response_steps(5, 200, one_pair), [0, 0, 3]),
+    (response_steps(5, 500, ""), [0, 0]),
+    (response_steps(5, 502, ""), [0, 0]),
+  )
+  run = run_calls(
+    2,
+    :pairs,
+    arrivals => match arrivals.size {
+      1 => response_steps(2000, 500, "")
+      2 => other_reply
+      else => response_steps(5, 200, one_pair)
+    },
+    streak: streak,
+  )
+
+  expect run.seconds() == seconds
 }
 
 type Stretch = one(Ending) | many(Ending)
