@@ -10,3 +10,7 @@ pub fn pairs(slower: Size, faster: Size) -> List<Pair> {
   List.filled(slower, Pair { baseline: 100.0, candidate: 125.0 })
     + List.filled(faster, Pair { baseline: 125.0, candidate: 100.0 })
 }
+
+pub fn equal_pairs(count: Size) -> List<Pair> {
+  List.filled(count, Pair { baseline: 100.0, candidate: 100.0 })
+}

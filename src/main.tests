@@ -5,7 +5,7 @@ import server/scenarios {
   Behavior, CommandResult, FakeResponse, PeerRequest, Peers, peer_address, run_command,
   set_peer_behavior,
 }
-import ./helpers { pairs }
+import ./helpers { equal_pairs, pairs }
 import ./model
 import ./signed_rank { Pair }
 
@@ -135,6 +135,41 @@ test "the report lists regressions, the worst first, and what's undecided" {
 
       """
     expect run_command(usual) == CommandResult { exit_code: 1, stdout }
+  })
+}
+
+test "a regression that slows fewer than half of its pairs shows it, and is listed by that" {
+  Peers.store("all", close_pairs(90, 0))
+  Peers.store(
+    "some",
+    List.filled(40, Pair { baseline: 1000.0, candidate: 1500.0 })
+      + List.filled(50, Pair { baseline: 1000.0, candidate: 999.0 }),
+  )
+  with_server(() => {
+    stdout = """
+      Regressions: 2
+        benchmark   change   p-value  pairs
+        some       +22.41%  5.76e-04     90
+        all         +1.00%  1.00e-18     90
+
+      Undecided: 0
+
+      Passing: 0 of 2
+      Cutoff: p <= 5.00e-02
+      Requests spent: 3
+
+      """
+    expect run_command("{usual} --samples 90") == CommandResult { exit_code: 1, stdout }
+  })
+}
+
+// The six values are 1, 1, 1, 2, 2 and 4.
+test "the change counts equal timings, and is the mean of the middle two values" {
+  Peers.store("b", equal_pairs(2) + [Pair { baseline: 100.0, candidate: 400.0 }])
+  with_server(() => {
+    run = run_command(usual)
+    expect run.stdout.contains("\n  b          +50.00%        -      3  too few samples\n")
+    expect run.exit_code == 4
   })
 }
 
