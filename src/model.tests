@@ -141,3 +141,14 @@ pub fn Case.expected(self) -> Expected {
 
   expected
 }
+
+// The Hodges-Lehmann estimate, by listing the geometric mean of every two ratios.
+pub fn effect_size(ratios: [F64]) -> F64 {
+  var means = List<F64>()
+  for i, ratio in ratios {
+    for other in ratios[i..] { means.push((ratio * other).sqrt()) }
+  }
+
+  means.sort()
+  (means[(means.size - 1) / 2] + means[means.size / 2]) / 2.0
+}

@@ -1,4 +1,6 @@
 import ./helpers { pairs, plan }
+import ./model
+import ./signed_rank { Pair }
 import ./suite { Verdict }
 
 // Which of a benchmark's fetches failed.
@@ -32,4 +34,36 @@ test "each failed fetch is reported once, beside its benchmark, whatever the ver
 
     expect mentions == Int(trouble is not :no_trouble)
   }
+}
+
+// Few values, so that ties and equal timings are common.
+type SmallTiming = Int where 1 <= it <= 9
+type Sample = List<(SmallTiming, SmallTiming)> where not it.is_empty()
+
+test "every row shows the model's change, and the regressions come largest first" (
+  cases: List<(Sample, Bool)>,
+) {
+  benchmarks = List.filled_by(cases.size, i => {
+    timings = cases[i].0.map(((a, b)) => Pair { baseline: F64(a), candidate: F64(b) })
+    Benchmark.new("{i}", :pairs(timings), plan)
+  })
+
+  verdicts = cases.map(((_, is_flagged)) => {
+    if is_flagged { Verdict.regression } else { :undecided(:near_cutoff) }
+  })
+
+  var row_count = 0, previous = F64.infinity()
+  for line in text(benchmarks, Judgment { cutoff: plan.rate, verdicts }, 0).lines() {
+    [name, shown, ..] = line.words().list() else continue
+    (sample, is_flagged) = cases[name.to_int() else continue]
+    percent = 100.0 * (model.effect_size(sample.map(((a, b)) => F64(b) / F64(a))) - 1.0)
+    expect shown.trim_suffix("%").to_float() is some(number) and number.is_near(percent, 0.005001)
+    row_count += 1
+    if is_flagged {
+      expect percent <= previous + 1e-9
+      previous = percent
+    }
+  }
+
+  expect row_count == cases.size
 }
