@@ -6,9 +6,6 @@
 - **Do pairs with equal timings count as samples?** They do, so a coarse timer can hide a regression.
   Among 5,000 benchmarks, one with 12 slower pairs and 18 equal ones passes, though the 12 alone would
   be too few. If they didn't count, a benchmark whose timings never vary could never pass.
-- **Is the median the right effect size?** A regression that slows fewer than half of the pairs shows a
-  change near 0, even a negative one, and is listed last. 40 pairs at +50% and 50 at -0.1% show -0.10%.
-  The Hodges-Lehmann estimate, which goes with this rank test, would show the slowdown.
 - **Should a retest be corrected for looking twice?** It isn't, so Benjamini and Hochberg's guarantee
   doesn't formally cover it. Each benchmark is retested at most once, and those just inside the cutoff
   are retested too. In simulations that gave fewer false discoveries than no retesting.

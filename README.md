@@ -18,21 +18,22 @@ It prints:
 
     Regressions: 4
       benchmark        change   p-value  pairs
-      suite/case_100  +16.01%  9.31e-10     30
-      suite/case_0    +15.52%  9.31e-10     30
-      suite/case_1     +2.02%  2.70e-07     90
-      suite/case_101   +1.81%  2.75e-07     90
+      suite/case_100  +15.63%  9.31e-10     30
+      suite/case_0    +15.39%  9.31e-10     30
+      suite/case_1     +1.99%  2.70e-07     90
+      suite/case_101   +1.71%  2.75e-07     90
 
     Undecided: 1
       benchmark       change  p-value  pairs
-      suite/case_199  +0.09%        -      4  too few samples
+      suite/case_199  +0.54%        -      4  too few samples
 
     Passing: 195 of 200
     Cutoff: p <= 1.00e-03
     Requests spent: 204
 
-`change` is the effect size: the median change from baseline to candidate within a pair. If a fetch
-fails, its benchmark never passes, and is listed with the reason.
+`change` is the effect size, by the Hodges-Lehmann estimate. Take each pair's ratio of candidate to
+baseline, and the geometric mean of every two of those ratios. `change` is the median of the ratios and
+the means together. If a fetch fails, its benchmark never passes, and is listed with the reason.
 
 ## Options
 The operands are the baseline build and the candidate. `RESULTS_URL` is the server's address. If

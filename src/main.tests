@@ -188,8 +188,8 @@ test "only those near the cutoff get extra samples, which may settle them either
         obvious    +25.00%  9.31e-10     30
 
       Undecided: 1
-        benchmark   change   p-value  pairs
-        unclear    +25.00%  5.67e-02     90  near the cutoff
+        benchmark  change   p-value  pairs
+        unclear    +0.00%  5.67e-02     90  near the cutoff
 
       Passing: 2 of 5
       Cutoff: p <= 2.00e-02
@@ -247,8 +247,8 @@ test "if a retest can't be fetched, the first test stands and the report says so
         flagged    +25.00%  8.06e-03     30  a fetch failed: answered 410
 
       Undecided: 1
-        benchmark   change   p-value  pairs
-        unclear    +25.00%  4.94e-02     30  near the cutoff; a fetch failed: answered 410
+        benchmark  change   p-value  pairs
+        unclear    +0.00%  4.94e-02     30  near the cutoff; a fetch failed: answered 410
 
       Passing: 1 of 3
       Cutoff: p <= 1.67e-02
@@ -274,8 +274,8 @@ test "a benchmark whose retest failed stays undecided when the cutoff moves away
       Regressions: 0
 
       Undecided: 1
-        benchmark   change   p-value  pairs
-        real       +25.00%  4.94e-02     30  too few samples; a fetch failed: answered 410
+        benchmark  change   p-value  pairs
+        real       +0.00%  4.94e-02     30  too few samples; a fetch failed: answered 410
 
       Passing: 4 of 5
       Cutoff: p <= 1.00e-02

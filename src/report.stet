@@ -31,7 +31,7 @@ pub fn text(benchmarks: [Benchmark], judgment: Judgment, requests_spent: Size) -
     }
   }
 
-  worst_first = regressions.sorted_by(benchmark => -signed_rank.median_ratio(benchmark.pairs))
+  worst_first = regressions.sorted_by(benchmark => -signed_rank.effect_size(benchmark.pairs))
   section("Regressions", worst_first.map(benchmark => row(benchmark, "")))
     + section("Undecided", undecided)
     + "Passing: {passing} of {benchmarks.size}\n"
@@ -64,11 +64,7 @@ fn row(benchmark: Benchmark, reason: Str) -> List<Text> {
   if benchmark.problem is some(problem) { notes.push("a fetch failed: {problem}") }
   [
     benchmark.name,
-    if benchmark.pairs.is_empty() {
-      "-"
-    } else {
-      change(signed_rank.median_ratio(benchmark.pairs))
-    },
+    if benchmark.pairs.is_empty() { "-" } else { change(signed_rank.effect_size(benchmark.pairs)) },
     if benchmark.p_value == certain { "-" } else { probability(benchmark.p_value) },
     "{benchmark.pairs.size}",
     notes.join("; "),

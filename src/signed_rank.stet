@@ -32,12 +32,54 @@ pub fn can_reach(count: Size, cutoff: Probability) -> Bool {
   if count >= 60 { cutoff >= 1 } else { certain.ceil_div(1 << count) <= cutoff }
 }
 
-// The effect size: the median of candidate / baseline, so 1.1 means 10% slower.
-pub fn median_ratio(pairs: [Pair]) -> F64 {
+// The Hodges-Lehmann estimate of candidate / baseline, so 1.1 means 10% slower. It's the median of
+// the geometric means of every two ratios, and of each ratio with itself.
+pub fn effect_size(pairs: [Pair]) -> F64 {
   require not pairs.is_empty()
 
-  ratios = pairs.map(pair => pair.candidate / pair.baseline).sorted()
-  (ratios[(ratios.size - 1) / 2] + ratios[ratios.size / 2]) / 2.0
+  logs = pairs.map(pair => pair.log_ratio()).sorted()
+  count = logs.size * (logs.size + 1) / 2
+  lower = (sum_at_rank(logs, (count + 1) / 2) / 2.0).exp()
+  upper = (sum_at_rank(logs, count / 2 + 1) / 2.0).exp()
+  (lower + upper) / 2.0
+}
+
+// It's from the spread so that equal ratios tie, and opposite ones cancel, with no rounding error.
+fn Pair.log_ratio(self) -> F64 {
+  if not @spread().is_finite() { return @candidate.ln() - @baseline.ln() }
+  if @candidate < @baseline { -@spread().ln() } else { @spread().ln() }
+}
+
+// Among the sums of every two values, returns the one at this rank, where the smallest has rank 1.
+// There are too many sums to list, so it bisects the floats, which takes at most 64 steps.
+fn sum_at_rank(ascending: [F64], rank: Int) -> F64 {
+  var low = (2.0 * ascending[0]).ordered_bits()
+  var high = (2.0 * ascending[ascending.size - 1]).ordered_bits()
+  while low < high {
+    middle = low + (high - low) / 2
+    if count_sums_up_to(ascending, F64.from_ordered_bits(middle)) >= rank {
+      high = middle
+    } else {
+      low = middle + 1
+    }
+  }
+
+  F64.from_ordered_bits(low)
+}
+
+// A value's sum with itself counts too.
+fn count_sums_up_to(ascending: [F64], limit: F64) -> Int {
+  var count = 0, start = 0, end = ascending.size
+  while start < end {
+    if ascending[start] + ascending[end - 1] <= limit {
+      count += end - start
+      start += 1
+    } else {
+      end -= 1
+    }
+  }
+
+  count
 }
 
 // `all` has the rank of each pair whose timings differ, in ascending order, and `faster_sum` is the

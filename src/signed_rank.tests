@@ -1,3 +1,5 @@
+import ./model
+
 fn pairs_of(candidates: [Int]) -> List<Pair> {
   candidates.map(candidate => Pair { baseline: 1000.0, candidate: F64(candidate) })
 }
@@ -90,7 +92,33 @@ test "timings at the ends of their range can be ranked" {
   expect p_value([pair, pair]) == certain / 4
 }
 
-test "the effect size is the median, so an outlier doesn't move it" {
-  expect median_ratio(pairs_of([90_000, 1250, 1000])) == 1.25
-  expect median_ratio(pairs_of([90_000, 1250, 1000, 1500])) == 1.375
+test "an outlier doesn't move the effect size, unless it's in half of the means" {
+  outlier = each(9000, 90_000)
+  of_four = effect_size(pairs_of([outlier, 1250, 1000, 1500]))
+  expect of_four.is_near((1.875.sqrt() + 1.5) / 2.0, 1e-12)
+
+  of_three = effect_size(pairs_of([outlier, 1250, 1000]))
+  expect of_three.is_near((1.25 + (F64(outlier) / 1000.0).sqrt()) / 2.0, 1e-12)
+}
+
+test "the effect size is the one that listing every mean gives" (timings: List<(u16, u16)>) {
+  if timings.is_empty() { return }
+
+  pairs = timings.map(((a, b)) => Pair { baseline: F64(a) + 1.0, candidate: F64(b) + 1.0 })
+  listed = model.effect_size(pairs.map(pair => pair.candidate / pair.baseline))
+  expect (effect_size(pairs) / listed).is_near(1.0, 1e-12)
+}
+
+// A rounding error would show as -0.00%.
+test "pairs that are as much faster as slower have an effect size of exactly 1" (
+  a: Timing,
+  b: Timing,
+) {
+  both_ways = [Pair { baseline: a, candidate: b }, Pair { baseline: b, candidate: a }]
+  expect effect_size(both_ways) == 1.0
+}
+
+test "ratios that are too large or too small for a float still have a geometric mean" {
+  pairs = [Pair { baseline: 1e-300, candidate: 4e300 }, Pair { baseline: 1e300, candidate: 1e-300 }]
+  expect effect_size(pairs).is_near(2.0, 1e-9)
 }

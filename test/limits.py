@@ -1,10 +1,12 @@
 #!/usr/bin/env python3
-# Runs the built tool on the largest reply that it accepts, and with nowhere to write its report.
+# Runs the built tool on the largest reply that it accepts, on a benchmark with very many pairs, and
+# with nowhere to write its report.
 import http.server
 import json
 import os
 import subprocess
 import threading
+import time
 import urllib.parse
 
 MAX_REPLY_BYTES = 16 << 20
@@ -28,9 +30,9 @@ class Handler(http.server.BaseHTTPRequestHandler):
         pass
 
 
-def run(stdout):
+def run(stdout, *options):
     return subprocess.run(
-        [os.environ["PROGRAM"], *"v1 v2 --fdr 0.05 --quota 10".split()],
+        [os.environ["PROGRAM"], *"v1 v2 --fdr 0.05 --quota 10".split(), *options],
         env={"RESULTS_URL": f"http://127.0.0.1:{server.server_port}"},
         stdout=stdout,
         stderr=subprocess.PIPE,
@@ -53,3 +55,13 @@ reader, writer = os.pipe()
 os.close(reader)
 lost = run(writer)
 assert lost.returncode == 3 and "the report is incomplete" in lost.stderr, lost
+
+# The ratios are all different, and their logarithms are spread evenly around that of 1.2.
+for count in (20_000, 300_000):
+    pairs = [{"baseline": 1, "candidate": 1.2 * 2 ** (i / (count - 1) - 0.5)} for i in range(count)]
+    REPLIES = {"many": json.dumps({"pairs": pairs})}
+    started = time.monotonic()
+    many = run(subprocess.PIPE, "--samples", str(count))
+    assert time.monotonic() - started < 10
+    assert many.returncode == 1, many
+    assert many.stdout.splitlines()[2].split() == ["many", "+20.00%", "1.00e-18", str(count)], many
