@@ -324,6 +324,34 @@ test "a benchmark doesn't pass if its retest wasn't tried" {
   })
 }
 
+test "equal timings don't pad a sample that's only ever slower into a pass" {
+  set_time_limit(120s)
+  Peers.store_steady(995)
+  for (slower, faster) in [(12, 0), (10, 0), (9, 0), (11, 1), (0, 0)] {
+    Peers.store(
+      "{slower}/{faster}",
+      close_pairs(slower, faster) + equal_pairs(30 - slower - faster),
+    )
+  }
+
+  with_server(() => {
+    stdout = """
+      Regressions: 0
+
+      Undecided: 2
+        benchmark  change   p-value  pairs
+        12/0       +0.50%  2.44e-04     30  too few samples
+        10/0       +0.50%  9.77e-04     30  too few samples
+
+      Passing: 998 of 1000
+      Cutoff: p <= 5.00e-05
+      Requests spent: 1001
+
+      """
+    expect run_command("{usual} --quota 2000") == CommandResult { exit_code: 4, stdout }
+  })
+}
+
 test "first fetches and retests both go out 8 at a time"
     with Peers = FakeResults { delay_ms: 1000 } {
   for i in 0..20 { Peers.store("b{i}", pairs(21, 9) + pairs(60, 0)) }
