@@ -647,8 +647,12 @@ test "the largest value of each option works" {
 fn FakeResults.load(edit self, stored_suite: [model.Stored]) {
   self = FakeResults {}
   for stored in stored_suite {
-    timings =
-      stored.is_slower.flat_map(is_slower => if is_slower { pairs(1, 0) } else { pairs(0, 1) })
+    timings = stored.changes.flat_map(change => match change {
+      :slower => pairs(1, 0)
+      :faster => pairs(0, 1)
+      :equal => equal_pairs(1)
+    })
+
     @store(stored.name, if stored.trouble is :missing { none } else { timings })
     if stored.trouble is :no_extras { @withhold_extras(stored.name) }
   }

@@ -1,5 +1,5 @@
 // A slow, plain model of a whole run, written from README.md and NOTES.md. It shares no code with
-// the tool. Every pair differs by the same ratio, so a p-value is that of a sign test.
+// the tool. Pairs that differ all do so by the same ratio, so a p-value is that of a sign test.
 import random
 
 const one = 1_000_000_000_000_000_000
@@ -7,7 +7,8 @@ const one = 1_000_000_000_000_000_000
 pub data Options { percent: Int, samples: Int, min_samples: Int, budget: Int, near: Int }
 
 // What the server has of one benchmark, and which of its fetches fail.
-pub data Stored { name: Text, is_slower: List<Bool>, trouble: Trouble }
+pub data Stored { name: Text, changes: List<Change>, trouble: Trouble }
+pub type Change = slower | faster | equal
 pub type Trouble = no_trouble | missing | no_extras
 
 pub data Case { options: Options, suite: List<Stored> }
@@ -25,10 +26,14 @@ pub fn Case.draw(edit rng: random.Rng) -> Case {
 
   var suite = List.filled_by(1 + rng.below(8), i => {
     slower_in_ten = [5, 8, 10][rng.below(3)]
+    equal_in_ten = [0, 0, 5][rng.below(3)]
     count = if rng.below(3) == 0 { rng.below(14) } else { 14 }
     Stored {
       name: "b{i}",
-      is_slower: List.filled_by(count, _ => rng.below(10) < slower_in_ten),
+      changes: List.filled_by(count, _ => {
+        if rng.below(10) < equal_in_ten { return Change.equal }
+        if rng.below(10) < slower_in_ten { :slower } else { :faster }
+      }),
       trouble: Trouble.all.get(rng.below(10)) else :no_trouble,
     }
   })
@@ -36,9 +41,9 @@ pub fn Case.draw(edit rng: random.Rng) -> Case {
   // Flukes that are all cleared in the same round make the cutoff jump.
   if rng.below(2) == 0 {
     slower_count = samples - 1 - rng.below(2)
-    is_slower = List.filled_by(14, i => i < slower_count)
+    changes = List.filled_by(14, i => if i < slower_count { Change.slower } else { :faster })
     for i in 0..rng.below(21) {
-      suite.push(Stored { name: "fluke{i.zero_pad(2)}", is_slower, trouble: :no_trouble })
+      suite.push(Stored { name: "fluke{i.zero_pad(2)}", changes, trouble: :no_trouble })
     }
   }
 
@@ -54,9 +59,10 @@ pub data Expected {
 }
 
 // The chance of at least this many slower pairs from a fair coin.
-fn p_value(is_slower: [Bool], options: Options) -> Int {
-  if is_slower.size < options.min_samples { return one }
+fn p_value(changes: [Change], options: Options) -> Int {
+  if changes.size < options.min_samples { return one }
 
+  is_slower = changes.filter(change => change != :equal).map(change => change == :slower)
   var ways = 1, as_extreme = 0
   for faster in 0..=is_slower.count(slower => not slower) {
     as_extreme += ways
@@ -84,7 +90,7 @@ fn is_near(p: Int, limit: Int, options: Options) -> Bool {
 }
 
 data Progress {
-  seen: List<Bool>,
+  seen: List<Change>,
   has_failed: Bool,
   was_flagged: Bool = false,
   is_retested: Bool = false,
@@ -95,7 +101,7 @@ pub fn Case.expected(self) -> Expected {
   var progress = @suite.map(stored => {
     has_failed = stored.trouble is :missing
     Progress {
-      seen: stored.is_slower.first_items(if has_failed { 0 } else { @options.samples }),
+      seen: stored.changes.first_items(if has_failed { 0 } else { @options.samples }),
       has_failed,
     }
   })
@@ -115,7 +121,7 @@ pub fn Case.expected(self) -> Expected {
         known.is_retested = true
         known.has_failed = stored.trouble is :no_extras
         if not known.has_failed {
-          known.seen = stored.is_slower.first_items(@options.samples + @options.budget)
+          known.seen = stored.changes.first_items(@options.samples + @options.budget)
         }
       }
     }
@@ -126,13 +132,15 @@ pub fn Case.expected(self) -> Expected {
     p = p_value(known.seen, @options)
     row = "{@suite[i].name} {known.seen.size}"
     failure = if known.has_failed { " a fetch failed" } else { "" }
+    slower_count = known.seen.count(change => change == :slower)
     if p <= limit {
       expected.regressions.push(row + failure)
     } else if known.seen.size < @options.min_samples or (one >> known.seen.size) > limit {
       expected.undecided.push("{row} too few samples{failure}")
     } else if is_near(p, limit, @options) {
       expected.undecided.push("{row} near the cutoff{failure}")
-    } else if known.has_failed {
+    } else if known.has_failed
+        or (slower_count >= @options.min_samples and not known.seen.has(:faster)) {
       expected.undecided.push("{row} too few samples{failure}")
     } else {
       expected.passing += 1

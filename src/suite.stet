@@ -176,6 +176,11 @@ pub fn judge(benchmarks: [Benchmark], plan: Plan) -> Judgment {
     if benchmark.problem is not none { result.verdicts[i] is not :passing }
   }
 
+  // Nor does one that has enough slower pairs to be judged, and no faster one.
+  claim every i, benchmark in benchmarks {
+    if only_slows(benchmark.pairs, plan.min_samples) { result.verdicts[i] is not :passing }
+  }
+
   // One with enough pairs and no failure passes exactly when it's above the cutoff and not near it.
   claim every i, benchmark in benchmarks {
     if benchmark.pairs.size >= plan.min_samples
@@ -189,4 +194,9 @@ pub fn judge(benchmarks: [Benchmark], plan: Plan) -> Judgment {
 
   cutoff = fdr.cutoff(p_values(benchmarks), plan.rate)
   Judgment { cutoff, verdicts: benchmarks.map(benchmark => benchmark.verdict(cutoff, plan)) }
+}
+
+pub spec fn only_slows(pairs: [Pair], min_samples: Int) -> Bool {
+  pairs.count(pair => pair.candidate > pair.baseline) >= min_samples
+    and every pair in pairs { not (pair.candidate < pair.baseline) }
 }
