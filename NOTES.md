@@ -3,9 +3,6 @@
 ## Open questions about the spec
 - **What is the results server's API?** The spec gives none, so README.md defines two routes. Only
   src/results.stet knows them.
-- **Do pairs with equal timings count as samples?** They do, so a coarse timer can hide a regression.
-  Among 5,000 benchmarks, one with 12 slower pairs and 18 equal ones passes, though the 12 alone would
-  be too few. If they didn't count, a benchmark whose timings never vary could never pass.
 - **Should a retest be corrected for looking twice?** It isn't, so Benjamini and Hochberg's guarantee
   doesn't formally cover it. Each benchmark is retested at most once, and those just inside the cutoff
   are retested too. In simulations that gave fewer false discoveries than no retesting.
@@ -24,7 +21,8 @@
 4. The server never sees more requests in a window than the quota, retries included.
 5. A benchmark with too few samples is reported as undecided, never as passing.
 6. A benchmark never passes if one of its fetches failed, or wasn't tried because the server kept failing.
-7. The report accounts for every benchmark and every request, and shows every fetch that failed.
+7. A benchmark with at least `--min-samples` slower pairs and no faster one never passes.
+8. The report accounts for every benchmark and every request, and shows every fetch that failed.
 
 ## Other rules
 - The cutoff is rate × flagged ÷ benchmarks, or rate ÷ benchmarks if none is flagged. It's rounded
@@ -33,11 +31,11 @@
   with a p-value of 1. A name that's listed twice counts once.
 - A sample is also too few if it would miss the cutoff even with every pair slower. Among 5,000
   benchmarks at 0.05, it can take 17 pairs to pass.
+- A benchmark that would pass but for rule 6 or 7 is undecided, with "too few samples".
 - A benchmark that ends near the cutoff is a regression if it's flagged, and otherwise undecided. A
   p-value of 0.5 or more is never near.
 - A retest asks for the whole budget in one request, and tests all of the pairs together. There's none
-  if the first reply was short. If it can't be fetched, the first p-value stands. A benchmark that would
-  then have passed is undecided, with "too few samples".
+  if the first reply was short. If it can't be fetched, the first p-value stands.
 - Pairs are ranked by their ratio. Those with equal timings count as samples, but aren't ranked.
 - P-values are exact for up to 200 ranked pairs, and from the normal approximation above that. They're
   rounded up to a multiple of 1e-18. The report shows `-` for a p-value of 1.

@@ -35,6 +35,10 @@ It prints:
 baseline, and the geometric mean of every two of those ratios. `change` is the median of the ratios and
 the means together. If a fetch fails, its benchmark never passes, and is listed with the reason.
 
+Pairs with equal timings count as samples, but a benchmark with at least `--min-samples` slower pairs and
+no faster one never passes. A coarse timer can still hide a regression: one faster pair, or too few slower
+ones among the equal ones, can be enough to pass.
+
 ## Options
 The operands are the baseline build and the candidate. `RESULTS_URL` is the server's address. If
 `RESULTS_TOKEN` is set, it's sent as a bearer token, which needs https or a server on this machine.
@@ -84,10 +88,11 @@ Proved, for all inputs:
 - **What's judged.** Each name in the server's list is judged once, and no other is. A benchmark's pairs
   all came from fetches of its own name, and its p-value is from all of those that it has.
 - **The verdicts.** A benchmark with fewer than `--min-samples` pairs is judged undecided. Any other is
-  judged a regression exactly when the procedure flags it. It passes exactly when it's above the cutoff,
-  isn't near it, has enough pairs that it could have reached it, and had no fetch fail. Pairs with equal
-  timings count toward that, though they're no evidence either way. Apart from `--help`, the exit code is
-  never 0 if a benchmark is flagged or is below `--min-samples`, or if a fetch failed.
+  judged a regression exactly when the procedure flags it. It never passes if one of its fetches failed, or
+  if it has `--min-samples` slower pairs and no faster one. Otherwise it passes exactly when it's above the
+  cutoff, isn't near it, and has enough pairs that it could have reached it. Pairs with equal timings count
+  toward that, though they're no evidence either way. Apart from `--help`, the exit code is never 0 if a
+  benchmark is flagged or is below `--min-samples`, or if a fetch failed.
 - **Retests.** Extra pairs are asked for only for a benchmark that was near the cutoff in some round, or
   that had lost a flag. None with budget to spare is left near the final cutoff, or without a flag that it
   had in any round. No fetch asks for more extra pairs than the budget, and no benchmark ends up with

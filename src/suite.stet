@@ -143,6 +143,12 @@ fn Benchmark.verdict(self, cutoff: Probability, plan: Plan) -> Verdict {
   // The pairs that didn't come might have shown a regression.
   if @problem is not none { return :undecided(:too_few_samples) }
 
+  // Equal timings are no evidence either way, so they can't clear a sample that's otherwise slower.
+  if @pairs.count(pair => pair.candidate > pair.baseline) >= plan.min_samples
+      and not @pairs.any(pair => pair.candidate < pair.baseline) {
+    return :undecided(:too_few_samples)
+  }
+
   :passing
 }
 
@@ -181,11 +187,12 @@ pub fn judge(benchmarks: [Benchmark], plan: Plan) -> Judgment {
     if only_slows(benchmark.pairs, plan.min_samples) { result.verdicts[i] is not :passing }
   }
 
-  // One with enough pairs and no failure passes exactly when it's above the cutoff and not near it.
+  // Any other with enough pairs passes exactly when it's above the cutoff and not near it.
   claim every i, benchmark in benchmarks {
     if benchmark.pairs.size >= plan.min_samples
         and signed_rank.can_reach(benchmark.pairs.size, result.cutoff)
-        and benchmark.problem is none {
+        and benchmark.problem is none
+        and not only_slows(benchmark.pairs, plan.min_samples) {
       (result.verdicts[i] is :passing)
         == (benchmark.p_value > result.cutoff
           and not is_near(benchmark.p_value, result.cutoff, plan.near))
@@ -196,7 +203,7 @@ pub fn judge(benchmarks: [Benchmark], plan: Plan) -> Judgment {
   Judgment { cutoff, verdicts: benchmarks.map(benchmark => benchmark.verdict(cutoff, plan)) }
 }
 
-pub spec fn only_slows(pairs: [Pair], min_samples: Int) -> Bool {
+spec fn only_slows(pairs: [Pair], min_samples: Int) -> Bool {
   pairs.count(pair => pair.candidate > pair.baseline) >= min_samples
     and every pair in pairs { not (pair.candidate < pair.baseline) }
 }

@@ -1,5 +1,5 @@
 import random
-import ./helpers { pairs, plan }
+import ./helpers { equal_pairs, pairs, plan }
 
 fn sampled(slower: Size, faster: Size) -> Benchmark {
   Benchmark.new("b", :pairs(pairs(slower, faster)), plan)
@@ -34,6 +34,14 @@ test "in a large suite, a sample that's too small to be flagged doesn't pass" {
   expect verdict_among(4999, sampled(0, 16)) == :undecided(:too_few_samples)
   expect verdict_among(4999, sampled(0, 17)) == :passing
   expect verdict_among(4999, sampled(17, 0)) == :regression
+}
+
+test "a sample that's only slower or equal can still be flagged, or be near the cutoff" {
+  benchmark = Benchmark.new("b", :pairs(pairs(10, 0) + equal_pairs(10)), plan)  // p = 0.00098
+  expect verdict_among(50, benchmark) == :regression
+  expect verdict_among(51, benchmark) == :undecided(:near_cutoff)
+  expect verdict_among(203, benchmark) == :undecided(:near_cutoff)
+  expect verdict_among(204, benchmark) == :undecided(:too_few_samples)
 }
 
 test "untested benchmarks count toward the size of the suite, and don't raise the cutoff" {
