@@ -94,9 +94,10 @@ Proved, for all inputs:
   toward that, though they're no evidence either way. Apart from `--help`, the exit code is never 0 if a
   benchmark is flagged or is below `--min-samples`, or if a fetch failed.
 - **Retests.** Extra pairs are asked for only for a benchmark that was near the cutoff in some round, or
-  that had lost a flag. None with budget to spare is left near the final cutoff, or without a flag that it
-  had in any round. No fetch asks for more extra pairs than the budget, and no benchmark ends up with
-  more. That last part rests on a check of every reply's size at run time.
+  that had lost a flag. One that ends near the cutoff, or without a flag that it had in any round, has had
+  a fetch of extra pairs tried, unless the budget is 0 or its first fetch failed or was short. No fetch asks
+  for more extra pairs than the budget, and no benchmark ends up with more. That last part rests on a
+  check of every reply's size at run time.
 - **The quota.** Each run has one pacer, with the `--quota` and `--window` that were given. It lets a request
   start only if it fits in the quota, along with those under way and those that ended within the last
   window. That's measured from the latest clock reading that it has been given, whatever order they came
@@ -104,7 +105,7 @@ Proved, for all inputs:
   Otherwise it tells the pacer a time that it read after the request ended.
 
 The proofs rely on the claims of Stet's libraries. They stop at the HTTP library, and at the reply as it
-was parsed. They don't say that any fetch is made or succeeds.
+was parsed. They don't say that any fetch reaches the server or succeeds.
 
 Only tested:
 - That the server itself sees no more than the quota, against one that refuses, delays and hangs up. Also

@@ -46,6 +46,9 @@ pub fn gather(server: Server, names: [Text], plan: Plan) -> List<Benchmark> {
   // It's only told of a cutoff that an earlier round really had.
   claim before suite.to_retest(_, _, highest) { highest == 0 or was_cutoff(highest, plan) }
 
+  // One that could have had extra pairs has budget to spare, unless they were asked for.
+  claim every benchmark in result { is_retested_or_may_be(benchmark, plan) }
+
   // None is left near the final cutoff with budget to spare.
   claim suite.to_retest(result, plan, 0).is_empty()
 
@@ -72,6 +75,7 @@ pub fn gather(server: Server, names: [Text], plan: Plan) -> List<Benchmark> {
   for i, first in take firsts {
     invariant every benchmark in benchmarks { keeps_to(benchmark, plan) }
     invariant every benchmark in benchmarks { has_own_pairs(benchmark) }
+    invariant every benchmark in benchmarks { is_retested_or_may_be(benchmark, plan) }
     invariant every j in 0..i {
       if all_firsts[j] is :failed(_) { benchmarks[j].problem is not none }
     }
@@ -88,6 +92,7 @@ pub fn gather(server: Server, names: [Text], plan: Plan) -> List<Benchmark> {
   loop {
     invariant every benchmark in benchmarks { keeps_to(benchmark, plan) }
     invariant every benchmark in benchmarks { has_own_pairs(benchmark) }
+    invariant every benchmark in benchmarks { is_retested_or_may_be(benchmark, plan) }
     invariant every Server.pairs(_, name, _, _) failed _ { has_problem(benchmarks, name) }
     invariant highest_cutoff == 0 or was_cutoff(highest_cutoff, plan)
     invariant remembers_flags(highest_cutoff, benchmarks, plan)
@@ -109,6 +114,8 @@ pub fn gather(server: Server, names: [Text], plan: Plan) -> List<Benchmark> {
         or any at, extra in extras { names[due[at]] == name and extra is :failed(_) }
     }
 
+    prove every i in due { was_asked_for_extras(names[i], plan) }
+
     spec all_extras = extras
     for at, extra in take extras {
       invariant every Server.pairs(_, name, _, _) failed _ {
@@ -119,6 +126,7 @@ pub fn gather(server: Server, names: [Text], plan: Plan) -> List<Benchmark> {
 
       invariant every benchmark in benchmarks { keeps_to(benchmark, plan) }
       invariant every benchmark in benchmarks { has_own_pairs(benchmark) }
+      invariant every benchmark in benchmarks { is_retested_or_may_be(benchmark, plan) }
       invariant remembers_flags(highest_cutoff, benchmarks, plan)
 
       invariant every later in at..due.size { benchmarks[due[later]].allowance > 0 }
@@ -133,6 +141,17 @@ fn fetch(server: Server, name: Str, offset: Size, limit: Int) -> Fetched {
 
   pairs = server.pairs(name, offset, limit) catch FetchError(e) { return :failed(e.message) }
   :pairs(pairs)
+}
+
+spec fn is_retested_or_may_be(benchmark: Benchmark, plan: Plan) -> Bool {
+  benchmark.first_count < plan.samples
+    or benchmark.allowance == plan.budget
+    or was_asked_for_extras(benchmark.name, plan)
+}
+
+spec fn was_asked_for_extras(name: Str, plan: Plan) -> Bool {
+  any Server.pairs(_, asked, offset, _) returned _ { asked == name and offset == plan.samples }
+    or any Server.pairs(_, asked, offset, _) failed _ { asked == name and offset == plan.samples }
 }
 
 spec fn has_problem(benchmarks: [Benchmark], name: Str) -> Bool {
