@@ -1,15 +1,7 @@
 # Notes
 
 ## Open questions about the spec
-- **What is the results server's API?** The spec gives none, so README.md defines two routes. Only
-  src/results.stet knows them.
-- **Should a retest be corrected for looking twice?** It isn't, so Benjamini and Hochberg's guarantee
-  doesn't formally cover it. Each benchmark is retested at most once, and those just inside the cutoff
-  are retested too. In simulations that gave fewer false discoveries than no retesting.
-- **Does the quota have to hold across runs?** Each run counts only its own requests, so one that
-  starts beside or just after another can be refused, and then waits. With a small quota, a fetch can
-  be refused five times and fail. A request that reaches a stalled server after the tool has given up
-  on it can also land in a later window, and take that one over the quota.
+None.
 
 ## Rules that must always hold
 1. Given p-values and a rate, the flagged benchmarks are exactly those ranked at or below the largest
@@ -18,7 +10,8 @@
 3. Only a benchmark that's near the cutoff, or that was flagged in one round and isn't in a later one,
    gets extra samples, and never more than its budget. One that loses its flag is retested if it still
    can be, however far the cutoff has dropped past it.
-4. The server never sees more requests in a window than the quota, retries included.
+4. The server never sees more of a run's requests in a window than the quota, retries included.
+   README.md gives the limit of that for a server that stalls.
 5. A benchmark with too few samples is reported as undecided, never as passing.
 6. A benchmark never passes if one of its fetches failed, or wasn't tried because the server kept failing.
 7. A benchmark with at least `--min-samples` slower pairs and no faster one never passes.

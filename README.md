@@ -62,7 +62,7 @@ The operands are the baseline build and the candidate. `RESULTS_URL` is the serv
 | 4 | There's no regression, but some benchmarks are undecided |
 
 ## The server
-It needs two routes:
+Its API is these two routes:
 
     GET /benchmarks?baseline=A&candidate=B
       {"benchmarks": ["parse/json", "render/svg"]}
@@ -72,6 +72,10 @@ It needs two routes:
 
 Timings are positive numbers. A benchmark's pairs keep their order, and a reply has fewer than `limit`
 only if there are no more. The server refuses a request with 429, and may add `Retry-After`.
+
+The quota is counted per run. Runs that overlap, or that follow one another within a window, have to divide
+it between them. A server that stalls can also see a request late, after the tool has given up on it, and
+so count it in a later window.
 
 A fetch gets 5 attempts. Once 40 fetches in a row have failed, each further one gets a single attempt, for
 as long as the latest failure was a 500. So a group of broken benchmarks doesn't hide the ones after it. A
@@ -83,8 +87,8 @@ undecided. So a large group that fails in another way still hides the later ones
 Proved, for all inputs:
 - **The procedure.** Given p-values and a rate, the flagged ones are exactly those ranked at or below the
   largest rank that meets its threshold, and raising the rate never removes a flag. The cutoff is the
-  threshold for the number that are flagged, and is never above the rate. A whole run at a higher rate
-  can still lose a flag, because it retests other benchmarks.
+  threshold for the number that are flagged, and is never above the rate. That's only about given
+  p-values. A whole run at a higher rate can still lose a flag, because it retests other benchmarks.
 - **What's judged.** Each name in the server's list is judged once, and no other is. A benchmark's pairs
   all came from fetches of its own name, and its p-value is from all of those that it has.
 - **The verdicts.** A benchmark with fewer than `--min-samples` pairs is judged undecided. Any other is
@@ -112,7 +116,9 @@ Only tested:
   that the quota gets used, and that at most 8 requests are under way.
 - The signed-rank test's arithmetic, including that n pairs can't give a p-value below 1 in 2^n, and the
   effect sizes. They use floating point.
-- That retesting keeps false discoveries under the rate, on simulated suites with independent noise.
+- That false discoveries stay under the rate when there are retests. A retest isn't corrected for looking
+  twice, so the procedure's guarantee doesn't cover it. The tests use simulated suites with independent
+  noise.
 - The options' defaults, and that the statistics get the values that the user gave.
 - The requests' addresses, the reading of replies, and that no pair which was fetched is left out.
 - Retries, including of replies that break off, pauses, giving up on a server that stays down, going on

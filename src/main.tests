@@ -235,6 +235,21 @@ test "a benchmark that loses its flag is retested, however far the cutoff has dr
   })
 }
 
+// README.md warns of this. At 0.08 the real ones get their retest a round later, and meanwhile the
+// cutoff dips near "lucky", whose own retest clears it.
+test "a whole run at a higher rate can lose a flag" {
+  Peers.store("lucky", pairs(24, 6) + pairs(0, 60))
+  for i in 0..5 { Peers.store("real{i}", pairs(22, 8) + pairs(60, 0)) }
+  for i in 0..50 { Peers.store("fluke{i}", pairs(21, 9) + pairs(25, 35)) }
+  Peers.store_steady(44)
+  (rate, flag_count) = each(("0.05", 6), ("0.08", 5))
+  with_server(() => {
+    stdout = run_command("v1 v2 --fdr {rate} --quota 1000").stdout
+    expect stdout.starts_with("Regressions: {flag_count}\n")
+    expect stdout.contains("lucky") == (rate == "0.05")
+  })
+}
+
 test "if a retest can't be fetched, the first test stands and the report says so" {
   Peers.store("flagged", pairs(22, 8) + pairs(0, 60))
   Peers.store("unclear", pairs(20, 10) + pairs(60, 0))
