@@ -37,7 +37,8 @@ the means together. If a fetch fails, its benchmark never passes, and is listed 
 
 Pairs with equal timings count as samples, but a benchmark with at least `--min-samples` slower pairs and
 no faster one never passes. A coarse timer can still hide a regression: one faster pair, or too few slower
-ones among the equal ones, can be enough to pass.
+ones among the equal ones, can be enough to pass. Many equal pairs also pull `change` toward 0, so a
+regression with 25 pairs that are 50% slower and 65 equal ones shows +0.00%.
 
 ## Options
 The operands are the baseline build and the candidate. `RESULTS_URL` is the server's address. If
@@ -86,9 +87,9 @@ undecided. So a large group that fails in another way still hides the later ones
 ## What's proved, and what's tested
 Proved, for all inputs:
 - **The procedure.** Given p-values and a rate, the flagged ones are exactly those ranked at or below the
-  largest rank that meets its threshold, and raising the rate never removes a flag. The cutoff is the
-  threshold for the number that are flagged, and is never above the rate. That's only about given
-  p-values. A whole run at a higher rate can still lose a flag, because it retests other benchmarks.
+  largest rank that meets its threshold, and raising the rate never removes a flag. That's only about
+  given p-values: a whole run at a higher rate can still lose a flag, because it retests other benchmarks.
+  The cutoff is the threshold for the number that are flagged, and is never above the rate.
 - **What's judged.** Each name in the server's list is judged once, and no other is. A benchmark's pairs
   all came from fetches of its own name, and its p-value is from all of those that it has.
 - **The verdicts.** A benchmark with fewer than `--min-samples` pairs is judged undecided. Any other is
@@ -97,11 +98,11 @@ Proved, for all inputs:
   cutoff, isn't near it, and has enough pairs that it could have reached it. Pairs with equal timings count
   toward that, though they're no evidence either way. Apart from `--help`, the exit code is never 0 if a
   benchmark is flagged or is below `--min-samples`, or if a fetch failed.
-- **Retests.** Extra pairs are asked for only for a benchmark that was near the cutoff in some round, or
-  that had lost a flag. One that ends near the cutoff, or without a flag that it had in any round, has had
-  a fetch of extra pairs tried, unless the budget is 0 or its first fetch failed or was short. No fetch asks
-  for more extra pairs than the budget, and no benchmark ends up with more. That last part rests on a
-  check of every reply's size at run time.
+- **Retests.** Extra pairs are asked for only for a benchmark that, in some round, was near the cutoff, or
+  was above it but not above an earlier one. One that ends near the cutoff, or without a flag that it had
+  in any round, has had a fetch of extra pairs tried, unless the budget is 0 or its first fetch failed or
+  was short. No fetch asks for more extra pairs than the budget, and no benchmark ends up with more. That
+  last part rests on a check of every reply's size at run time.
 - **The quota.** Each run has one pacer, with the `--quota` and `--window` that were given. It lets a request
   start only if it fits in the quota, along with those under way and those that ended within the last
   window. That's measured from the latest clock reading that it has been given, whatever order they came

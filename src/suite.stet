@@ -105,9 +105,10 @@ pub fn is_near(p_value: Probability, cutoff: Probability, factor: Count) -> Bool
 }
 
 // Returns the positions of the benchmarks that should get extra samples now: those that are near
-// the cutoff, and those that have lost a flag. `highest_cutoff` is that of the earlier rounds,
-// or 0. Only a retest changes a p-value, so any that's at or below it and is still to be retested
-// was flagged.
+// the cutoff, and those that have lost a flag.
+//
+// `highest_cutoff` is the highest of the earlier rounds, or 0 in the first. A p-value only changes
+// at its retest, so one that hasn't had it was flagged exactly if it's at or below that.
 pub fn to_retest(benchmarks: [Benchmark], plan: Plan, highest_cutoff: Probability) -> List<Int> {
   require not benchmarks.is_empty()
   claim result == range_list(0, benchmarks.size).filter(i => {

@@ -46,7 +46,7 @@ pub fn gather(server: Server, names: [Text], plan: Plan) -> List<Benchmark> {
   // It's only told of a cutoff that an earlier round really had.
   claim before suite.to_retest(_, _, highest) { highest == 0 or was_cutoff(highest, plan) }
 
-  // One that could have had extra pairs has budget to spare, unless they were asked for.
+  // If a benchmark's first reply was full, its budget is only spent by asking for extra pairs.
   claim every benchmark in result { is_retested_or_may_be(benchmark, plan) }
 
   // None is left near the final cutoff with budget to spare.
@@ -142,6 +142,8 @@ fn fetch(server: Server, name: Str, offset: Size, limit: Int) -> Fetched {
   pairs = server.pairs(name, offset, limit) catch FetchError(e) { return :failed(e.message) }
   :pairs(pairs)
 }
+
+// ## What became of each fetch
 
 spec fn is_retested_or_may_be(benchmark: Benchmark, plan: Plan) -> Bool {
   benchmark.first_count < plan.samples
