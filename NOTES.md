@@ -7,15 +7,20 @@ None.
 1. Given p-values and a rate, the flagged benchmarks are exactly those ranked at or below the largest
    rank whose p-value meets its threshold.
 2. Given the same p-values, raising the rate never removes a flag.
-3. Only a benchmark that's near the cutoff, or that was flagged in one round and isn't in a later one,
-   gets extra samples, and never more than its budget. One that loses its flag is retested if it still
-   can be, however far the cutoff has dropped past it.
+3. A benchmark only gets extra samples if it's near the cutoff, if it was flagged in one round and isn't
+   in a later one, or if, with `--rule-out`, it's neither flagged nor cleared in some round. It gets one
+   retest at most, and never more than its budget. One that loses its flag is retested if it still can
+   be, however far the cutoff has dropped past it.
 4. The server never sees more of a run's requests in a window than the quota, retries included.
    README.md gives the limit of that for a server that stalls.
 5. A benchmark with too few samples is reported as undecided, never as passing.
 6. A benchmark never passes if one of its fetches failed, or wasn't tried because the server kept failing.
-7. A benchmark with at least `--min-samples` slower pairs and no faster one never passes.
+7. A benchmark never passes if at least `--min-samples` pairs are above the `--min-change` margin, and no
+   pair is below it except those with equal timings.
 8. The report accounts for every benchmark and every request, and shows every fetch that failed.
+9. With `--rule-out`, a benchmark never passes unless the upper bound from all of its pairs is below that
+   percentage.
+10. Without `--min-change` and `--rule-out`, there's no margin, and no bound affects a report or a request.
 
 ## Other rules
 - The cutoff is rate × flagged ÷ benchmarks, or rate ÷ benchmarks if none is flagged. It's rounded
@@ -24,12 +29,22 @@ None.
   with a p-value of 1. A name that's listed twice counts once.
 - A sample is also too few if it would miss the cutoff even with every pair slower. Among 5,000
   benchmarks at 0.05, it can take 17 pairs to pass.
-- A benchmark that would pass but for rule 6 or 7 is undecided, with "too few samples".
+- A benchmark that would pass but for rule 6 or 7 is undecided, with "too few samples". One that would
+  pass but for rule 9 has a reason such as "could be +11.80%", or "too few samples" if it has no bound.
 - A benchmark that ends near the cutoff is a regression if it's flagged, and otherwise undecided. A
   p-value of 0.5 or more is never near.
 - A retest asks for the whole budget in one request, and tests all of the pairs together. There's none
   if the first reply was short. If it can't be fetched, the first p-value stands.
-- Pairs are ranked by their ratio. Those with equal timings count as samples, but aren't ranked.
+- Pairs are ranked by their ratio divided by 1 + margin/100. Those exactly at the margin count as samples,
+  but aren't ranked. With a margin above 0, a pair with equal timings is below it, and is ranked.
+- Against a margin above 0, timings are taken as the decimals that they're written as, so (0.1, 0.102) is
+  exactly at 2%.
+- The upper bound is the k-th largest of the values whose median is `change`, rounded as `change` is. For
+  n pairs, equal timings included, k is the largest number such that the signed-rank sum of n untied pairs
+  is below k with a chance of at most 5%. Above 200 pairs that's from the normal approximation.
+- A percentage may be spelled in any way that `--fdr` may, so `2.500` and `25e-1` both mean 2.5.
+- The report has a `Min change` line only if the margin is above 0, and a `Rule out` line only if that
+  option is given.
 - P-values are exact for up to 200 ranked pairs, and from the normal approximation above that. They're
   rounded up to a multiple of 1e-18. The report shows `-` for a p-value of 1.
 - Regressions are listed with the largest change first, and undecided benchmarks in the server's order.
