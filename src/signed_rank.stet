@@ -10,17 +10,55 @@ pub type Timing = F64 where it > 0.0 and it.is_finite(), "has to be a positive n
 
 pub data Pair is Json { baseline: Timing, candidate: Timing }
 
+// The size of a slowdown.
+pub type Percent = Decimal(2) where 0 <= it <= 1000, "has to be from 0 to 1000"
+
 // The exact distribution takes time in proportion to the cube of the number of pairs. Above this
 // many, the normal approximation is used.
 const max_exact_pairs = 200
 
-// Returns the chance of pairs that look at least this much slower, if the builds are equally fast.
-// It's rounded up, so it's never 0.
-pub fn p_value(pairs: [Pair]) -> Probability {
-  ranks = Ranks.of(pairs)
+// Returns the chance of pairs that look at least this much slower, if the candidate is slower by
+// just the margin. It's rounded up, so it's never 0.
+pub fn p_value(pairs: [Pair], margin: Percent = 0) -> Probability {
+  ranks = Ranks.of(pairs.map(pair => pair.discounted(margin)))
   chance = if ranks.all.size <= max_exact_pairs { ranks.exact_tail() } else { ranks.normal_tail() }
   units = (chance * F64(certain)).ceil().to_int_clamped(1, certain)
   Probability(units)
+}
+
+// Returns a pair whose ratio is this one's divided by 1 + margin / 100.
+//
+// Floats would put (0.1, 0.102) below a margin of 2%, and would split ties. So this works out the
+// fraction from the timings' decimal digits, and reduces it so that equal ratios give equal pairs.
+pub fn Pair.discounted(self, margin: Percent) -> Pair {
+  if margin == 0 { return self }
+
+  divisor = 10_000 + margin.units
+  (candidate, candidate_exponent) = @candidate.decimal_digits() else panic("a timing is finite")
+  (baseline, baseline_exponent) = @baseline.decimal_digits() else panic("a timing is finite")
+  shift = candidate_exponent - baseline_exponent
+  if append_zeros(i128(candidate) * 10_000, max(shift, 0)) is some(top)
+      and append_zeros(i128(baseline) * divisor, max(-shift, 0)) is some(bottom) {
+    common = gcd(top, bottom)
+    return Pair { baseline: F64(bottom / common), candidate: F64(top / common) }
+  }
+
+  // The timings are some 16 orders of magnitude apart, so the pair is nowhere near the margin.
+  divided = @candidate / (F64(divisor) / 10_000.0)
+  if divided > 0.0 { Pair { baseline: @baseline, candidate: divided } } else { self }
+}
+
+// Returns none if the result doesn't fit.
+fn append_zeros(number: i128, count: Int) -> i128? {
+  var product = number
+  for _ in 0..count { product = try product.checked_mul(10) }
+  product
+}
+
+fn gcd(a: i128, b: i128) -> i128 {
+  var divisor = a, remainder = b
+  while remainder != 0 { divisor = replace(edit remainder, divisor % remainder) }
+  divisor
 }
 
 // Whether this many pairs could give a p-value at or below `cutoff`. The smallest is 1 / 2^count,

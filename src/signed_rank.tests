@@ -11,8 +11,10 @@ type SmallTiming = Int where 1 <= it <= 6
 type SmallSample = List<(SmallTiming, SmallTiming)> where it.size <= 10
 
 // Ranks by counting, in exact fractions, and then tries every way to swap the pairs' timings.
-fn p_value_by_enumeration(sample: SmallSample) -> Int {
-  changed = sample.filter(((baseline, candidate)) => baseline != candidate)
+fn p_value_by_enumeration(sample: SmallSample, margin: Int = 0) -> Int {
+  changed = sample
+    .map(((baseline, candidate)) => (baseline * (100 + margin), candidate * 100))
+    .filter(((baseline, candidate)) => baseline != candidate)
   fractions = changed.map(((a, b)) => (Int(max(a, b)), Int(min(a, b))))
   doubled_ranks = fractions.map(((top, bottom)) => {
     below = fractions.count(other => other.0 * bottom < top * other.1)
@@ -37,6 +39,51 @@ fn p_value_by_enumeration(sample: SmallSample) -> Int {
 test "the p-value matches a count of every possible outcome" (sample: SmallSample) {
   pairs = sample.map(((a, b)) => Pair { baseline: F64(a), candidate: F64(b) })
   expect p_value(pairs) == p_value_by_enumeration(sample)
+}
+
+// Most of these margins are ratios of small timings, so pairs fall on them, and tie across them.
+test "so does the p-value against a margin, whatever the timings' unit" (sample: SmallSample) {
+  for margin in [2, 20, 25, 50, 100, 200, 1000] {
+    expected = p_value_by_enumeration(sample, margin)
+    for (scale, exponent) in [(1, 0), (1, -1), (1017, -9), (123_456_789_012_347, 0), (7, 300)] {
+      pairs = sample.map(((a, b)) => Pair {
+        baseline: F64.from_decimal(a * scale, exponent),
+        candidate: F64.from_decimal(b * scale, exponent),
+      })
+
+      expect p_value(pairs, Percent.units(100 * margin)) == expected
+    }
+  }
+}
+
+test "a pair that's exactly at the margin isn't ranked, and one just past it is" (
+  digits: u32,
+  exponent: i8,
+  margin: Percent,
+) {
+  baseline = Int(digits) + 1
+  (nudge, expected) = each((-1, certain / 8 * 5), (0, certain / 2), (1, certain / 8 * 3))
+  pair = Pair {
+    baseline: F64.from_decimal(baseline, exponent),
+    candidate: F64.from_decimal(baseline * (10_000 + margin.units) + nudge, Int(exponent) - 4),
+  }
+
+  faster = Pair { baseline: 2.0, candidate: 1.0 }
+  slower = Pair { baseline: 1.0, candidate: 1000.0 }
+  expect p_value([pair, faster, slower], margin) == expected
+}
+
+test "any timings can be ranked against any margin" (pair: Pair, margin: Percent) {
+  if pair.candidate <= pair.baseline { expect p_value([pair], margin) == certain }
+  if pair.candidate / pair.baseline > 12.0 { expect p_value([pair], margin) == certain / 2 }
+}
+
+test "the margin applies to ratios that are too far from 1 for exact fractions" {
+  pairs = [Pair { baseline: 1.0, candidate: 3e60 }, Pair { baseline: 1e60, candidate: 1.0 }]
+  expect p_value(pairs, 50) == certain / 2 and p_value(pairs, 100) == certain / 4 * 3
+
+  smallest = F64.from_bits(1)
+  expect p_value([Pair { baseline: F64.max_value(), candidate: smallest }], 1000) == certain
 }
 
 // Pair k of `count` has rank k, and only those in `faster` are faster.
