@@ -15,6 +15,7 @@ import ./outage { Outage, Streak }
 import ./pacer { Pacer, Quota }
 import ./report
 import ./results
+import ./signed_rank { Percent }
 import ./suite { Count, Plan }
 import ./survey
 
@@ -42,10 +43,15 @@ data Options {
   min_samples: Count = 10,    // a benchmark with fewer pairs is undecided
   budget: Size = 60,          // the most extra pairs for a benchmark near the cutoff
   near: Count = 4,            // a p-value within this factor of the cutoff is near it
+  min_change: Percent = 0,    // a slowdown has to exceed this margin
 } where min_samples <= samples, "--samples is below --min-samples"
 
 Options is cli.Cli {
-  baseline as "BASELINE", candidate as "CANDIDATE", fdr as "--fdr RATE", near as "--near FACTOR"
+  baseline as "BASELINE",
+  candidate as "CANDIDATE",
+  fdr as "--fdr RATE",
+  near as "--near FACTOR",
+  min_change as "--min-change PERCENT"
 }
 
 type Build = Text where not it.is_empty(), "can't be empty"
@@ -64,6 +70,7 @@ fn Options.plan(self) -> Plan {
     min_samples: @min_samples,
     budget: @budget,
     near: @near,
+    margin: @min_change,
   }
 }
 
@@ -88,8 +95,10 @@ fn run(options: Options) -> report.Outcome {
       and any survey.gather returned gathered { identical(gathered, benchmarks) }
   }
 
-  claim before report.text(benchmarks, judgment, _) {
-    any suite.judge(judged, _) returned made { identical(judged, benchmarks) and made == judgment }
+  claim before report.text(benchmarks, judgment, plan, _) {
+    plan == options.plan() and any suite.judge(judged, _) returned made {
+      identical(judged, benchmarks) and made == judgment
+    }
   }
 
   // A run never passes if a benchmark has too few samples, or if the procedure flags one.
@@ -121,7 +130,7 @@ fn run(options: Options) -> report.Outcome {
   plan = options.plan()
   benchmarks = survey.gather(server, names, plan)
   judgment = suite.judge(benchmarks, plan)
-  io.write_stdout(report.text(benchmarks, judgment, Quota.requests_spent())) catch e {
+  io.write_stdout(report.text(benchmarks, judgment, plan, Quota.requests_spent())) catch e {
     fail Failure.no_report("the report is incomplete: {e}")
   }
 

@@ -420,6 +420,10 @@ test "a bad option is refused before any request" {
     ("{usual} --quota 0", "--quota"),
     ("{usual} --window 0s", "--window"),
     ("{usual} --samples 9", "--samples is below --min-samples"),
+    ("{usual} --min-change 1.005", "--min-change"),
+    ("{usual} --min-change -0.01", "--min-change"),
+    ("{usual} --min-change 1000.01", "--min-change"),
+    ("{usual} --min-change 2%", "--min-change"),
     ("RESULTS_URL= {usual}", "RESULTS_URL isn't set"),
   )
   with_server(() => {
@@ -651,9 +655,77 @@ test "the largest value of each option works" {
     ("--quota 2147483647 --window 8784h", 1),
     ("--fdr 0.999999999999999999", 1),
     ("--fdr 0.000000000000000001", 4),
+    ("--min-change 1000", 0),
   )
   with_server(() => {
     expect run_command("{usual} {options}").exit_code == exit_code
+  })
+}
+
+// ## --min-change
+
+fn from_100(count: Size, candidate: Int) -> List<Pair> {
+  List.filled(count, Pair { baseline: 100.0, candidate: F64(candidate) })
+}
+
+test "--min-change ignores a slowdown that's below the margin, or exactly at it" {
+  Peers.store("small", from_100(90, 101))
+  Peers.store("edge", from_100(90, 102))
+  Peers.store("big", from_100(90, 110))
+  with_server(() => {
+    without = run_command(usual)
+    expect without.stdout.starts_with("Regressions: 3\n")
+    expect run_command("{usual} --min-change 0") == without
+
+    stdout = """
+      Regressions: 1
+        benchmark   change   p-value  pairs
+        big        +10.00%  9.31e-10     30
+
+      Undecided: 0
+
+      Passing: 2 of 3
+      Cutoff: p <= 1.67e-02
+      Min change: 2.00%
+      Requests spent: 4
+
+      """
+    expect run_command("{usual} --min-change 2") == CommandResult { exit_code: 1, stdout }
+  })
+}
+
+fn FakeResults.store_coarse_and_mixed(edit self) {
+  @store_steady(98)
+  @store("coarse", from_100(12, 200) + equal_pairs(18))
+  @store("mixed", from_100(11, 200) + from_100(1, 101) + equal_pairs(18))
+}
+
+test "equal timings are below a margin, but still don't pad a sample into a pass" {
+  Peers.store_coarse_and_mixed()
+  with_server(() => {
+    stdout = """
+      Regressions: 0
+
+      Undecided: 1
+        benchmark   change   p-value  pairs
+        coarse     +41.42%  9.78e-02     30  too few samples
+
+      Passing: 99 of 100
+      Cutoff: p <= 5.00e-04
+      Min change: 2.00%
+      Requests spent: 101
+
+      """
+    expect run_command("{usual} --min-change 2") == CommandResult { exit_code: 4, stdout }
+  })
+}
+
+test "in the rule against padding, a pair at the margin is neither above nor below it" {
+  (above, exit_code) = each((10, 4), (9, 0))
+  at_margin = Pair { baseline: 0.1, candidate: 0.102 }
+  Peers.store("b", from_100(above, 200) + [at_margin] + equal_pairs(29 - above))
+  with_server(() => {
+    expect run_command("{usual} --min-change 2").exit_code == exit_code
   })
 }
 

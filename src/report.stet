@@ -3,7 +3,7 @@ import printf
 import unicode
 import ./fdr { Probability, certain }
 import ./signed_rank
-import ./suite { Benchmark, Doubt, Judgment }
+import ./suite { Benchmark, Doubt, Judgment, Plan }
 
 pub table Outcome | exit_code: u8 {
   all_passing     | 0
@@ -19,7 +19,7 @@ pub fn outcome(judgment: Judgment) -> Outcome {
   if judgment.verdicts.all(verdict => verdict is :passing) { :all_passing } else { :undecided }
 }
 
-pub fn text(benchmarks: [Benchmark], judgment: Judgment, requests_spent: Size) -> Text {
+pub fn text(benchmarks: [Benchmark], judgment: Judgment, plan: Plan, requests_spent: Size) -> Text {
   require judgment.verdicts.size == benchmarks.size
 
   var regressions = List<Benchmark>(), undecided = List<List<Text>>(), passing = 0
@@ -36,6 +36,7 @@ pub fn text(benchmarks: [Benchmark], judgment: Judgment, requests_spent: Size) -
     + section("Undecided", undecided)
     + "Passing: {passing} of {benchmarks.size}\n"
     + "Cutoff: p <= {probability(judgment.cutoff)}\n"
+    + (if plan.margin > 0 { "Min change: {plan.margin}%\n" } else { "" })
     + "Requests spent: {requests_spent}\n"
 }
 

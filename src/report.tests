@@ -26,7 +26,7 @@ test "each failed fetch is reported once, beside its benchmark, whatever the ver
     (_, verdict) => verdict
   })
 
-  lines = text(benchmarks, Judgment { cutoff: plan.rate, verdicts }, 0).lines()
+  lines = text(benchmarks, Judgment { cutoff: plan.rate, verdicts }, plan, 0).lines()
   for i, (trouble, _) in cases {
     mentions = lines.count(line => {
       line.starts_with("  <{i}> ") and line.ends_with("a fetch failed: no luck with <{i}>")
@@ -53,7 +53,7 @@ test "every row shows the model's change, and the regressions come largest first
   })
 
   var row_count = 0, previous = F64.infinity()
-  for line in text(benchmarks, Judgment { cutoff: plan.rate, verdicts }, 0).lines() {
+  for line in text(benchmarks, Judgment { cutoff: plan.rate, verdicts }, plan, 0).lines() {
     [name, shown, ..] = line.words().list() else continue
     (sample, is_flagged) = cases[name.to_int() else continue]
     percent = 100.0 * (model.effect_size(sample.map(((a, b)) => F64(b) / F64(a))) - 1.0)

@@ -26,11 +26,25 @@ pub fn p_value(pairs: [Pair], margin: Percent = 0) -> Probability {
   Probability(units)
 }
 
+pub fn Pair.is_above(self, margin: Percent) -> Bool {
+  claim if margin == 0 { result == (@candidate > @baseline) }
+
+  pair = @discounted(margin)
+  pair.candidate > pair.baseline
+}
+
+pub fn Pair.is_below(self, margin: Percent) -> Bool {
+  claim if margin == 0 { result == (@candidate < @baseline) }
+
+  pair = @discounted(margin)
+  pair.candidate < pair.baseline
+}
+
 // Returns a pair whose ratio is this one's divided by 1 + margin / 100.
 //
 // Floats would put (0.1, 0.102) below a margin of 2%, and would split ties. So this works out the
 // fraction from the timings' decimal digits, and reduces it so that equal ratios give equal pairs.
-pub fn Pair.discounted(self, margin: Percent) -> Pair {
+fn Pair.discounted(self, margin: Percent) -> Pair {
   if margin == 0 { return self }
 
   divisor = 10_000 + margin.units

@@ -1,16 +1,17 @@
 // What's known about each benchmark, which ones should get extra samples, and the verdicts. It uses
 // no ports.
 import ./fdr { Probability, Rate, certain }
-import ./signed_rank { Pair }
+import ./signed_rank { Pair, Percent }
 
 pub type Count = Int where it >= 1
 
 pub data Plan {
   rate: Rate,
-  samples: Count,      // how many pairs to fetch at first
-  min_samples: Count,  // with fewer pairs, a benchmark is undecided
-  budget: Size,        // the most extra pairs for one benchmark
-  near: Count,         // a p-value within this factor of the cutoff is near it
+  samples: Count,       // how many pairs to fetch at first
+  min_samples: Count,   // with fewer pairs, a benchmark is undecided
+  budget: Size,         // the most extra pairs for one benchmark
+  near: Count,          // a p-value within this factor of the cutoff is near it
+  margin: Percent = 0,  // a slowdown has to exceed this
 }
 
 // The pairs that came, or why none did.
@@ -23,6 +24,7 @@ pub type Benchmark {
   pub readonly problem: Text?,     // why the latest fetch failed
   pub readonly first_count: Size,  // how many of the pairs came from the first fetch
   pub readonly min_samples: Count,
+  pub readonly margin: Percent,
   pub readonly budget: Size,
   pub readonly allowance: Size,  // how many extra pairs may still be asked for
 }
@@ -31,11 +33,14 @@ pub type Benchmark {
   claim @first_count <= @pairs.size and (@allowance == 0 or @first_count == @pairs.size)
 
   // Its p-value is never stale, and is from all of its own pairs.
-  claim @p_value == if @pairs.size < @min_samples { certain } else { signed_rank.p_value(@pairs) }
+  claim @p_value
+    == if @pairs.size < @min_samples { certain } else { signed_rank.p_value(@pairs, @margin) }
 
 pub fn Benchmark.new(take name: Text, take first: Fetched, plan: Plan) -> Benchmark {
   claim result.first_count == result.pairs.size and result.budget == plan.budget
-  claim result.name == name and result.min_samples == plan.min_samples
+  claim result.name == name
+    and result.min_samples == plan.min_samples
+    and result.margin == plan.margin
   claim result.allowance == if result.pairs.size >= plan.samples { plan.budget } else { 0 }
   claim match first {
     :pairs(fetched) => identical(result.pairs, fetched) and result.problem is none
@@ -47,7 +52,7 @@ pub fn Benchmark.new(take name: Text, take first: Fetched, plan: Plan) -> Benchm
     :failed(reason) => ([], reason)
   }
 
-  p_value = p_value_of(pairs, plan.min_samples)
+  p_value = p_value_of(pairs, plan.min_samples, plan.margin)
 
   // A short reply means that the server has no more.
   allowance = if pairs.size < plan.samples { 0 } else { plan.budget }
@@ -58,14 +63,15 @@ pub fn Benchmark.new(take name: Text, take first: Fetched, plan: Plan) -> Benchm
     p_value,
     problem,
     min_samples: plan.min_samples,
+    margin: plan.margin,
     budget: plan.budget,
     allowance,
   }
 }
 
 // An untested benchmark still counts toward the size of the suite, but can't be flagged.
-fn p_value_of(pairs: [Pair], min_samples: Count) -> Probability {
-  if pairs.size < min_samples { certain } else { signed_rank.p_value(pairs) }
+fn p_value_of(pairs: [Pair], min_samples: Count, margin: Percent) -> Probability {
+  if pairs.size < min_samples { certain } else { signed_rank.p_value(pairs, margin) }
 }
 
 // Tests the first and the extra pairs together. The whole budget is spent at once, since requests
@@ -73,7 +79,7 @@ fn p_value_of(pairs: [Pair], min_samples: Count) -> Probability {
 pub fn Benchmark.retest(edit self, take extra: Fetched) {
   require extra is not :pairs(_) or (extra is :pairs(fetched) and fetched.size <= @allowance)
   claim @allowance == 0 and @budget == old @budget and @first_count == old @first_count
-  claim @name == old @name and @min_samples == old @min_samples
+  claim @name == old @name and @min_samples == old @min_samples and @margin == old @margin
   claim match extra {
     :pairs(fetched) => identical(@pairs, old @pairs + fetched) and @problem == old @problem
     :failed(reason) => identical(@pairs, old @pairs) and @problem == reason
@@ -83,7 +89,7 @@ pub fn Benchmark.retest(edit self, take extra: Fetched) {
   match take extra {
     :pairs(pairs) => {
       @pairs.append(pairs)
-      @p_value = p_value_of(@pairs, @min_samples)
+      @p_value = p_value_of(@pairs, @min_samples, @margin)
     }
     :failed(reason) => @problem = reason
   }
@@ -144,9 +150,9 @@ fn Benchmark.verdict(self, cutoff: Probability, plan: Plan) -> Verdict {
   // The pairs that didn't come might have shown a regression.
   if @problem is not none { return :undecided(:too_few_samples) }
 
-  // Equal timings are no evidence either way, so they can't clear a sample that's otherwise slower.
-  if @pairs.count(pair => pair.candidate > pair.baseline) >= plan.min_samples
-      and not @pairs.any(pair => pair.candidate < pair.baseline) {
+  // Equal timings may come from a coarse timer, so they can't pad a slower sample into a pass.
+  if @pairs.count(pair => pair.is_above(plan.margin)) >= plan.min_samples
+      and not @pairs.any(pair => pair.candidate != pair.baseline and pair.is_below(plan.margin)) {
     return :undecided(:too_few_samples)
   }
 
@@ -183,9 +189,9 @@ pub fn judge(benchmarks: [Benchmark], plan: Plan) -> Judgment {
     if benchmark.problem is not none { result.verdicts[i] is not :passing }
   }
 
-  // Nor does one that has enough slower pairs to be judged, and no faster one.
+  // Nor does one that has enough pairs above the margin to be judged, and only equal ones below it.
   claim every i, benchmark in benchmarks {
-    if only_slows(benchmark.pairs, plan.min_samples) { result.verdicts[i] is not :passing }
+    if only_slows(benchmark.pairs, plan) { result.verdicts[i] is not :passing }
   }
 
   // Any other with enough pairs passes exactly when it's above the cutoff and not near it.
@@ -193,7 +199,7 @@ pub fn judge(benchmarks: [Benchmark], plan: Plan) -> Judgment {
     if benchmark.pairs.size >= plan.min_samples
         and signed_rank.can_reach(benchmark.pairs.size, result.cutoff)
         and benchmark.problem is none
-        and not only_slows(benchmark.pairs, plan.min_samples) {
+        and not only_slows(benchmark.pairs, plan) {
       (result.verdicts[i] is :passing)
         == (benchmark.p_value > result.cutoff
           and not is_near(benchmark.p_value, result.cutoff, plan.near))
@@ -204,7 +210,8 @@ pub fn judge(benchmarks: [Benchmark], plan: Plan) -> Judgment {
   Judgment { cutoff, verdicts: benchmarks.map(benchmark => benchmark.verdict(cutoff, plan)) }
 }
 
-spec fn only_slows(pairs: [Pair], min_samples: Int) -> Bool {
-  pairs.count(pair => pair.candidate > pair.baseline) >= min_samples
-    and every pair in pairs { not (pair.candidate < pair.baseline) }
+spec fn only_slows(pairs: [Pair], plan: Plan) -> Bool {
+  pairs.count(pair => pair.is_above(plan.margin)) >= plan.min_samples and every pair in pairs {
+    if pair.is_below(plan.margin) { pair.candidate == pair.baseline }
+  }
 }

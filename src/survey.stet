@@ -14,6 +14,7 @@ pub fn gather(server: Server, names: [Text], plan: Plan) -> List<Benchmark> {
   claim result.size == names.size
   claim every i, benchmark in result { benchmark.name == names[i] }
   claim every benchmark in result { benchmark.min_samples == plan.min_samples }
+  claim every benchmark in result { benchmark.margin == plan.margin }
   claim every benchmark in result { benchmark.pairs.size - benchmark.first_count <= plan.budget }
   claim every benchmark in result { benchmark.first_count <= plan.samples }
   claim every benchmark in result { has_own_pairs(benchmark) }
