@@ -734,10 +734,8 @@ test "in the rule against padding, a pair at the margin is neither above nor bel
 fn FakeResults.load(edit self, stored_suite: [model.Stored]) {
   self = FakeResults {}
   for stored in stored_suite {
-    timings = stored.changes.flat_map(change => match change {
-      :slower => pairs(1, 0)
-      :faster => pairs(0, 1)
-      :equal => equal_pairs(1)
+    timings = stored.changes.map(change => {
+      Pair { baseline: F64(change.baseline), candidate: F64(change.candidate) }
     })
 
     @store(stored.name, if stored.trouble is :missing { none } else { timings })
@@ -755,17 +753,15 @@ fn rows_of(section: Str) -> List<Text> {
     })
 }
 
-test "the report, the exit code and the fetches agree with a plain model" (seed: u32) {
-  set_time_limit(120s)
-  var rng = random.new(seed)
-  cases = List.filled_by(10, _ => model.Case.draw(edit rng))
+fn compare_with_model(cases: [model.Case]) {
   with_server(() => {
     for case in cases {
       Peers.load(case.suite)
-      model.Options { percent, samples, min_samples, budget, near } = case.options
+      model.Options { percent, samples, min_samples, budget, near, margin } = case.options
       run = run_command(
         "v1 v2 --quota 100 --fdr 0.{percent.zero_pad(2)} --samples {samples}"
           + " --min-samples {min_samples} --budget {budget} --near {near}"
+          + (if margin > 0 { " --min-change {margin}" } else { "" })
       )
       [regressions, undecided, totals] =
         run.stdout.split_text("\n\n") else panic("there are three parts")
@@ -787,4 +783,16 @@ test "the report, the exit code and the fetches agree with a plain model" (seed:
         }
     }
   })
+}
+
+test "the report, the exit code and the fetches agree with a plain model" (seed: u32) {
+  set_time_limit(120s)
+  var rng = random.new(seed)
+  compare_with_model(List.filled_by(10, _ => model.Case.draw(edit rng)))
+}
+
+test "they agree with it when the user says how big a slowdown matters" (seed: u32) {
+  set_time_limit(120s)
+  var rng = random.new(seed)
+  compare_with_model(List.filled_by(10, _ => model.Case.draw_with_sizes(edit rng)))
 }

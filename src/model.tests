@@ -1,15 +1,27 @@
 // A slow, plain model of a whole run, written from README.md and NOTES.md. It shares no code with
-// the tool. Pairs that differ all do so by the same ratio, so a p-value is that of a sign test.
+// the tool. A pair has one of three ratios, so there are many ties.
 import random
 
 const one = 1_000_000_000_000_000_000
 
-pub data Options { percent: Int, samples: Int, min_samples: Int, budget: Int, near: Int }
+pub data Options {
+  percent: Int,
+  samples: Int,
+  min_samples: Int,
+  budget: Int,
+  near: Int,
+  margin: Int = 0,  // in percent
+}
 
 // What the server has of one benchmark, and which of its fetches fail.
 pub data Stored { name: Text, changes: List<Change>, trouble: Trouble }
-pub type Change = slower | faster | equal
 pub type Trouble = no_trouble | missing | no_extras
+
+pub table Change | baseline: Int | candidate: Int {
+  slower         | 100           | 125
+  faster         | 125           | 100
+  equal          | 100           | 100
+}
 
 pub data Case { options: Options, suite: List<Stored> }
 
@@ -50,6 +62,13 @@ pub fn Case.draw(edit rng: random.Rng) -> Case {
   Case { options, suite }
 }
 
+// The slower pairs are exactly at a margin of 25, and at 12 they're nearer to it than equal ones.
+pub fn Case.draw_with_sizes(edit rng: random.Rng) -> Case {
+  var case = Case.draw(edit rng)
+  case.options.margin = [2, 2, 11, 12, 25, 30][rng.below(6)]
+  case
+}
+
 // A row is a benchmark's name, its count of pairs and its notes. A fetch is "name offset+limit".
 pub data Expected {
   regressions: List<Text> = [],
@@ -58,18 +77,35 @@ pub data Expected {
   fetches: List<Text> = [],
 }
 
-// The chance of at least this many slower pairs from a fair coin.
+// Positive if the ratio is above the margin, and negative if it's below.
+fn Change.excess(self, options: Options) -> Int {
+  @candidate * 100 - @baseline * (100 + options.margin)
+}
+
+// The ratio divided by the margin's, or the inverse of that if it's larger.
+fn Change.distance(self, options: Options) -> F64 {
+  (top, bottom) = (@candidate * 100, @baseline * (100 + options.margin))
+  F64(max(top, bottom)) / F64(min(top, bottom))
+}
+
+// The chance that the ranks below the margin add up to no more than they do, if a fair coin puts
+// each pair on its side.
 fn p_value(changes: [Change], options: Options) -> Int {
   if changes.size < options.min_samples { return one }
 
-  is_slower = changes.filter(change => change != :equal).map(change => change == :slower)
-  var ways = 1, as_extreme = 0
-  for faster in 0..=is_slower.count(slower => not slower) {
-    as_extreme += ways
-    ways = ways * (is_slower.size - faster) / (faster + 1)
+  ranked = changes.filter(change => change.excess(options) != 0)
+  distances = ranked.map(change => change.distance(options))
+  var ways = Map.of_pairs([(0, 1)]), observed = 0
+  for i, distance in distances {
+    doubled_rank =
+      distances.count(other => other < distance) + distances.count(other => other <= distance) + 1
+    if ranked[i].excess(options) < 0 { observed += doubled_rank }
+    for entry in ways.entry_list() {
+      ways.get_or_insert(entry.key + doubled_rank, 0) += entry.value
+    }
   }
 
-  as_extreme * (one >> is_slower.size)
+  ways.map((sum, count) => if sum <= observed { count } else { 0 }).sum() * (one >> ranked.size)
 }
 
 fn cutoff(p_values: [Int], options: Options) -> Int {
@@ -106,8 +142,10 @@ pub fn Case.expected(self) -> Expected {
     }
   })
 
-  // More rounds than could be needed. A round with nothing to retest changes nothing.
-  for _ in @suite {
+  // The rounds end with one that has nothing to retest.
+  var fetched_before = 0
+  while expected.fetches.size > fetched_before {
+    fetched_before = expected.fetches.size
     limit = cutoff(progress.map(known => p_value(known.seen, @options)), @options)
     for i, stored in @suite {
       edit known = progress[i]
@@ -132,15 +170,15 @@ pub fn Case.expected(self) -> Expected {
     p = p_value(known.seen, @options)
     row = "{@suite[i].name} {known.seen.size}"
     failure = if known.has_failed { " a fetch failed" } else { "" }
-    slower_count = known.seen.count(change => change == :slower)
+    is_padded = known.seen.count(change => change.excess(@options) > 0) >= @options.min_samples
+      and known.seen.all(change => change.excess(@options) >= 0 or change == :equal)
     if p <= limit {
       expected.regressions.push(row + failure)
     } else if known.seen.size < @options.min_samples or (one >> known.seen.size) > limit {
       expected.undecided.push("{row} too few samples{failure}")
     } else if is_near(p, limit, @options) {
       expected.undecided.push("{row} near the cutoff{failure}")
-    } else if known.has_failed
-        or (slower_count >= @options.min_samples and not known.seen.has(:faster)) {
+    } else if known.has_failed or is_padded {
       expected.undecided.push("{row} too few samples{failure}")
     } else {
       expected.passing += 1
