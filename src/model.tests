@@ -188,13 +188,28 @@ pub fn Case.expected(self) -> Expected {
   expected
 }
 
-// The Hodges-Lehmann estimate, by listing the geometric mean of every two ratios.
-pub fn effect_size(ratios: [F64]) -> F64 {
+// The geometric mean of every two ratios, in ascending order.
+fn all_means(ratios: [F64]) -> List<F64> {
   var means = List<F64>()
   for i, ratio in ratios {
     for other in ratios[i..] { means.push((ratio * other).sqrt()) }
   }
 
-  means.sort()
+  means.sorted()
+}
+
+// The Hodges-Lehmann estimate.
+pub fn effect_size(ratios: [F64]) -> F64 {
+  means = all_means(ratios)
   (means[(means.size - 1) / 2] + means[means.size / 2]) / 2.0
+}
+
+// The published critical values of the signed-rank sum for 5 to 20 pairs, one-sided at 5%.
+const critical_sums = [0, 2, 3, 5, 8, 10, 13, 17, 21, 25, 30, 35, 41, 47, 53, 60]
+
+// The upper bound in percent, before it's rounded.
+pub fn upper_bound(ratios: [F64]) -> F64? {
+  if ratios.size < 5 { return none }
+
+  100.0 * (all_means(ratios).reversed()[critical_sums[ratios.size - 5]] - 1.0)
 }

@@ -96,6 +96,56 @@ pub fn effect_size(pairs: [Pair]) -> F64 {
   (lower + upper) / 2.0
 }
 
+// A one-sided 95% upper bound on the effect size, as a percentage that's rounded to two decimals in
+// the same way as the report's change. Fewer than 5 pairs have none.
+pub fn upper_bound(pairs: [Pair]) -> F64? {
+  from_top = bound_rank(pairs.size)
+  if from_top == 0 { return none }
+
+  logs = pairs.map(pair => pair.log_ratio()).sorted()
+  count = logs.size * (logs.size + 1) / 2
+  ratio = (sum_at_rank(logs, count + 1 - from_top) / 2.0).exp()
+  percent = (ratio - 1.0) * 100.0
+  if not percent.is_finite() { return percent }
+
+  percent.to_fixed(2).to_float() else panic("that's a number")
+}
+
+// The largest k such that the signed-rank sum of this many untied pairs is below k with a chance of
+// at most 5%.
+fn bound_rank(count: Size) -> Int {
+  if count <= max_exact_pairs { return exact_bound_ranks[count] }
+
+  // As in `normal_tail`, the 0.5 is the correction for continuity.
+  n = F64(count)
+  mean = n * (n + 1.0) / 4.0
+  variance = mean * (2.0 * n + 1.0) / 6.0
+  k = (mean + 0.5 - normal_95th_percentile * variance.sqrt()).floor()
+  k.to_int() else panic("that many pairs don't fit in memory")
+}
+
+const normal_95th_percentile = 1.6448536269514722
+const exact_bound_ranks: List<Int> = list_exact_bound_ranks()
+
+fn list_exact_bound_ranks() -> List<Int> {
+  var ranks: List<Int> = [0], ways: List<F64> = [1.0]
+  for count in 1..=max_exact_pairs {
+    ways.grow_by(count, 0.0)
+    for sum in reverse count..ways.size { ways[sum] += ways[sum - count] }
+
+    allowed = 0.05 * F64(2.0).powi(count)
+    var k = 0, ways_below = 0.0
+    while ways_below + ways[k] <= allowed {
+      ways_below += ways[k]
+      k += 1
+    }
+
+    ranks.push(k)
+  }
+
+  ranks
+}
+
 // It's from the spread so that equal ratios tie, and opposite ones cancel, with no rounding error.
 fn Pair.log_ratio(self) -> F64 {
   if not @spread().is_finite() { return @candidate.ln() - @baseline.ln() }

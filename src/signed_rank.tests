@@ -1,3 +1,4 @@
+import random
 import ./model
 
 fn pairs_of(candidates: [Int]) -> List<Pair> {
@@ -168,4 +169,62 @@ test "pairs that are as much faster as slower have an effect size of exactly 1" 
 test "ratios that are too large or too small for a float still have a geometric mean" {
   pairs = [Pair { baseline: 1e-300, candidate: 4e300 }, Pair { baseline: 1e300, candidate: 1e-300 }]
   expect effect_size(pairs).is_near(2.0, 1e-9)
+}
+
+// ## The upper bound
+
+// These were worked out separately, with big integers up to 200 pairs.
+test "the bound's rank matches reference values" {
+  expect [0, 4, 5, 10, 30, 90, 200].map(count => bound_rank(count))
+    == [0, 0, 1, 11, 152, 1639, 8702]
+  expect List.filled_by(201, count => bound_rank(count)).sum() == 567_875
+  expect [201, 1000, 20_000].map(count => bound_rank(count)) == [8792, 235_223, 98_661_932]
+}
+
+test "the bound's rank is the first sum whose p-value is above 5%" {
+  for count in 5..=300 {
+    all = List.filled_by(count, i => i + 1)
+    [below, at] = [bound_rank(count) - 1, bound_rank(count)].map(faster_sum => {
+      ranks = Ranks { all, faster_sum }
+      if count <= 200 { ranks.exact_tail() } else { ranks.normal_tail() }
+    }) else panic("there are two")
+
+    expect below <= 0.05 < at
+  }
+}
+
+test "the bound is the one that listing every mean gives" (timings: List<(u8, u8)>) {
+  pairs = timings.first_items(20)
+    .map(((a, b)) => Pair { baseline: F64(a) + 1.0, candidate: F64(b) + 1.0 })
+  listed = model.upper_bound(pairs.map(pair => pair.candidate / pair.baseline))
+  expect (upper_bound(pairs) is none) == (listed is none)
+  if upper_bound(pairs) is some(bound) and listed is some(unrounded) {
+    expect bound.is_near(unrounded, 0.005001) and bound == bound.round_to(2)
+  }
+}
+
+test "the bound is rounded to the nearest hundredth of a percent" {
+  (candidate, bound) =
+    each((1099.94, 9.99), (1099.96, 10.0), (1100.0, 10.0), (1100.04, 10.0), (800.0, -20.0))
+  expect upper_bound(List.filled(5, Pair { baseline: 1000.0, candidate })) == bound
+}
+
+test "ratios that are too large or too small for a float still have a bound" {
+  expect upper_bound(List.filled(5, Pair { baseline: 1e-300, candidate: 1e300 })) == F64.infinity()
+  expect upper_bound(List.filled(5, Pair { baseline: 1e300, candidate: 1e-300 })) == -100.0
+}
+
+test "the bound is below a real slowdown in about 5% of noisy samples" {
+  count = each(10, 30, 250)
+  var rng = random.new(3), misses = 0
+  for _ in 0..2000 {
+    pairs = List.filled_by(count, _ => Pair {
+      baseline: 100.0,
+      candidate: 114.0 * (0.3 * rng.normal()).exp(),
+    })
+
+    if upper_bound(pairs) is some(bound) and bound < 14.0 { misses += 1 }
+  }
+
+  expect 60 <= misses <= 130
 }
