@@ -41,23 +41,30 @@ data Options {
   window: WindowLength = 1m,  // the length of that window
   samples: Count = 30,        // pairs to fetch for every benchmark
   min_samples: Count = 10,    // a benchmark with fewer pairs is undecided
-  budget: Size = 60,          // the most extra pairs for a benchmark near the cutoff
+  budget: Size = 60,          // the most extra pairs for one benchmark
   near: Count = 4,            // a p-value within this factor of the cutoff is near it
   min_change: Percent = 0,    // a slowdown has to exceed this margin
-} where min_samples <= samples, "--samples is below --min-samples"
+  rule_out: RuleOut?,         // pass only a benchmark that's shown to slow by less than this
+}
+  where min_samples <= samples, "--samples is below --min-samples",
+    rule_out is none or (rule_out is some(limit) and limit >= min_change),
+    "--rule-out is below --min-change"
 
 Options is cli.Cli {
   baseline as "BASELINE",
   candidate as "CANDIDATE",
   fdr as "--fdr RATE",
   near as "--near FACTOR",
-  min_change as "--min-change PERCENT"
+  min_change as "--min-change PERCENT",
+  rule_out as "--rule-out PERCENT"
 }
 
 type Build = Text where not it.is_empty(), "can't be empty"
 
 // Its units are those of an fdr.Probability.
 type Rate = Decimal(18) where 0 < it < 1, "has to be above 0 and below 1"
+
+type RuleOut = Percent where it > 0, "has to be above 0"
 
 // These are the limits of rate_limit.WindowLimit.
 type RequestCount = Int where 1 <= it <= 0x7fff_ffff
@@ -71,6 +78,7 @@ fn Options.plan(self) -> Plan {
     budget: @budget,
     near: @near,
     margin: @min_change,
+    rule_out: @rule_out,
   }
 }
 
@@ -97,7 +105,7 @@ fn run(options: Options) -> report.Outcome {
 
   claim before report.text(benchmarks, judgment, plan, _) {
     plan == options.plan() and any suite.judge(judged, _) returned made {
-      identical(judged, benchmarks) and made == judgment
+      identical(judged, benchmarks) and identical(made, judgment)
     }
   }
 
@@ -108,6 +116,13 @@ fn run(options: Options) -> report.Outcome {
         benchmark.pairs.size >= options.min_samples
           and not fdr.is_flagged(benchmark.p_value, suite.p_values(benchmarks), options.fdr.units)
       }
+    }
+  }
+
+  // Nor does it pass unless every benchmark's pairs rule out the slowdown that the user named.
+  claim if succeeds and result is :all_passing and options.rule_out is some(limit) {
+    any survey.gather returned benchmarks {
+      every benchmark in benchmarks { suite.rules_out(benchmark.pairs, limit) }
     }
   }
 

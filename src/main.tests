@@ -424,6 +424,13 @@ test "a bad option is refused before any request" {
     ("{usual} --min-change -0.01", "--min-change"),
     ("{usual} --min-change 1000.01", "--min-change"),
     ("{usual} --min-change 2%", "--min-change"),
+    ("{usual} --rule-out 0", "--rule-out"),
+    ("{usual} --rule-out -1", "--rule-out"),
+    ("{usual} --rule-out 1.005", "--rule-out"),
+    ("{usual} --rule-out 1000.01", "--rule-out"),
+    ("{usual} --rule-out 10%", "--rule-out"),
+    ("{usual} --min-change 2.5 --rule-out 2.49", "--rule-out is below --min-change"),
+    ("RESULTS_URL= {usual} --min-change 2.5 --rule-out 2.5", "RESULTS_URL isn't set"),
     ("RESULTS_URL= {usual}", "RESULTS_URL isn't set"),
   )
   with_server(() => {
@@ -656,6 +663,7 @@ test "the largest value of each option works" {
     ("--fdr 0.999999999999999999", 1),
     ("--fdr 0.000000000000000001", 4),
     ("--min-change 1000", 0),
+    ("--min-change 1000 --rule-out 1000", 0),
   )
   with_server(() => {
     expect run_command("{usual} {options}").exit_code == exit_code
@@ -726,6 +734,135 @@ test "in the rule against padding, a pair at the margin is neither above nor bel
   Peers.store("b", from_100(above, 200) + [at_margin] + equal_pairs(29 - above))
   with_server(() => {
     expect run_command("{usual} --min-change 2").exit_code == exit_code
+  })
+}
+
+// ## --rule-out
+
+test "--rule-out keeps an earlier reason, and gives the bound where there's no other" {
+  Peers.store_coarse_and_mixed()
+  with_server(() => {
+    stdout = """
+      Regressions: 0
+
+      Undecided: 2
+        benchmark   change   p-value  pairs
+        coarse     +41.42%  9.78e-02     30  too few samples
+        mixed      +41.42%  1.87e-01     30  could be +41.42%
+
+      Passing: 98 of 100
+      Cutoff: p <= 5.00e-04
+      Min change: 2.00%
+      Rule out: 10.00%
+      Requests spent: 103
+
+      """
+    expect run_command("{usual} --min-change 2 --rule-out 10")
+      == CommandResult { exit_code: 4, stdout }
+    expect extra_fetches() == ["coarse 30+60", "mixed 30+60"]
+  })
+}
+
+fn swings(count: Size) -> List<Pair> {
+  List.filled(count, from_100(1, 80) + equal_pairs(1) + from_100(1, 125)).join([])
+}
+
+fn FakeResults.store_noisy(edit self) {
+  @store("calm", List.filled(45, close_pairs(1, 1)).join([]))
+  @store("clears", swings(30))
+  @store("short", swings(10))
+  @store("hidden", swings(10) + from_100(60, 125))
+  @store("lost", swings(30))
+  @withhold_extras("lost", 404)
+}
+
+test "one that's neither flagged nor cleared is retested, which may settle it either way" {
+  (options, hidden_p, noise_p, margin_line) = each(
+    ("", "1.58e-12", "5.88e-01", ""),
+    ("--min-change 2", "2.28e-07", "9.51e-01", "Min change: 2.00%\n"),
+  )
+  Peers.store_noisy()
+  with_server(() => {
+    expect run_command(usual).exit_code == 0 and extra_fetches().is_empty()
+
+    stdout = """
+      Regressions: 1
+        benchmark   change   p-value  pairs
+        hidden     +25.00%  {hidden_p}     90
+
+      Undecided: 2
+        benchmark  change   p-value  pairs
+        short      +0.00%  {noise_p}     30  could be +11.80%
+        lost       +0.00%  {noise_p}     30  too few samples; a fetch failed: answered 404
+
+      Passing: 2 of 5
+      Cutoff: p <= 1.00e-02
+      {margin_line}Rule out: 10.00%
+      Requests spent: 10
+
+      """
+    expect run_command("{usual} --rule-out 10 {options}") == CommandResult { exit_code: 1, stdout }
+    expect extra_fetches() == ["clears 30+60", "hidden 30+60", "lost 30+60", "short 30+60"]
+  })
+}
+
+test "without a budget, those that aren't cleared stay undecided" {
+  Peers.store_noisy()
+  with_server(() => {
+    stdout = """
+      Regressions: 0
+
+      Undecided: 4
+        benchmark  change   p-value  pairs
+        clears     +0.00%  9.51e-01     30  could be +11.80%
+        short      +0.00%  9.51e-01     30  could be +11.80%
+        hidden     +0.00%  9.51e-01     30  could be +11.80%
+        lost       +0.00%  9.51e-01     30  could be +11.80%
+
+      Passing: 1 of 5
+      Cutoff: p <= 1.00e-02
+      Min change: 2.00%
+      Rule out: 10.00%
+      Requests spent: 6
+
+      """
+    expect run_command("{usual} --min-change 2 --rule-out 10 --budget 0")
+      == CommandResult { exit_code: 4, stdout }
+  })
+}
+
+test "a bound that equals --rule-out doesn't clear a benchmark" {
+  Peers.store("big", from_100(90, 110))
+  with_server(() => {
+    stdout = """
+      Regressions: 0
+
+      Undecided: 1
+        benchmark   change  p-value  pairs
+        big        +10.00%        -     90  could be +10.00%
+
+      Passing: 0 of 1
+      Cutoff: p <= 5.00e-02
+      Min change: 10.00%
+      Rule out: 10.00%
+      Requests spent: 3
+
+      """
+    expect run_command("{usual} --min-change 10 --rule-out 10")
+      == CommandResult { exit_code: 4, stdout }
+
+    above = run_command("{usual} --min-change 10 --rule-out 10.01")
+    expect above.exit_code == 0 and above.stdout.ends_with("Rule out: 10.01%\nRequests spent: 2\n")
+  })
+}
+
+test "fewer than 5 pairs have no bound, so they can't be cleared" {
+  Peers.store("four", close_pairs(0, 4))
+  Peers.store("five", close_pairs(0, 5))
+  with_server(() => {
+    run = run_command("{usual} --fdr 0.5 --min-samples 4 --rule-out 10")
+    expect rows_of(run.stdout) == ["four 4 too few samples"] and run.exit_code == 4
+    expect run.stdout.contains("Passing: 1 of 2\n") and run.stdout.ends_with("Requests spent: 3\n")
   })
 }
 

@@ -37,12 +37,17 @@ pub fn text(benchmarks: [Benchmark], judgment: Judgment, plan: Plan, requests_sp
     + "Passing: {passing} of {benchmarks.size}\n"
     + "Cutoff: p <= {probability(judgment.cutoff)}\n"
     + (if plan.margin > 0 { "Min change: {plan.margin}%\n" } else { "" })
+    + (if plan.rule_out is some(limit) { "Rule out: {limit}%\n" } else { "" })
     + "Requests spent: {requests_spent}\n"
 }
 
-table describe(doubt: Doubt) -> Str {
-  :too_few_samples => "too few samples"
-  :near_cutoff     => "near the cutoff"
+fn describe(doubt: Doubt) -> Text {
+  match doubt {
+    :too_few_samples => "too few samples"
+    :near_cutoff => "near the cutoff"
+    // It's at least --rule-out, so above 0.
+    :could_be(percent) => "could be +{percent.to_fixed(2)}%"
+  }
 }
 
 fn section(title: Str, take rows: List<List<Text>>) -> Text {

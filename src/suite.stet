@@ -7,11 +7,12 @@ pub type Count = Int where it >= 1
 
 pub data Plan {
   rate: Rate,
-  samples: Count,       // how many pairs to fetch at first
-  min_samples: Count,   // with fewer pairs, a benchmark is undecided
-  budget: Size,         // the most extra pairs for one benchmark
-  near: Count,          // a p-value within this factor of the cutoff is near it
-  margin: Percent = 0,  // a slowdown has to exceed this
+  samples: Count,             // how many pairs to fetch at first
+  min_samples: Count,         // with fewer pairs, a benchmark is undecided
+  budget: Size,               // the most extra pairs for one benchmark
+  near: Count,                // a p-value within this factor of the cutoff is near it
+  margin: Percent = 0,        // a slowdown has to exceed this
+  rule_out: Percent? = none,  // a benchmark only passes if its upper bound is below this
 }
 
 // The pairs that came, or why none did.
@@ -21,10 +22,12 @@ pub type Benchmark {
   pub readonly name: Text,
   pub readonly pairs: List<Pair>,
   pub readonly p_value: Probability,
-  pub readonly problem: Text?,     // why the latest fetch failed
+  pub readonly bound: F64?,  // in percent, and only worked out if there's something to rule out
+  pub readonly problem: Text?,  // why the latest fetch failed
   pub readonly first_count: Size,  // how many of the pairs came from the first fetch
   pub readonly min_samples: Count,
   pub readonly margin: Percent,
+  pub readonly rule_out: Percent?,
   pub readonly budget: Size,
   pub readonly allowance: Size,  // how many extra pairs may still be asked for
 }
@@ -36,11 +39,15 @@ pub type Benchmark {
   claim @p_value
     == if @pairs.size < @min_samples { certain } else { signed_rank.p_value(@pairs, @margin) }
 
+  // So is its bound.
+  claim identical(@bound, if @rule_out is none { none } else { signed_rank.upper_bound(@pairs) })
+
 pub fn Benchmark.new(take name: Text, take first: Fetched, plan: Plan) -> Benchmark {
   claim result.first_count == result.pairs.size and result.budget == plan.budget
   claim result.name == name
     and result.min_samples == plan.min_samples
     and result.margin == plan.margin
+  claim result.rule_out == plan.rule_out
   claim result.allowance == if result.pairs.size >= plan.samples { plan.budget } else { 0 }
   claim match first {
     :pairs(fetched) => identical(result.pairs, fetched) and result.problem is none
@@ -53,6 +60,7 @@ pub fn Benchmark.new(take name: Text, take first: Fetched, plan: Plan) -> Benchm
   }
 
   p_value = p_value_of(pairs, plan.min_samples, plan.margin)
+  bound = bound_of(pairs, plan.rule_out)
 
   // A short reply means that the server has no more.
   allowance = if pairs.size < plan.samples { 0 } else { plan.budget }
@@ -61,9 +69,11 @@ pub fn Benchmark.new(take name: Text, take first: Fetched, plan: Plan) -> Benchm
     first_count: pairs.size,
     pairs,
     p_value,
+    bound,
     problem,
     min_samples: plan.min_samples,
     margin: plan.margin,
+    rule_out: plan.rule_out,
     budget: plan.budget,
     allowance,
   }
@@ -74,12 +84,17 @@ fn p_value_of(pairs: [Pair], min_samples: Count, margin: Percent) -> Probability
   if pairs.size < min_samples { certain } else { signed_rank.p_value(pairs, margin) }
 }
 
+fn bound_of(pairs: [Pair], rule_out: Percent?) -> F64? {
+  if rule_out is none { none } else { signed_rank.upper_bound(pairs) }
+}
+
 // Tests the first and the extra pairs together. The whole budget is spent at once, since requests
 // are scarce, and since each further test would be another chance for noise to get flagged.
 pub fn Benchmark.retest(edit self, take extra: Fetched) {
   require extra is not :pairs(_) or (extra is :pairs(fetched) and fetched.size <= @allowance)
   claim @allowance == 0 and @budget == old @budget and @first_count == old @first_count
   claim @name == old @name and @min_samples == old @min_samples and @margin == old @margin
+  claim @rule_out == old @rule_out
   claim match extra {
     :pairs(fetched) => identical(@pairs, old @pairs + fetched) and @problem == old @problem
     :failed(reason) => identical(@pairs, old @pairs) and @problem == reason
@@ -90,6 +105,7 @@ pub fn Benchmark.retest(edit self, take extra: Fetched) {
     :pairs(pairs) => {
       @pairs.append(pairs)
       @p_value = p_value_of(@pairs, @min_samples, @margin)
+      @bound = bound_of(@pairs, @rule_out)
     }
     :failed(reason) => @problem = reason
   }
@@ -110,8 +126,16 @@ pub fn is_near(p_value: Probability, cutoff: Probability, factor: Count) -> Bool
   cutoff <= i128(p_value) * factor and p_value <= i128(cutoff) * factor and p_value < certain / 2
 }
 
+// If there's nothing to rule out, every benchmark is cleared.
+pub fn is_cleared(bound: F64?, rule_out: Percent?) -> Bool {
+  limit = rule_out else return true
+
+  // Each is the float nearest to a number of hundredths, so they compare as those numbers do.
+  bound is some(percent) and percent < F64(limit.units) / 100.0
+}
+
 // Returns the positions of the benchmarks that should get extra samples now: those that are near
-// the cutoff, and those that have lost a flag.
+// the cutoff, those that have lost a flag, and those that are neither flagged nor cleared.
 //
 // `highest_cutoff` is the highest of the earlier rounds, or 0 in the first. A p-value only changes
 // at its retest, so one that hasn't had it was flagged exactly if it's at or below that.
@@ -120,15 +144,18 @@ pub fn to_retest(benchmarks: [Benchmark], plan: Plan, highest_cutoff: Probabilit
   claim result == range_list(0, benchmarks.size).filter(i => {
     benchmarks[i].allowance > 0
       and (is_near(benchmarks[i].p_value, fdr.cutoff(p_values(benchmarks), plan.rate), plan.near)
-        or fdr.cutoff(p_values(benchmarks), plan.rate) < benchmarks[i].p_value <= highest_cutoff)
+        or fdr.cutoff(p_values(benchmarks), plan.rate) < benchmarks[i].p_value <= highest_cutoff
+        or (fdr.cutoff(p_values(benchmarks), plan.rate) < benchmarks[i].p_value
+          and not is_cleared(benchmarks[i].bound, plan.rule_out)))
   })
 
   cutoff = fdr.cutoff(p_values(benchmarks), plan.rate)
   var positions = List<Int>()
   for i, benchmark in benchmarks {
     has_lost_flag = cutoff < benchmark.p_value <= highest_cutoff
+    is_in_doubt = cutoff < benchmark.p_value and not is_cleared(benchmark.bound, plan.rule_out)
     if benchmark.allowance > 0
-        and (is_near(benchmark.p_value, cutoff, plan.near) or has_lost_flag) {
+        and (is_near(benchmark.p_value, cutoff, plan.near) or has_lost_flag or is_in_doubt) {
       positions.push(i)
     }
   }
@@ -137,7 +164,7 @@ pub fn to_retest(benchmarks: [Benchmark], plan: Plan, highest_cutoff: Probabilit
 }
 
 pub type Verdict = regression | undecided(Doubt) | passing
-pub type Doubt = too_few_samples | near_cutoff
+pub type Doubt = too_few_samples | near_cutoff | could_be(percent: F64)
 
 fn Benchmark.verdict(self, cutoff: Probability, plan: Plan) -> Verdict {
   if @pairs.size < plan.min_samples { return :undecided(:too_few_samples) }
@@ -156,7 +183,8 @@ fn Benchmark.verdict(self, cutoff: Probability, plan: Plan) -> Verdict {
     return :undecided(:too_few_samples)
   }
 
-  :passing
+  if is_cleared(@bound, plan.rule_out) { return :passing }
+  :undecided(if @bound is some(percent) { :could_be(percent) } else { :too_few_samples })
 }
 
 // There's a verdict for each benchmark, in the same order.
@@ -194,7 +222,14 @@ pub fn judge(benchmarks: [Benchmark], plan: Plan) -> Judgment {
     if only_slows(benchmark.pairs, plan) { result.verdicts[i] is not :passing }
   }
 
-  // Any other with enough pairs passes exactly when it's above the cutoff and not near it.
+  // Nor does one that could be slower by as much as the user wants ruled out.
+  claim every i, benchmark in benchmarks {
+    if result.verdicts[i] is :passing and plan.rule_out is some(limit) {
+      rules_out(benchmark.pairs, limit)
+    }
+  }
+
+  // Any other with enough pairs passes exactly when it's cleared, above the cutoff and not near it.
   claim every i, benchmark in benchmarks {
     if benchmark.pairs.size >= plan.min_samples
         and signed_rank.can_reach(benchmark.pairs.size, result.cutoff)
@@ -202,7 +237,8 @@ pub fn judge(benchmarks: [Benchmark], plan: Plan) -> Judgment {
         and not only_slows(benchmark.pairs, plan) {
       (result.verdicts[i] is :passing)
         == (benchmark.p_value > result.cutoff
-          and not is_near(benchmark.p_value, result.cutoff, plan.near))
+          and not is_near(benchmark.p_value, result.cutoff, plan.near)
+          and is_cleared(benchmark.bound, plan.rule_out))
     }
   }
 
@@ -214,4 +250,8 @@ spec fn only_slows(pairs: [Pair], plan: Plan) -> Bool {
   pairs.count(pair => pair.is_above(plan.margin)) >= plan.min_samples and every pair in pairs {
     if pair.is_below(plan.margin) { pair.candidate == pair.baseline }
   }
+}
+
+pub spec fn rules_out(pairs: [Pair], limit: Percent) -> Bool {
+  signed_rank.upper_bound(pairs) is some(bound) and bound < F64(limit.units) / 100.0
 }

@@ -62,6 +62,15 @@ test "if the extra samples can't be fetched, the first test stands and isn't tri
   expect verdict_among(0, benchmark) == :undecided(:near_cutoff)
 }
 
+test "for every percentage, a slowdown of just that size isn't cleared, and one just below it is" {
+  for hundredths in 1..=100_000 {
+    pair = Pair { baseline: 10_000.0, candidate: F64(10_000 + hundredths - 1) }
+    bound = signed_rank.upper_bound(List.filled(5, pair))
+    expect is_cleared(bound, Percent.units(hundredths))
+    expect not is_cleared(bound, Percent.units(hundredths - 1))
+  }
+}
+
 // ## False discoveries, with retesting
 
 fn noisy_pairs(edit rng: random.Rng, count: Size, slowdown: F64) -> List<Pair> {

@@ -14,7 +14,10 @@ pub fn gather(server: Server, names: [Text], plan: Plan) -> List<Benchmark> {
   claim result.size == names.size
   claim every i, benchmark in result { benchmark.name == names[i] }
   claim every benchmark in result { benchmark.min_samples == plan.min_samples }
-  claim every benchmark in result { benchmark.margin == plan.margin }
+  claim every benchmark in result {
+    benchmark.margin == plan.margin and benchmark.rule_out == plan.rule_out
+  }
+
   claim every benchmark in result { benchmark.pairs.size - benchmark.first_count <= plan.budget }
   claim every benchmark in result { benchmark.first_count <= plan.samples }
   claim every benchmark in result { has_own_pairs(benchmark) }
@@ -50,7 +53,7 @@ pub fn gather(server: Server, names: [Text], plan: Plan) -> List<Benchmark> {
   // If a benchmark's first reply was full, its budget is only spent by asking for extra pairs.
   claim every benchmark in result { is_retested_or_may_be(benchmark, plan) }
 
-  // None is left near the final cutoff with budget to spare.
+  // None with budget to spare is left near the final cutoff, or neither flagged nor cleared.
   claim suite.to_retest(result, plan, 0).is_empty()
 
   // Nor has any with budget to spare lost a flag that it had in some round.
