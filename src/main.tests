@@ -866,6 +866,24 @@ test "fewer than 5 pairs have no bound, so they can't be cleared" {
   })
 }
 
+test "whatever fails, --rule-out passes no hidden regression, and the quota and the budget hold" {
+  Peers.store("hidden", swings(10) + from_100(100, 125))
+  Peers.store("short", swings(10))
+  Peers.store("clears", swings(40))
+  with_server(() => {
+    run = simulate(() => run_command("{usual} --quota 2 --window 10s --min-change 2 --rule-out 10"))
+    if not run.stdout.is_empty() {
+      expect run.exit_code is 1 | 4
+      expect run.stdout.contains("\n  hidden ") and run.stdout.contains("\n  short ")
+    }
+
+    expect extra_fetches().all(fetch => fetch.ends_with(" 30+60"))
+    for first in Peers.arrivals {
+      expect Peers.arrivals.count(other => 0s <= other - first < 10s) <= 2
+    }
+  })
+}
+
 // ## Against a model
 
 fn FakeResults.load(edit self, stored_suite: [model.Stored]) {
@@ -894,11 +912,12 @@ fn compare_with_model(cases: [model.Case]) {
   with_server(() => {
     for case in cases {
       Peers.load(case.suite)
-      model.Options { percent, samples, min_samples, budget, near, margin } = case.options
+      model.Options { percent, samples, min_samples, budget, near, margin, rule_out } = case.options
       run = run_command(
         "v1 v2 --quota 100 --fdr 0.{percent.zero_pad(2)} --samples {samples}"
           + " --min-samples {min_samples} --budget {budget} --near {near}"
           + (if margin > 0 { " --min-change {margin}" } else { "" })
+          + (if rule_out is some(limit) { " --rule-out {F64(limit) / 100.0}" } else { "" })
       )
       [regressions, undecided, totals] =
         run.stdout.split_text("\n\n") else panic("there are three parts")

@@ -10,7 +10,8 @@ pub data Options {
   min_samples: Int,
   budget: Int,
   near: Int,
-  margin: Int = 0,  // in percent
+  margin: Int = 0,        // in percent
+  rule_out: Int? = none,  // in hundredths of a percent
 }
 
 // What the server has of one benchmark, and which of its fetches fail.
@@ -65,7 +66,11 @@ pub fn Case.draw(edit rng: random.Rng) -> Case {
 // The slower pairs are exactly at a margin of 25, and at 12 they're nearer to it than equal ones.
 pub fn Case.draw_with_sizes(edit rng: random.Rng) -> Case {
   var case = Case.draw(edit rng)
-  case.options.margin = [2, 2, 11, 12, 25, 30][rng.below(6)]
+  case.options.margin = [0, 0, 2, 2, 11, 12, 25, 30][rng.below(8)]
+
+  // A bound that's above 0 is 11.80% or 25.00%.
+  rule_out = max([1, 1180, 1181, 2500, 2501][rng.below(5)], 100 * case.options.margin)
+  if case.options.margin == 0 or rng.below(2) == 0 { case.options.rule_out = rule_out }
   case
 }
 
@@ -125,6 +130,14 @@ fn is_near(p: Int, limit: Int, options: Options) -> Bool {
   p < one / 2 and max(p, limit) <= min(p, limit) * options.near
 }
 
+// Why these pairs aren't cleared, or none if they are.
+fn doubt(changes: [Change], options: Options) -> Text? {
+  limit = try options.rule_out
+  ratios = changes.map(change => F64(change.candidate) / F64(change.baseline))
+  bound = upper_bound(ratios) else return "too few samples"
+  if (bound * 100.0).round() < F64(limit) { none } else { "could be +{bound.to_fixed(2)}%" }
+}
+
 data Progress {
   seen: List<Change>,
   has_failed: Bool,
@@ -152,7 +165,9 @@ pub fn Case.expected(self) -> Expected {
       p = p_value(known.seen, @options)
       if p <= limit { known.was_flagged = true }
 
-      is_due = is_near(p, limit, @options) or (known.was_flagged and p > limit)
+      is_due = is_near(p, limit, @options)
+        or (known.was_flagged and p > limit)
+        or (p > limit and doubt(known.seen, @options) is not none)
       may_have_more = not known.is_retested and known.seen.size == @options.samples
       if is_due and may_have_more and @options.budget > 0 {
         expected.fetches.push("{stored.name} {@options.samples}+{@options.budget}")
@@ -180,6 +195,8 @@ pub fn Case.expected(self) -> Expected {
       expected.undecided.push("{row} near the cutoff{failure}")
     } else if known.has_failed or is_padded {
       expected.undecided.push("{row} too few samples{failure}")
+    } else if doubt(known.seen, @options) is some(reason) {
+      expected.undecided.push("{row} {reason}")
     } else {
       expected.passing += 1
     }
