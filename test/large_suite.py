@@ -1,22 +1,26 @@
 #!/usr/bin/env python3
 # Runs the built tool on 5,000 benchmarks over real sockets, and compares its report and its requests
-# with a plain model that works in exact fractions.
+# with a plain model that works in exact fractions. It does so without --min-change and --rule-out, and
+# then with both.
 import os
 import subprocess
 import sys
 from bisect import bisect_left, bisect_right
 from fractions import Fraction
+from itertools import combinations_with_replacement
 
 sys.dont_write_bytecode = True
 from results_server import ResultsServer, slowdown, stored_pairs
 
 SIZE, RATE, SAMPLES, MIN_SAMPLES, BUDGET, NEAR = 5000, Fraction(5, 100), 30, 10, 60, 4
+BOUND_RANKS = {30: 152, 90: 1639}
 
 
-def p_value(pairs):
+def p_value(pairs, margin):
     if len(pairs) < MIN_SAMPLES:
         return Fraction(1)
-    changes = [(Fraction(max(b, c), min(b, c)), c < b) for b, c in pairs if b != c]
+    ratios = [Fraction(c, b) / (1 + Fraction(margin) / 100) for b, c in pairs]
+    changes = [(max(ratio, 1 / ratio), ratio < 1) for ratio in ratios if ratio != 1]
     spreads = sorted(spread for spread, _ in changes)
 
     # The number of ways to get each sum of doubled ranks is one 128-bit digit of `ways`.
@@ -29,50 +33,74 @@ def p_value(pairs):
     return Fraction(digit_sum, 2 ** len(changes))
 
 
+# The bound as the report shows it, if that isn't below `rule_out`. Only this uses floats.
+def uncleared_bound(pairs, rule_out):
+    if rule_out is None or len(pairs) < MIN_SAMPLES:
+        return None
+    products = sorted(x * y for x, y in combinations_with_replacement([c / b for b, c in pairs], 2))
+    bound = f"{100 * (products[-BOUND_RANKS[len(pairs)]] ** 0.5 - 1):+.2f}"
+    return bound if Fraction(bound) >= Fraction(rule_out) else None
+
+
 def cutoff_of(p_values):
     met = [rank for rank, p in enumerate(sorted(p_values), 1) if p <= RATE * rank / SIZE]
     return RATE * max(met, default=1) / SIZE
 
 
-def model(names):
-    p = {name: p_value(stored_pairs(name, SAMPLES)) for name in names}
+def model(names, margin, rule_out):
+    p = {name: p_value(stored_pairs(name, SAMPLES), margin) for name in names}
+    bounds = {name: uncleared_bound(stored_pairs(name, SAMPLES), rule_out) for name in names}
     retested, ever_flagged = set(), set()
     while True:
         cutoff = cutoff_of(p.values())
         flagged = {name for name in names if p[name] <= cutoff}
         ever_flagged |= flagged
         near = {name for name in names if cutoff / NEAR <= p[name] <= cutoff * NEAR}
-        due = (near | (ever_flagged - flagged)) - retested
+        uncleared = {name for name in names if bounds[name]} - flagged
+        due = (near | (ever_flagged - flagged) | uncleared) - retested
         if not due:
             break
-        p.update({name: p_value(stored_pairs(name, SAMPLES + BUDGET)) for name in due})
+        for name in due:
+            pairs = stored_pairs(name, SAMPLES + BUDGET)
+            p[name], bounds[name] = p_value(pairs, margin), uncleared_bound(pairs, rule_out)
         retested |= due
     too_few = {name for name in names if len(stored_pairs(name, MIN_SAMPLES)) < MIN_SAMPLES}
-    return flagged, (near - flagged) | too_few, retested
+    could_be = {name: bounds[name] for name in uncleared - near}
+    return flagged, (near - flagged) | too_few | uncleared, retested, could_be
 
 
 def names_in(section):
     return {line.split()[0] for line in section.splitlines()[2:]}
 
 
+def check(options, margin, rule_out):
+    server.arrivals.clear()
+    server.fetches.clear()
+    run = subprocess.run(
+        [os.environ["PROGRAM"], *"v1 v2 --fdr 0.05 --quota 400 --window 500ms".split(), *options],
+        env={"RESULTS_URL": f"http://127.0.0.1:{server.server_port}"},
+        capture_output=True,
+        text=True,
+        timeout=300,
+    )
+    assert (run.returncode, run.stderr) == (1, ""), run
+    regressions, undecided, totals = run.stdout.split("\n\n")
+
+    flagged, doubtful, retested, could_be = model(server.names, margin, rule_out)
+    assert names_in(regressions) == flagged, names_in(regressions) ^ flagged
+    assert names_in(undecided) == doubtful, names_in(undecided) ^ doubtful
+    shown = {line.split()[0]: line.split()[-1] for line in undecided.splitlines() if "could be" in line}
+    assert shown == {name: f"{bound}%" for name, bound in could_be.items()}, shown
+    assert bool(shown) == (rule_out is not None)
+    assert f"Passing: {SIZE - len(flagged) - len(doubtful)} of {SIZE}\n" in totals, totals
+    assert {name for name in server.names if slowdown(name) > 1.1} <= flagged
+
+    expected = [(name, 0, SAMPLES) for name in server.names] + [(name, SAMPLES, BUDGET) for name in retested]
+    assert retested and sorted(server.fetches) == sorted(expected)
+    assert server.refusals == 0, server.refusals
+    assert f"Requests spent: {len(server.arrivals)}\n" in totals, totals
+
+
 server = ResultsServer(int(os.environ["PORT"]), SIZE, quota=400, window=0.5)
-run = subprocess.run(
-    [os.environ["PROGRAM"], *"v1 v2 --fdr 0.05 --quota 400 --window 500ms".split()],
-    env={"RESULTS_URL": f"http://127.0.0.1:{server.server_port}"},
-    capture_output=True,
-    text=True,
-    timeout=300,
-)
-assert (run.returncode, run.stderr) == (1, ""), run
-regressions, undecided, totals = run.stdout.split("\n\n")
-
-flagged, doubtful, retested = model(server.names)
-assert names_in(regressions) == flagged, names_in(regressions) ^ flagged
-assert names_in(undecided) == doubtful, names_in(undecided) ^ doubtful
-assert f"Passing: {SIZE - len(flagged) - len(doubtful)} of {SIZE}\n" in totals, totals
-assert {name for name in server.names if slowdown(name) > 1.1} <= flagged
-
-expected = [(name, 0, SAMPLES) for name in server.names] + [(name, SAMPLES, BUDGET) for name in retested]
-assert retested and sorted(server.fetches) == sorted(expected)
-assert server.refusals == 0, server.refusals
-assert f"Requests spent: {len(server.arrivals)}\n" in totals, totals
+check([], "0", None)
+check("--min-change 1 --rule-out 1.75".split(), "1", "1.75")

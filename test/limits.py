@@ -57,7 +57,7 @@ lost = run(writer)
 assert lost.returncode == 3 and "the report is incomplete" in lost.stderr, lost
 
 # The ratios are all different, and their logarithms are spread evenly around that of 1.2.
-for count in (20_000, 300_000):
+for count, bound in ((20_000, "20.28"), (300_000, "20.07")):
     pairs = [{"baseline": 1, "candidate": 1.2 * 2 ** (i / (count - 1) - 0.5)} for i in range(count)]
     REPLIES = {"many": json.dumps({"pairs": pairs})}
     started = time.monotonic()
@@ -65,3 +65,9 @@ for count in (20_000, 300_000):
     assert time.monotonic() - started < 10
     assert many.returncode == 1, many
     assert many.stdout.splitlines()[2].split() == ["many", "+20.00%", "1.00e-18", str(count)], many
+
+    # The pairs are slower, but not by the margin, so the bound decides.
+    started = time.monotonic()
+    sized = run(subprocess.PIPE, "--samples", str(count), *"--budget 0 --min-change 20 --rule-out 20".split())
+    assert time.monotonic() - started < 10
+    assert sized.returncode == 4 and f"  {count}  could be +{bound}%\n" in sized.stdout, sized
