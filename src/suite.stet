@@ -128,6 +128,11 @@ pub fn is_near(p_value: Probability, cutoff: Probability, factor: Count) -> Bool
 
 // If there's nothing to rule out, every benchmark is cleared.
 pub fn is_cleared(bound: F64?, rule_out: Percent?) -> Bool {
+  claim result == match rule_out {
+    none => true
+    some(limit) => bound is some(percent) and percent < F64(limit.units) / 100.0
+  }
+
   limit = rule_out else return true
 
   // Each is the float nearest to a number of hundredths, so they compare as those numbers do.
