@@ -4,7 +4,8 @@ Tells you which of thousands of benchmarks got slower between two builds, withou
 alarms. It fetches paired timings from a results server within your quota, gives each benchmark a
 one-sided Wilcoxon signed-rank test, and applies the Benjamini-Hochberg procedure to the whole suite.
 A benchmark whose p-value is near the cutoff gets extra samples and a second test. So does one that was
-flagged, and loses its flag when other retests lower the cutoff.
+flagged, and loses its flag when other retests lower the cutoff. You can also say how big a slowdown
+matters.
 
 ## Try it
 This builds the tool, and runs it against a demo server with made-up timings.
@@ -40,6 +41,39 @@ no faster one never passes. A coarse timer can still hide a regression: one fast
 ones among the equal ones, can be enough to pass. Many equal pairs also pull `change` toward 0, so a
 regression with 25 pairs that are 50% slower and 65 equal ones shows +0.00%.
 
+## Saying how big a slowdown matters
+This ignores anything under 2%, and passes nothing that could be 10% slower:
+
+    RESULTS_URL=http://127.0.0.1:8080 tmp/main v1 v2 --fdr 0.05 --quota 100 --window 1s \
+      --min-change 2 --rule-out 10
+
+Against the demo server, only the two large regressions are left, and the report ends with:
+
+    Passing: 197 of 200
+    Cutoff: p <= 5.00e-04
+    Min change: 2.00%
+    Rule out: 10.00%
+    Requests spent: 201
+
+`--min-change` is a margin that a slowdown must exceed. Each pair's ratio is divided by 1 + PERCENT/100
+before it's ranked, so the p-values and the flags are about slowdowns beyond the margin. `change` still
+compares the candidate with the baseline itself. The rule on equal timings becomes: a benchmark never passes
+if at least `--min-samples` pairs are above the margin, and no pair is below it except equal ones.
+
+`--rule-out` makes a pass mean that a slowdown of that size is ruled out. Each benchmark gets an upper
+bound on its `change`, rounded to two decimals, and is cleared if that's below PERCENT. One that's neither
+flagged nor cleared gets its retest. If it ends uncleared, and would otherwise have passed, it's undecided,
+with a reason such as "could be +11.80%". Fewer than 5 pairs have no bound, and are "too few samples".
+
+They have limits:
+- A margin alone lets more real regressions pass, even ones above the margin, since it takes more evidence
+  to flag them. So use `--rule-out` with it.
+- The bound is a 95% one for each benchmark, and isn't corrected for the retest or the suite's size. So of
+  many benchmarks that really are PERCENT slower, some can still pass.
+- A `--rule-out` close to the noise costs many retests, and leaves many undecided.
+- The bound is on `change`, and not on the mean or the slowest pair. So many equal timings pull it toward 0
+  too, and a slowdown in only a few of the pairs can be cleared.
+
 ## Options
 The operands are the baseline build and the candidate. `RESULTS_URL` is the server's address. If
 `RESULTS_TOKEN` is set, it's sent as a bearer token, which needs https or a server on this machine.
@@ -53,6 +87,10 @@ The operands are the baseline build and the candidate. `RESULTS_URL` is the serv
 | `--min-samples N` | 10 | A benchmark with fewer pairs is undecided |
 | `--budget N` | 60 | The most extra pairs for one benchmark |
 | `--near FACTOR` | 4 | A p-value within this factor of the cutoff is near it |
+| `--min-change PERCENT` | 0 | The margin that a slowdown must exceed |
+| `--rule-out PERCENT` | off | The slowdown that a pass rules out. It must be above 0, and at least `--min-change` |
+
+A percentage is from 0 to 1000, with at most two decimals and no `%` sign.
 
 | Exit code | Meaning |
 |-|-|
@@ -91,18 +129,22 @@ Proved, for all inputs:
   given p-values: a whole run at a higher rate can still lose a flag, because it retests other benchmarks.
   The cutoff is the threshold for the number that are flagged, and is never above the rate.
 - **What's judged.** Each name in the server's list is judged once, and no other is. A benchmark's pairs
-  all came from fetches of its own name, and its p-value is from all of those that it has.
+  all came from fetches of its own name, and its p-value and any upper bound are from all of those that
+  it has.
 - **The verdicts.** A benchmark with fewer than `--min-samples` pairs is judged undecided. Any other is
   judged a regression exactly when the procedure flags it. It never passes if one of its fetches failed, or
-  if it has `--min-samples` slower pairs and no faster one. Otherwise it passes exactly when it's above the
-  cutoff, isn't near it, and has enough pairs that it could have reached it. Pairs with equal timings count
-  toward that, though they're no evidence either way. Apart from `--help`, the exit code is never 0 if a
-  benchmark is flagged or is below `--min-samples`, or if a fetch failed.
-- **Retests.** Extra pairs are asked for only for a benchmark that, in some round, was near the cutoff, or
-  was above it but not above an earlier one. One that ends near the cutoff, or without a flag that it had
-  in any round, has had a fetch of extra pairs tried, unless the budget is 0 or its first fetch failed or
-  was short. No fetch asks for more extra pairs than the budget, and no benchmark ends up with more. That
-  last part rests on a check of every reply's size at run time.
+  if it has `--min-samples` pairs above the margin and none below it but equal ones. With `--rule-out`, it
+  never passes unless the bound from all of its pairs is below that percentage. Otherwise it passes exactly
+  when it's above the cutoff, isn't near it, and has enough pairs that it could have reached it. Pairs that
+  aren't ranked count toward that, though they're no evidence either way. Apart from `--help`, the exit code
+  is never 0 if a benchmark is flagged, is below `--min-samples` or isn't cleared for `--rule-out`, or if a
+  fetch failed. Working out the bound, and which side of a margin above 0 a pair is on, is only tested.
+- **Retests.** Extra pairs are asked for only for a benchmark that, in some round, was near the cutoff, was
+  above it but not above an earlier one, or, with `--rule-out`, was neither flagged nor cleared. One that
+  ends near the cutoff, without a flag that it had in any round, or neither flagged nor cleared, has had a
+  fetch of extra pairs tried, unless the budget is 0 or its first fetch failed or was short. No fetch asks
+  for more extra pairs than the budget, and no benchmark ends up with more. That last part rests on a check
+  of every reply's size at run time.
 - **The quota.** Each run has one pacer, with the `--quota` and `--window` that were given. It lets a request
   start only if it fits in the quota, along with those under way and those that ended within the last
   window. That's measured from the latest clock reading that it has been given, whatever order they came
@@ -115,8 +157,9 @@ was parsed. They don't say that any fetch reaches the server or succeeds.
 Only tested:
 - That the server itself sees no more than the quota, against one that refuses, delays and hangs up. Also
   that the quota gets used, and that at most 8 requests are under way.
-- The signed-rank test's arithmetic, including that n pairs can't give a p-value below 1 in 2^n, and the
-  effect sizes. They use floating point.
+- The signed-rank test's arithmetic, including that n pairs can't give a p-value below 1 in 2^n, the
+  margin, the effect sizes and the upper bounds. They use floating point. The bound's 95% is tried on
+  simulated noise.
 - That false discoveries stay under the rate when there are retests. A retest isn't corrected for looking
   twice, so the procedure's guarantee doesn't cover it. The tests use simulated suites with independent
   noise.
@@ -125,4 +168,5 @@ Only tested:
 - Retries, including of replies that break off, pauses, giving up on a server that stays down, going on
   past a broken group, and the count of requests.
 - The report's text and the other exit codes. Whole runs are compared with a plain model on generated
-  suites and options, and a script compares a real run of 5,000 benchmarks with an exact one.
+  suites and options, and a script compares a real run of 5,000 benchmarks with an exact one. Both are done
+  with and without `--min-change` and `--rule-out`.
