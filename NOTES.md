@@ -1,7 +1,11 @@
 # Notes
 
 ## Open questions about the spec
-None.
+- Should `--accept` also cover a benchmark with too few samples? Its ticket puts an accepted benchmark
+  under `Accepted`, with no say in the exit code. But SPEC.md and rule 5 say that one with too few samples
+  is reported as undecided, and the ticket doesn't lift that. So for now it's undecided, and the exit code
+  isn't 0. That's if it's below `--min-samples`, as it is when its fetch failed, or if it has too few
+  pairs to reach the cutoff.
 
 ## Rules that must always hold
 1. Given p-values and a rate, the flagged benchmarks are exactly those ranked at or below the largest
@@ -10,10 +14,10 @@ None.
 3. A benchmark only gets extra samples if it's near the cutoff, if it was flagged in one round and isn't
    in a later one, or if, with `--rule-out`, it's neither flagged nor cleared in some round. It gets one
    retest at most, and never more than its budget. One that loses its flag is retested if it still can
-   be, however far the cutoff has dropped past it.
+   be, however far the cutoff has dropped past it. An accepted benchmark gets no retest.
 4. The server never sees more of a run's requests in a window than the quota, retries included.
    README.md gives the limit of that for a server that stalls.
-5. A benchmark with too few samples is reported as undecided, never as passing.
+5. A benchmark with too few samples is reported as undecided, never as passing, even if it's accepted.
 6. A benchmark never passes if one of its fetches failed, or wasn't tried because the server kept failing.
 7. A benchmark never passes if at least `--min-samples` pairs are above the `--min-change` margin, and no
    pair is below it except those with equal timings.
@@ -21,12 +25,14 @@ None.
 9. With `--rule-out`, a benchmark never passes unless the upper bound from all of its pairs is below that
    percentage.
 10. Without `--min-change` and `--rule-out`, there's no margin, and no bound affects a report or a request.
+11. An accepted benchmark is never a regression, and its timings never change another benchmark's verdict.
+12. Without `--accept`, nothing is accepted, and the report has no `Accepted` section.
 
 ## Other rules
 - The cutoff is rate × flagged ÷ benchmarks, or rate ÷ benchmarks if none is flagged. It's rounded
   down to a multiple of 1e-18, which changes no flag.
-- Every listed benchmark counts toward the size of the suite. One that's below `--min-samples` counts
-  with a p-value of 1. A name that's listed twice counts once.
+- Every listed benchmark counts toward the size of the suite. One that's accepted or below
+  `--min-samples` counts with a p-value of 1. A name that's listed twice counts once.
 - A sample is also too few if it would miss the cutoff even with every pair slower. Among 5,000
   benchmarks at 0.05, it can take 17 pairs to pass.
 - A benchmark that would pass but for rule 6 or 7 is undecided, with "too few samples". One that would
@@ -47,7 +53,13 @@ None.
   option is given.
 - P-values are exact for up to 200 ranked pairs, and from the normal approximation above that. They're
   rounded up to a multiple of 1e-18. The report shows `-` for a p-value of 1.
-- Regressions are listed with the largest change first, and undecided benchmarks in the server's order.
+- Regressions are listed with the largest change first, and undecided and accepted benchmarks in the
+  server's order.
+- The `Accepted` section follows `Undecided`, and is printed whenever `--accept` is given, even if it's
+  empty. Its benchmarks are in the total, but aren't passing, and have no say in the exit code.
+- `--accept` matches a whole name exactly, and a name that's given twice counts once. An empty one is refused.
+- Standard error has a line for each accepted name that the server doesn't list, in the order that they were
+  given. They're written as soon as the list has come, even if it's empty.
 - Up to 8 requests are under way at once. Each holds its place in the quota until a window after it
   ends. Every request that was sent counts as spent, including the listing and refused ones.
 - A fetch gets 5 attempts of 30 s each. After a 5xx, a 408, a 425, a 499, no reply or one that breaks
