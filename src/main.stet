@@ -34,8 +34,8 @@ claim before Pacer.new(quota) {
 
 // Lists the benchmarks that got slower between two builds.
 data Options {
-  baseline: Build,
-  candidate: Build,
+  baseline: Name,
+  candidate: Name,
   fdr: Rate,                  // the false-discovery rate, such as 0.05
   quota: RequestCount,        // the requests that the server grants in each window
   window: WindowLength = 1m,  // the length of that window
@@ -45,6 +45,7 @@ data Options {
   near: Count = 4,            // a p-value within this factor of the cutoff is near it
   min_change: Percent = 0,    // a slowdown has to exceed this margin
   rule_out: RuleOut?,         // pass only a benchmark that's shown to slow by less than this
+  accept: List<Name>,         // accept a slowdown of any size in this benchmark
 }
   where min_samples <= samples, "--samples is below --min-samples",
     rule_out is none or (rule_out is some(limit) and limit >= min_change),
@@ -56,10 +57,11 @@ Options is cli.Cli {
   fdr as "--fdr RATE",
   near as "--near FACTOR",
   min_change as "--min-change PERCENT",
-  rule_out as "--rule-out PERCENT"
+  rule_out as "--rule-out PERCENT",
+  accept as "--accept NAME"
 }
 
-type Build = Text where not it.is_empty(), "can't be empty"
+type Name = Text where not it.is_empty(), "can't be empty"
 
 // Its units are those of an fdr.Probability.
 type Rate = Decimal(18) where 0 < it < 1, "has to be above 0 and below 1"
@@ -79,6 +81,7 @@ fn Options.plan(self) -> Plan {
     near: @near,
     margin: @min_change,
     rule_out: @rule_out,
+    accepted: Set.of(@accept),
   }
 }
 
@@ -119,10 +122,13 @@ fn run(options: Options) -> report.Outcome {
     }
   }
 
-  // Nor does it pass unless every benchmark's pairs rule out the slowdown that the user named.
+  // Nor does it pass unless every benchmark's pairs rule out the slowdown that the user named, or
+  // the user accepted that benchmark.
   claim if succeeds and result is :all_passing and options.rule_out is some(limit) {
     any survey.gather returned benchmarks {
-      every benchmark in benchmarks { suite.rules_out(benchmark.pairs, limit) }
+      every benchmark in benchmarks {
+        options.accept.has(benchmark.name) or suite.rules_out(benchmark.pairs, limit)
+      }
     }
   }
 

@@ -431,6 +431,15 @@ test "a bad option is refused before any request" {
     ("{usual} --rule-out 10%", "--rule-out"),
     ("{usual} --min-change 2.5 --rule-out 2.49", "--rule-out is below --min-change"),
     ("RESULTS_URL= {usual} --min-change 2.5 --rule-out 2.5", "RESULTS_URL isn't set"),
+    ("{usual} --accept auth/login --accept ''", "--accept"),
+    ("{usual} --accept", "--accept"),
+    ("{usual} --accept --budget=0", "--accept needs a value"),
+    ("RESULTS_URL= {usual} --accept auth/login", "RESULTS_URL isn't set"),
+    (
+      "RESULTS_URL= --accept auth/login {usual} --accept 'sort<int, 64>' --accept auth/login"
+        + " --rule-out 10",
+      "RESULTS_URL isn't set",
+    ),
     ("RESULTS_URL= {usual}", "RESULTS_URL isn't set"),
   )
   with_server(() => {
@@ -881,6 +890,141 @@ test "whatever fails, --rule-out passes no hidden regression, and the quota and 
     for first in Peers.arrivals {
       expect Peers.arrivals.count(other => 0s <= other - first < 10s) <= 2
     }
+  })
+}
+
+// ## --accept
+
+fn FakeResults.store_auth_calm_and_parse(edit self) {
+  @store("auth", from_100(90, 120))
+  @store("calm", List.filled(45, close_pairs(1, 1)).join([]))
+  @store("parse", from_100(90, 110))
+}
+
+test "an accepted benchmark shows its change, and is neither a regression nor passing" {
+  Peers.store_auth_calm_and_parse()
+  with_server(() => {
+    without = run_command(usual).stdout
+    expect without.starts_with("Regressions: 2\n") and without.contains("Cutoff: p <= 3.33e-02\n")
+
+    stdout = """
+      Regressions: 1
+        benchmark   change   p-value  pairs
+        parse      +10.00%  9.31e-10     30
+
+      Undecided: 0
+
+      Accepted: 1
+        benchmark   change  p-value  pairs
+        auth       +20.00%        -     30
+
+      Passing: 1 of 3
+      Cutoff: p <= 1.67e-02
+      Requests spent: 4
+
+      """
+    expect run_command("{usual} --accept auth") == CommandResult { exit_code: 1, stdout }
+  })
+}
+
+test "accepted benchmarks come in the server's order, get no retest, and don't hold up the build" {
+  (options, option_lines) =
+    each(("", ""), ("--min-change 2 --rule-out 10", "Min change: 2.00%\nRule out: 10.00%\n"))
+  Peers.store_auth_calm_and_parse()
+  with_server(() => {
+    stdout = """
+      Regressions: 0
+
+      Undecided: 0
+
+      Accepted: 2
+        benchmark   change  p-value  pairs
+        auth       +20.00%        -     30
+        parse      +10.00%        -     30
+
+      Passing: 1 of 3
+      Cutoff: p <= 1.67e-02
+      {option_lines}Requests spent: 4
+
+      """
+    expect run_command("{usual} --accept parse --accept auth --accept auth {options}")
+      == CommandResult { exit_code: 0, stdout }
+  })
+}
+
+test "the exit code is 0 if every benchmark is accepted" {
+  Peers.store_auth_calm_and_parse()
+  with_server(() => {
+    run = run_command("{usual} --accept auth --accept calm --accept parse")
+    expect run.stdout.contains("Accepted: 3\n") and run.stdout.contains("Passing: 0 of 3\n")
+    expect run.exit_code == 0
+  })
+}
+
+test "an accepted benchmark doesn't raise the cutoff for the others" {
+  Peers.store_auth_calm_and_parse()
+  Peers.store("parse", close_pairs(22, 8))
+  with_server(() => {
+    stdout = """
+      Regressions: 0
+
+      Undecided: 1
+        benchmark  change   p-value  pairs
+        parse      +1.00%  8.06e-03     30  near the cutoff
+
+      Accepted: 1
+        benchmark   change  p-value  pairs
+        auth       +20.00%        -     30
+
+      Passing: 1 of 3
+      Cutoff: p <= 6.67e-03
+      Requests spent: 5
+
+      """
+    expect run_command("{usual} --fdr 0.02 --accept auth") == CommandResult { exit_code: 4, stdout }
+    expect extra_fetches() == ["parse 30+60"]
+
+    without = run_command("{usual} --fdr 0.02").stdout
+    expect without.starts_with("Regressions: 2\n") and without.contains("Cutoff: p <= 1.33e-02\n")
+    expect without.contains("\n  parse       +1.00%  8.06e-03     30\n")
+  })
+}
+
+test "an accepted benchmark with too few samples is still undecided" {
+  Peers.store("nine", from_100(9, 120))
+  Peers.store("ten", from_100(10, 120))
+  Peers.store("gone", none)
+  with_server(() => {
+    stdout = """
+      Regressions: 0
+
+      Undecided: 2
+        benchmark   change  p-value  pairs
+        nine       +20.00%        -      9  too few samples
+        gone             -        -      0  too few samples; a fetch failed: answered 404
+
+      Accepted: 1
+        benchmark   change  p-value  pairs
+        ten        +20.00%        -     10
+
+      Passing: 0 of 3
+      Cutoff: p <= 1.67e-02
+      Requests spent: 4
+
+      """
+    expect run_command("{usual} --accept nine --accept ten --accept gone")
+      == CommandResult { exit_code: 4, stdout }
+  })
+}
+
+test "an accepted name is taken whole, whatever is in it" {
+  name = each("sort<int, 64>", "a,b", " a ", "a*", "a=b", "-a", "größe")
+  for listed in ["a", name, "b"] { Peers.store(listed, pairs(30, 0)) }
+  with_server(() => {
+    separator = if name.starts_with("-") { "=" } else { " " }
+    run = run_command("{usual} --accept{separator}'{name}'")
+    expect run.stdout.starts_with("Regressions: 2\n") and run.stderr.is_empty()
+    expect run.stdout.contains("Accepted: 1\n") and run.stdout.contains("\n  {name} ")
   })
 }
 

@@ -5,6 +5,7 @@ import ./fdr { Probability, certain }
 import ./signed_rank
 import ./suite { Benchmark, Doubt, Judgment, Plan }
 
+// Those that are reported as accepted have no say in it.
 pub table Outcome | exit_code: u8 {
   all_passing     | 0
   regressions     | 1
@@ -12,21 +13,24 @@ pub table Outcome | exit_code: u8 {
 }
 
 pub fn outcome(judgment: Judgment) -> Outcome {
-  claim (result is :all_passing) == judgment.verdicts.all(verdict => verdict is :passing)
+  claim (result is :all_passing)
+    == judgment.verdicts.all(verdict => verdict is :passing | :accepted)
   claim (result is :regressions) == judgment.verdicts.has(:regression)
 
   if judgment.verdicts.has(:regression) { return :regressions }
-  if judgment.verdicts.all(verdict => verdict is :passing) { :all_passing } else { :undecided }
+  if judgment.verdicts.any(verdict => verdict is :undecided(_)) { :undecided } else { :all_passing }
 }
 
 pub fn text(benchmarks: [Benchmark], judgment: Judgment, plan: Plan, requests_spent: Size) -> Text {
   require judgment.verdicts.size == benchmarks.size
 
   var regressions = List<Benchmark>(), undecided = List<List<Text>>(), passing = 0
+  var accepted = List<List<Text>>()
   for i, benchmark in benchmarks {
     match judgment.verdicts[i] {
       :regression => regressions.push(benchmark)
       :undecided(doubt) => undecided.push(row(benchmark, describe(doubt)))
+      :accepted => accepted.push(row(benchmark, ""))
       :passing => passing += 1
     }
   }
@@ -34,6 +38,7 @@ pub fn text(benchmarks: [Benchmark], judgment: Judgment, plan: Plan, requests_sp
   worst_first = regressions.sorted_by(benchmark => -signed_rank.effect_size(benchmark.pairs))
   section("Regressions", worst_first.map(benchmark => row(benchmark, "")))
     + section("Undecided", undecided)
+    + (if plan.accepted.is_empty() { "" } else { section("Accepted", accepted) })
     + "Passing: {passing} of {benchmarks.size}\n"
     + "Cutoff: p <= {probability(judgment.cutoff)}\n"
     + (if plan.margin > 0 { "Min change: {plan.margin}%\n" } else { "" })

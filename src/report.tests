@@ -26,7 +26,9 @@ test "each failed fetch is reported once, beside its benchmark, whatever the ver
     (_, verdict) => verdict
   })
 
-  lines = text(benchmarks, Judgment { cutoff: plan.rate, verdicts }, plan, 0).lines()
+  // This plan has the report print every section.
+  accepting = Plan { ..plan, accepted: Set.of(benchmarks.map(benchmark => benchmark.name)) }
+  lines = text(benchmarks, Judgment { cutoff: plan.rate, verdicts }, accepting, 0).lines()
   for i, (trouble, _) in cases {
     mentions = lines.count(line => {
       line.starts_with("  <{i}> ") and line.ends_with("a fetch failed: no luck with <{i}>")

@@ -7,12 +7,13 @@ pub type Count = Int where it >= 1
 
 pub data Plan {
   rate: Rate,
-  samples: Count,             // how many pairs to fetch at first
-  min_samples: Count,         // with fewer pairs, a benchmark is undecided
-  budget: Size,               // the most extra pairs for one benchmark
-  near: Count,                // a p-value within this factor of the cutoff is near it
-  margin: Percent = 0,        // a slowdown has to exceed this
-  rule_out: Percent? = none,  // a benchmark only passes if its upper bound is below this
+  samples: Count,               // how many pairs to fetch at first
+  min_samples: Count,           // with fewer pairs, a benchmark is undecided
+  budget: Size,                 // the most extra pairs for one benchmark
+  near: Count,                  // a p-value within this factor of the cutoff is near it
+  margin: Percent = 0,          // a slowdown has to exceed this
+  rule_out: Percent? = none,    // a benchmark only passes if its upper bound is below this
+  accepted: Set<Text> = Set(),  // the benchmarks that may be slower by any amount
 }
 
 // The pairs that came, or why none did.
@@ -20,6 +21,7 @@ pub type Fetched = pairs(List<Pair>) | failed(Text)
 
 pub type Benchmark {
   pub readonly name: Text,
+  pub readonly is_accepted: Bool,
   pub readonly pairs: List<Pair>,
   pub readonly p_value: Probability,
   pub readonly bound: F64?,  // in percent, and only worked out if there's something to rule out
@@ -35,9 +37,16 @@ pub type Benchmark {
   claim @pairs.size - @first_count + @allowance <= @budget
   claim @first_count <= @pairs.size and (@allowance == 0 or @first_count == @pairs.size)
 
+  // An accepted one gets none.
+  claim if @is_accepted { @allowance == 0 }
+
   // Its p-value is never stale, and is from all of its own pairs.
   claim @p_value
-    == if @pairs.size < @min_samples { certain } else { signed_rank.p_value(@pairs, @margin) }
+    == if @is_accepted or @pairs.size < @min_samples {
+      certain
+    } else {
+      signed_rank.p_value(@pairs, @margin)
+    }
 
   // So is its bound.
   claim identical(@bound, if @rule_out is none { none } else { signed_rank.upper_bound(@pairs) })
@@ -47,8 +56,9 @@ pub fn Benchmark.new(take name: Text, take first: Fetched, plan: Plan) -> Benchm
   claim result.name == name
     and result.min_samples == plan.min_samples
     and result.margin == plan.margin
-  claim result.rule_out == plan.rule_out
-  claim result.allowance == if result.pairs.size >= plan.samples { plan.budget } else { 0 }
+  claim result.rule_out == plan.rule_out and result.is_accepted == plan.accepted.has(name)
+  claim result.allowance
+    == if result.pairs.size >= plan.samples and not result.is_accepted { plan.budget } else { 0 }
   claim match first {
     :pairs(fetched) => identical(result.pairs, fetched) and result.problem is none
     :failed(reason) => result.pairs.is_empty() and result.problem == reason
@@ -59,13 +69,15 @@ pub fn Benchmark.new(take name: Text, take first: Fetched, plan: Plan) -> Benchm
     :failed(reason) => ([], reason)
   }
 
-  p_value = p_value_of(pairs, plan.min_samples, plan.margin)
+  is_accepted = plan.accepted.has(name)
+  p_value = p_value_of(pairs, is_accepted, plan.min_samples, plan.margin)
   bound = bound_of(pairs, plan.rule_out)
 
   // A short reply means that the server has no more.
-  allowance = if pairs.size < plan.samples { 0 } else { plan.budget }
+  allowance = if is_accepted or pairs.size < plan.samples { 0 } else { plan.budget }
   Benchmark {
     name,
+    is_accepted,
     first_count: pairs.size,
     pairs,
     p_value,
@@ -80,8 +92,13 @@ pub fn Benchmark.new(take name: Text, take first: Fetched, plan: Plan) -> Benchm
 }
 
 // An untested benchmark still counts toward the size of the suite, but can't be flagged.
-fn p_value_of(pairs: [Pair], min_samples: Count, margin: Percent) -> Probability {
-  if pairs.size < min_samples { certain } else { signed_rank.p_value(pairs, margin) }
+fn p_value_of(
+  pairs: [Pair],
+  is_accepted: Bool,
+  min_samples: Count,
+  margin: Percent,
+) -> Probability {
+  if is_accepted or pairs.size < min_samples { certain } else { signed_rank.p_value(pairs, margin) }
 }
 
 fn bound_of(pairs: [Pair], rule_out: Percent?) -> F64? {
@@ -94,7 +111,7 @@ pub fn Benchmark.retest(edit self, take extra: Fetched) {
   require extra is not :pairs(_) or (extra is :pairs(fetched) and fetched.size <= @allowance)
   claim @allowance == 0 and @budget == old @budget and @first_count == old @first_count
   claim @name == old @name and @min_samples == old @min_samples and @margin == old @margin
-  claim @rule_out == old @rule_out
+  claim @rule_out == old @rule_out and @is_accepted == old @is_accepted
   claim match extra {
     :pairs(fetched) => identical(@pairs, old @pairs + fetched) and @problem == old @problem
     :failed(reason) => identical(@pairs, old @pairs) and @problem == reason
@@ -104,7 +121,7 @@ pub fn Benchmark.retest(edit self, take extra: Fetched) {
   match take extra {
     :pairs(pairs) => {
       @pairs.append(pairs)
-      @p_value = p_value_of(@pairs, @min_samples, @margin)
+      @p_value = p_value_of(@pairs, @is_accepted, @min_samples, @margin)
       @bound = bound_of(@pairs, @rule_out)
     }
     :failed(reason) => @problem = reason
@@ -168,7 +185,7 @@ pub fn to_retest(benchmarks: [Benchmark], plan: Plan, highest_cutoff: Probabilit
   positions
 }
 
-pub type Verdict = regression | undecided(Doubt) | passing
+pub type Verdict = regression | undecided(Doubt) | accepted | passing
 pub type Doubt = too_few_samples | near_cutoff | could_be(percent: F64)
 
 fn Benchmark.verdict(self, cutoff: Probability, plan: Plan) -> Verdict {
@@ -177,6 +194,9 @@ fn Benchmark.verdict(self, cutoff: Probability, plan: Plan) -> Verdict {
 
   // In a large suite the cutoff is so low that a small sample misses it however slow it is.
   if not signed_rank.can_reach(@pairs.size, cutoff) { return :undecided(:too_few_samples) }
+
+  // This comes after those checks, since accepting a slowdown doesn't excuse too few samples.
+  if @is_accepted { return :accepted }
   if is_near(@p_value, cutoff, plan.near) { return :undecided(:near_cutoff) }
 
   // The pairs that didn't come might have shown a regression.
@@ -234,9 +254,22 @@ pub fn judge(benchmarks: [Benchmark], plan: Plan) -> Judgment {
     }
   }
 
+  // An accepted one is reported as that, unless it has too few pairs. No other is.
+  claim every i, benchmark in benchmarks {
+    if not benchmark.is_accepted {
+      result.verdicts[i] is not :accepted
+    } else if benchmark.pairs.size >= plan.min_samples
+        and signed_rank.can_reach(benchmark.pairs.size, result.cutoff) {
+      result.verdicts[i] is :accepted
+    } else {
+      result.verdicts[i] == :undecided(:too_few_samples)
+    }
+  }
+
   // Any other with enough pairs passes exactly when it's cleared, above the cutoff and not near it.
   claim every i, benchmark in benchmarks {
-    if benchmark.pairs.size >= plan.min_samples
+    if not benchmark.is_accepted
+        and benchmark.pairs.size >= plan.min_samples
         and signed_rank.can_reach(benchmark.pairs.size, result.cutoff)
         and benchmark.problem is none
         and not only_slows(benchmark.pairs, plan) {

@@ -36,6 +36,19 @@ test "in a large suite, a sample that's too small to be flagged doesn't pass" {
   expect verdict_among(4999, sampled(17, 0)) == :regression
 }
 
+fn accepted(take timings: List<Pair>) -> Benchmark {
+  Benchmark.new("b", :pairs(timings), Plan { ..plan, accepted: Set.of(["b"]) })
+}
+
+test "in a large suite, a sample that's too small to be flagged is undecided though it's accepted" {
+  expect verdict_among(4999, accepted(pairs(16, 0))) == :undecided(:too_few_samples)
+  expect verdict_among(4999, accepted(pairs(17, 0))) == :accepted
+}
+
+test "a slowdown that a coarse timer leaves undecided can be accepted" {
+  expect verdict_among(204, accepted(pairs(10, 0) + equal_pairs(10))) == :accepted
+}
+
 test "a sample that's only slower or equal can still be flagged, or be near the cutoff" {
   benchmark = Benchmark.new("b", :pairs(pairs(10, 0) + equal_pairs(10)), plan)  // p = 0.00098
   expect verdict_among(50, benchmark) == :regression

@@ -18,6 +18,7 @@ pub fn gather(server: Server, names: [Text], plan: Plan) -> List<Benchmark> {
     benchmark.margin == plan.margin and benchmark.rule_out == plan.rule_out
   }
 
+  claim every benchmark in result { benchmark.is_accepted == plan.accepted.has(benchmark.name) }
   claim every benchmark in result { benchmark.pairs.size - benchmark.first_count <= plan.budget }
   claim every benchmark in result { benchmark.first_count <= plan.samples }
   claim every benchmark in result { has_own_pairs(benchmark) }
@@ -50,7 +51,8 @@ pub fn gather(server: Server, names: [Text], plan: Plan) -> List<Benchmark> {
   // It's only told of a cutoff that an earlier round really had.
   claim before suite.to_retest(_, _, highest) { highest == 0 or was_cutoff(highest, plan) }
 
-  // If a benchmark's first reply was full, its budget is only spent by asking for extra pairs.
+  // If a benchmark isn't accepted and its first reply was full, its budget is only spent by asking
+  // for extra pairs.
   claim every benchmark in result { is_retested_or_may_be(benchmark, plan) }
 
   // None with budget to spare is left near the final cutoff, or neither flagged nor cleared.
@@ -150,7 +152,8 @@ fn fetch(server: Server, name: Str, offset: Size, limit: Int) -> Fetched {
 // ## What became of each fetch
 
 spec fn is_retested_or_may_be(benchmark: Benchmark, plan: Plan) -> Bool {
-  benchmark.first_count < plan.samples
+  benchmark.is_accepted
+    or benchmark.first_count < plan.samples
     or benchmark.allowance == plan.budget
     or was_asked_for_extras(benchmark.name, plan)
 }
