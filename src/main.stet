@@ -143,12 +143,14 @@ fn run(options: Options) -> report.Outcome {
     fail Failure.no_report("can't list the benchmarks: {e.message}")
   }
 
+  plan = options.plan()
+  for name in plan.accepted.difference(Set.of(names)) { warn_of_unlisted(name) }
+
   // An empty suite mustn't look like one that passed.
   if names.is_empty() {
     fail Failure.no_report("the server has no benchmarks for these builds")
   }
 
-  plan = options.plan()
   benchmarks = survey.gather(server, names, plan)
   judgment = suite.judge(benchmarks, plan)
   io.write_stdout(report.text(benchmarks, judgment, plan, Quota.requests_spent())) catch e {
@@ -156,6 +158,12 @@ fn run(options: Options) -> report.Outcome {
   }
 
   report.outcome(judgment)
+}
+
+// A log would cut a long name short if it were left to quote it.
+fn warn_of_unlisted(name: Str) {
+  message = "--accept \"{name}\": the server doesn't list it"
+  Log.line("regressions: {system.unquoted_line(message)}")
 }
 
 fn report_error(exit_code: u8, message: Str) -> u8 {

@@ -1028,6 +1028,38 @@ test "an accepted name is taken whole, whatever is in it" {
   })
 }
 
+fn unlisted(name: Str) -> Text {
+  "regressions: --accept \"{name}\": the server doesn't list it\n"
+}
+
+test "a name that the server doesn't list gets one warning, and changes no verdict" {
+  Peers.store_auth_calm_and_parse()
+  with_server(() => {
+    stdout = run_command(usual).stdout.replace("Passing: 1 of 3", "Accepted: 0\n\nPassing: 1 of 3")
+    expect run_command("{usual} --accept Auth --accept pars --accept pars")
+      == CommandResult { exit_code: 1, stdout, stderr: unlisted("Auth") + unlisted("pars") }
+  })
+}
+
+test "a name that the server doesn't list changes no exit code" {
+  with_server(() => {
+    stderr = unlisted("old") + "regressions: the server has no benchmarks for these builds\n"
+    expect run_command("{usual} --accept old") == CommandResult { exit_code: 3, stderr }
+
+    Peers.store_steady(1)
+    run = run_command("{usual} --accept old")
+    expect run.exit_code == 0 and run.stderr == unlisted("old")
+  })
+}
+
+test "the warning has the whole name, on one line" {
+  long = "x".repeat(2000)
+  Peers.store_steady(1)
+  with_server(() => {
+    expect run_command("{usual} --accept '{long}\nend'").stderr == unlisted("{long}\\x0aend")
+  })
+}
+
 // ## Against a model
 
 fn FakeResults.load(edit self, stored_suite: [model.Stored]) {
