@@ -1060,6 +1060,23 @@ test "the warning has the whole name, on one line" {
   })
 }
 
+test "whatever fails, --accept hides no other regression and no failure, and fetches no extras" {
+  Peers.store("meant", pairs(22, 8) + pairs(100, 0))
+  Peers.store("slower", pairs(22, 8) + pairs(100, 0))
+  with_server(() => {
+    run = simulate(() => run_command("{usual} --rule-out 10 --accept meant"))
+    if not run.stdout.is_empty() {
+      expect run.exit_code is 1 | 4 and run.stdout.contains("\n  slower ")
+
+      [_, undecided, accepted, _] = run.stdout.split_text("\n\n") else panic("there are four parts")
+      expect rows_of(accepted) == ["meant 30"]
+        or rows_of(undecided).has("meant 0 too few samples a fetch failed")
+    }
+
+    expect extra_fetches().all(fetch => fetch == "slower 30+60")
+  })
+}
+
 // ## Against a model
 
 fn FakeResults.load(edit self, stored_suite: [model.Stored]) {
@@ -1088,17 +1105,29 @@ fn compare_with_model(cases: [model.Case]) {
   with_server(() => {
     for case in cases {
       Peers.load(case.suite)
-      model.Options { percent, samples, min_samples, budget, near, margin, rule_out } = case.options
+      model.Options { percent, samples, min_samples, budget, near, margin, rule_out, accept } =
+        case.options
       run = run_command(
         "v1 v2 --quota 100 --fdr 0.{percent.zero_pad(2)} --samples {samples}"
           + " --min-samples {min_samples} --budget {budget} --near {near}"
           + (if margin > 0 { " --min-change {margin}" } else { "" })
           + (if rule_out is some(limit) { " --rule-out {F64(limit) / 100.0}" } else { "" })
+          + accept.map(name => " --accept {name}").join("")
       )
-      [regressions, undecided, totals] =
-        run.stdout.split_text("\n\n") else panic("there are three parts")
-
       expected = case.expected()
+      var parts = run.stdout.split_text("\n\n")
+      if not accept.is_empty() {
+        accepted = parts.remove(2)
+        expect accepted.lines()[0] == "Accepted: {expected.accepted.size}"
+        expect rows_of(accepted) == expected.accepted
+      }
+
+      for name in accept {
+        expect run.stderr.count(unlisted(name))
+          == Int(not case.suite.any(stored => stored.name == name))
+      }
+
+      [regressions, undecided, totals] = parts else panic("there are three other parts")
       expect rows_of(regressions).sorted() == expected.regressions
       expect rows_of(undecided) == expected.undecided
       expect totals.starts_with("Passing: {expected.passing} of {case.suite.size}\n")
@@ -1127,4 +1156,10 @@ test "they agree with it when the user says how big a slowdown matters" (seed: u
   set_time_limit(120s)
   var rng = random.new(seed)
   compare_with_model(List.filled_by(10, _ => model.Case.draw_with_sizes(edit rng)))
+}
+
+test "they agree with it when the user accepts some benchmarks" (seed: u32) {
+  set_time_limit(120s)
+  var rng = random.new(seed)
+  compare_with_model(List.filled_by(10, _ => model.Case.draw_with_accepted(edit rng)))
 }

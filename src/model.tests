@@ -12,6 +12,7 @@ pub data Options {
   near: Int,
   margin: Int = 0,        // in percent
   rule_out: Int? = none,  // in hundredths of a percent
+  accept: List<Text> = [],
 }
 
 // What the server has of one benchmark, and which of its fetches fail.
@@ -74,10 +75,20 @@ pub fn Case.draw_with_sizes(edit rng: random.Rng) -> Case {
   case
 }
 
+// A name may come twice, and the last may not be in the suite.
+pub fn Case.draw_with_accepted(edit rng: random.Rng) -> Case {
+  var case = if rng.below(2) == 0 { Case.draw(edit rng) } else { Case.draw_with_sizes(edit rng) }
+  names = case.suite.map(stored => stored.name)
+  case.options.accept = List.filled_by(rng.below(names.size + 1), _ => names[rng.below(names.size)])
+  case.options.accept.push("b{rng.below(9)}")
+  case
+}
+
 // A row is a benchmark's name, its count of pairs and its notes. A fetch is "name offset+limit".
 pub data Expected {
   regressions: List<Text> = [],
   undecided: List<Text> = [],
+  accepted: List<Text> = [],
   passing: Int = 0,
   fetches: List<Text> = [],
 }
@@ -141,8 +152,13 @@ fn doubt(changes: [Change], options: Options) -> Text? {
 data Progress {
   seen: List<Change>,
   has_failed: Bool,
+  is_accepted: Bool,
   was_flagged: Bool = false,
   is_retested: Bool = false,
+}
+
+fn Progress.counted_p(self, options: Options) -> Int {
+  if @is_accepted { one } else { p_value(@seen, options) }
 }
 
 pub fn Case.expected(self) -> Expected {
@@ -152,6 +168,7 @@ pub fn Case.expected(self) -> Expected {
     Progress {
       seen: stored.changes.first_items(if has_failed { 0 } else { @options.samples }),
       has_failed,
+      is_accepted: @options.accept.has(stored.name),
     }
   })
 
@@ -159,17 +176,17 @@ pub fn Case.expected(self) -> Expected {
   var fetched_before = 0
   while expected.fetches.size > fetched_before {
     fetched_before = expected.fetches.size
-    limit = cutoff(progress.map(known => p_value(known.seen, @options)), @options)
+    limit = cutoff(progress.map(known => known.counted_p(@options)), @options)
     for i, stored in @suite {
       edit known = progress[i]
-      p = p_value(known.seen, @options)
+      p = known.counted_p(@options)
       if p <= limit { known.was_flagged = true }
 
       is_due = is_near(p, limit, @options)
         or (known.was_flagged and p > limit)
         or (p > limit and doubt(known.seen, @options) is not none)
       may_have_more = not known.is_retested and known.seen.size == @options.samples
-      if is_due and may_have_more and @options.budget > 0 {
+      if is_due and may_have_more and @options.budget > 0 and not known.is_accepted {
         expected.fetches.push("{stored.name} {@options.samples}+{@options.budget}")
         known.is_retested = true
         known.has_failed = stored.trouble is :no_extras
@@ -180,9 +197,9 @@ pub fn Case.expected(self) -> Expected {
     }
   }
 
-  limit = cutoff(progress.map(known => p_value(known.seen, @options)), @options)
+  limit = cutoff(progress.map(known => known.counted_p(@options)), @options)
   for i, known in progress {
-    p = p_value(known.seen, @options)
+    p = known.counted_p(@options)
     row = "{@suite[i].name} {known.seen.size}"
     failure = if known.has_failed { " a fetch failed" } else { "" }
     is_padded = known.seen.count(change => change.excess(@options) > 0) >= @options.min_samples
@@ -191,6 +208,8 @@ pub fn Case.expected(self) -> Expected {
       expected.regressions.push(row + failure)
     } else if known.seen.size < @options.min_samples or (one >> known.seen.size) > limit {
       expected.undecided.push("{row} too few samples{failure}")
+    } else if known.is_accepted {
+      expected.accepted.push(row)
     } else if is_near(p, limit, @options) {
       expected.undecided.push("{row} near the cutoff{failure}")
     } else if known.has_failed or is_padded {
