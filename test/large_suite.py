@@ -1,7 +1,7 @@
 #!/usr/bin/env python3
 # Runs the built tool on 5,000 benchmarks over real sockets, and compares its report and its requests
-# with a plain model that works in exact fractions. It does so without --min-change and --rule-out, and
-# then with both.
+# with a plain model that works in exact fractions. It does so without --min-change and --rule-out,
+# then with both, and then with --accept for most of the suite.
 import os
 import subprocess
 import sys
@@ -47,8 +47,8 @@ def cutoff_of(p_values):
     return RATE * max(met, default=1) / SIZE
 
 
-def model(names, margin, rule_out):
-    p = {name: p_value(stored_pairs(name, SAMPLES), margin) for name in names}
+def model(names, margin, rule_out, accept):
+    p = {name: 1 if name in accept else p_value(stored_pairs(name, SAMPLES), margin) for name in names}
     bounds = {name: uncleared_bound(stored_pairs(name, SAMPLES), rule_out) for name in names}
     retested, ever_flagged = set(), set()
     while True:
@@ -57,7 +57,7 @@ def model(names, margin, rule_out):
         ever_flagged |= flagged
         near = {name for name in names if cutoff / NEAR <= p[name] <= cutoff * NEAR}
         uncleared = {name for name in names if bounds[name]} - flagged
-        due = (near | (ever_flagged - flagged) | uncleared) - retested
+        due = (near | (ever_flagged - flagged) | uncleared) - retested - accept
         if not due:
             break
         for name in due:
@@ -65,15 +65,16 @@ def model(names, margin, rule_out):
             p[name], bounds[name] = p_value(pairs, margin), uncleared_bound(pairs, rule_out)
         retested |= due
     too_few = {name for name in names if len(stored_pairs(name, MIN_SAMPLES)) < MIN_SAMPLES}
-    could_be = {name: bounds[name] for name in uncleared - near}
-    return flagged, (near - flagged) | too_few | uncleared, retested, could_be
+    could_be = {name: bounds[name] for name in uncleared - near - accept}
+    return flagged, (near - flagged) | too_few | (uncleared - accept), retested, could_be
 
 
 def names_in(section):
     return {line.split()[0] for line in section.splitlines()[2:]}
 
 
-def check(options, margin, rule_out):
+def check(options, margin, rule_out, accept=frozenset()):
+    options = options + [word for name in sorted(accept) for word in ("--accept", name)]
     server.arrivals.clear()
     server.fetches.clear()
     run = subprocess.run(
@@ -83,17 +84,21 @@ def check(options, margin, rule_out):
         text=True,
         timeout=300,
     )
-    assert (run.returncode, run.stderr) == (1, ""), run
-    regressions, undecided, totals = run.stdout.split("\n\n")
+    unlisted = sorted(accept - set(server.names))
+    warnings = "".join(f'regressions: --accept "{name}": the server doesn\'t list it\n' for name in unlisted)
+    assert (run.returncode, run.stderr) == (1, warnings), run
+    regressions, undecided, *others, totals = run.stdout.split("\n\n")
 
-    flagged, doubtful, retested, could_be = model(server.names, margin, rule_out)
+    flagged, doubtful, retested, could_be = model(server.names, margin, rule_out, accept)
     assert names_in(regressions) == flagged, names_in(regressions) ^ flagged
     assert names_in(undecided) == doubtful, names_in(undecided) ^ doubtful
     shown = {line.split()[0]: line.split()[-1] for line in undecided.splitlines() if "could be" in line}
     assert shown == {name: f"{bound}%" for name, bound in could_be.items()}, shown
     assert bool(shown) == (rule_out is not None)
-    assert f"Passing: {SIZE - len(flagged) - len(doubtful)} of {SIZE}\n" in totals, totals
-    assert {name for name in server.names if slowdown(name) > 1.1} <= flagged
+    accepted = accept.intersection(server.names) - doubtful
+    assert [names_in(section) for section in others] == ([accepted] if accept else [])
+    assert f"Passing: {SIZE - len(flagged) - len(doubtful) - len(accepted)} of {SIZE}\n" in totals, totals
+    assert {name for name in server.names if slowdown(name) > 1.1} - accept <= flagged
 
     expected = [(name, 0, SAMPLES) for name in server.names] + [(name, SAMPLES, BUDGET) for name in retested]
     assert retested and sorted(server.fetches) == sorted(expected)
@@ -104,3 +109,6 @@ def check(options, margin, rule_out):
 server = ResultsServer(int(os.environ["PORT"]), SIZE, quota=400, window=0.5)
 check([], "0", None)
 check("--min-change 1 --rule-out 1.75".split(), "1", "1.75")
+
+# Half of these names aren't listed.
+check([], "0", None, {f"suite/case_{i}" for i in range(2 * SIZE) if i % 7})
