@@ -112,6 +112,13 @@ fn run(options: Options) -> report.Outcome {
     }
   }
 
+  // The accepted benchmarks are just those that the user named.
+  claim before suite.judge(benchmarks, _) {
+    every benchmark in benchmarks {
+      benchmark.is_accepted == any name in options.accept { name == benchmark.name }
+    }
+  }
+
   // A run never passes if a benchmark has too few samples, or if the procedure flags one.
   claim if succeeds and result is :all_passing {
     any survey.gather returned benchmarks {
@@ -127,7 +134,7 @@ fn run(options: Options) -> report.Outcome {
   claim if succeeds and result is :all_passing and options.rule_out is some(limit) {
     any survey.gather returned benchmarks {
       every benchmark in benchmarks {
-        options.accept.has(benchmark.name) or suite.rules_out(benchmark.pairs, limit)
+        benchmark.is_accepted or suite.rules_out(benchmark.pairs, limit)
       }
     }
   }

@@ -37,8 +37,8 @@ pub type Benchmark {
   claim @pairs.size - @first_count + @allowance <= @budget
   claim @first_count <= @pairs.size and (@allowance == 0 or @first_count == @pairs.size)
 
-  // An accepted one gets none.
-  claim if @is_accepted { @allowance == 0 }
+  // An accepted one gets none, so it has no pairs at all if a fetch failed.
+  claim if @is_accepted { @allowance == 0 and (@problem is none or @pairs.is_empty()) }
 
   // Its p-value is never stale, and is from all of its own pairs.
   claim @p_value
@@ -70,7 +70,7 @@ pub fn Benchmark.new(take name: Text, take first: Fetched, plan: Plan) -> Benchm
   }
 
   is_accepted = plan.accepted.has(name)
-  p_value = p_value_of(pairs, is_accepted, plan.min_samples, plan.margin)
+  p_value = if is_accepted { certain } else { p_value_of(pairs, plan.min_samples, plan.margin) }
   bound = bound_of(pairs, plan.rule_out)
 
   // A short reply means that the server has no more.
@@ -92,13 +92,8 @@ pub fn Benchmark.new(take name: Text, take first: Fetched, plan: Plan) -> Benchm
 }
 
 // An untested benchmark still counts toward the size of the suite, but can't be flagged.
-fn p_value_of(
-  pairs: [Pair],
-  is_accepted: Bool,
-  min_samples: Count,
-  margin: Percent,
-) -> Probability {
-  if is_accepted or pairs.size < min_samples { certain } else { signed_rank.p_value(pairs, margin) }
+fn p_value_of(pairs: [Pair], min_samples: Count, margin: Percent) -> Probability {
+  if pairs.size < min_samples { certain } else { signed_rank.p_value(pairs, margin) }
 }
 
 fn bound_of(pairs: [Pair], rule_out: Percent?) -> F64? {
@@ -108,6 +103,7 @@ fn bound_of(pairs: [Pair], rule_out: Percent?) -> F64? {
 // Tests the first and the extra pairs together. The whole budget is spent at once, since requests
 // are scarce, and since each further test would be another chance for noise to get flagged.
 pub fn Benchmark.retest(edit self, take extra: Fetched) {
+  require not @is_accepted
   require extra is not :pairs(_) or (extra is :pairs(fetched) and fetched.size <= @allowance)
   claim @allowance == 0 and @budget == old @budget and @first_count == old @first_count
   claim @name == old @name and @min_samples == old @min_samples and @margin == old @margin
@@ -121,7 +117,7 @@ pub fn Benchmark.retest(edit self, take extra: Fetched) {
   match take extra {
     :pairs(pairs) => {
       @pairs.append(pairs)
-      @p_value = p_value_of(@pairs, @is_accepted, @min_samples, @margin)
+      @p_value = p_value_of(@pairs, @min_samples, @margin)
       @bound = bound_of(@pairs, @rule_out)
     }
     :failed(reason) => @problem = reason
@@ -237,9 +233,9 @@ pub fn judge(benchmarks: [Benchmark], plan: Plan) -> Judgment {
     }
   }
 
-  // Nor does one pass if a fetch of its pairs failed.
+  // Nor does one pass, or count as accepted, if a fetch of its pairs failed.
   claim every i, benchmark in benchmarks {
-    if benchmark.problem is not none { result.verdicts[i] is not :passing }
+    if benchmark.problem is not none { result.verdicts[i] is :regression | :undecided(_) }
   }
 
   // Nor does one that has enough pairs above the margin to be judged, and only equal ones below it.
