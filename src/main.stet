@@ -142,6 +142,19 @@ fn run(options: Options) -> report.Outcome {
   // Nor does it pass if any fetch of pairs failed.
   claim if succeeds and result is :all_passing { results.Server.pairs never failed _ }
 
+  // An accepted benchmark only holds up the build if it has too few samples.
+  claim if succeeds and result is not :all_passing {
+    any suite.judge(benchmarks, _) returned judgment {
+      any i, benchmark in benchmarks {
+        if benchmark.is_accepted {
+          result is :undecided and judgment.verdicts[i] == :undecided(:too_few_samples)
+        } else {
+          judgment.verdicts[i] is :regression | :undecided(_)
+        }
+      }
+    }
+  }
+
   api = configured_client() catch e { fail Failure.bad_setting("{e}") }
   builds = results.Builds { baseline: options.baseline, candidate: options.candidate }
   server = results.Server.new(api, builds, options.window)

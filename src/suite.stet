@@ -280,6 +280,32 @@ pub fn judge(benchmarks: [Benchmark], plan: Plan) -> Judgment {
   Judgment { cutoff, verdicts: benchmarks.map(benchmark => benchmark.verdict(cutoff, plan)) }
 }
 
+// Whatever pairs the accepted benchmarks have, the same others are retested, and get the same
+// verdicts.
+pub proof fn accepted_timings_affect_no_other(
+  these: [Benchmark],
+  those: [Benchmark],
+  plan: Plan,
+  highest_cutoff: Probability,
+) {
+  require not these.is_empty(), these.size == those.size
+  require every i, benchmark in these {
+    identical(benchmark, those[i]) or (benchmark.is_accepted and those[i].is_accepted)
+  }
+
+  claim every i in 0..these.size {
+    to_retest(these, plan, highest_cutoff).has(i) == to_retest(those, plan, highest_cutoff).has(i)
+  }
+
+  claim every i, benchmark in these {
+    if judge(these, plan) returns one and judge(those, plan) returns other {
+      benchmark.is_accepted or identical(one.verdicts[i], other.verdicts[i])
+    }
+  }
+
+  prove p_values(these) == p_values(those)
+}
+
 spec fn only_slows(pairs: [Pair], plan: Plan) -> Bool {
   pairs.count(pair => pair.is_above(plan.margin)) >= plan.min_samples and every pair in pairs {
     if pair.is_below(plan.margin) { pair.candidate == pair.baseline }

@@ -35,6 +35,9 @@ pub fn gather(server: Server, names: [Text], plan: Plan) -> List<Benchmark> {
     }
   }
 
+  // Extra pairs are never asked for if the user accepted that name.
+  claim before Server.pairs(_, name, offset, _) { offset == 0 or not plan.accepted.has(name) }
+
   // Extra pairs are only asked for if `to_retest` chose that benchmark.
   claim before Server.pairs(_, name, offset, _) {
     offset == 0 or any suite.to_retest(known, used, _) returned due {
@@ -216,6 +219,7 @@ spec fn is_fetch_of(fetched: Fetched, name: Str, offset: Int, limit: Int) -> Boo
 // Only a benchmark whose first fetch was full can get extra pairs, so they start at `plan.samples`.
 spec fn keeps_to(benchmark: Benchmark, plan: Plan) -> Bool {
   benchmark.budget == plan.budget
+    and benchmark.is_accepted == plan.accepted.has(benchmark.name)
     and benchmark.first_count <= plan.samples
     and (benchmark.allowance == 0 or benchmark.first_count == plan.samples)
 }
