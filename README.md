@@ -5,7 +5,7 @@ alarms. It fetches paired timings from a results server within your quota, gives
 one-sided Wilcoxon signed-rank test, and applies the Benjamini-Hochberg procedure to the whole suite.
 A benchmark whose p-value is near the cutoff gets extra samples and a second test. So does one that was
 flagged, and loses its flag when other retests lower the cutoff. You can also say how big a slowdown
-matters.
+matters, and accept one that you meant.
 
 ## Try it
 This builds the tool, and runs it against a demo server with made-up timings.
@@ -74,6 +74,35 @@ They have limits:
 - The bound is on `change`, and not on the mean or the slowest pair. So many equal timings pull it toward 0
   too, and a slowdown in only a few of the pairs can be cleared.
 
+## Accepting a slowdown that you meant
+`--accept` names a benchmark whose change you still want to see, but which shouldn't hold up the build:
+
+    RESULTS_URL=http://127.0.0.1:8080 tmp/main v1 v2 --fdr 0.05 --quota 100 --window 1s \
+      --accept suite/case_0 --accept suite/case_100
+
+Against the demo server, the report ends with:
+
+    Accepted: 2
+      benchmark        change  p-value  pairs
+      suite/case_0    +15.39%        -     30
+      suite/case_100  +15.63%        -     30
+
+    Passing: 196 of 200
+    Cutoff: p <= 2.50e-04
+    Requests spent: 202
+
+An accepted benchmark gets its first fetch and no retest, even with `--rule-out`. It counts toward the size
+of the suite with a p-value of 1, so it's never flagged. Those under `Accepted` aren't counted as passing,
+and have no say in the exit code. If the server doesn't list a name, standard error says so.
+
+It has limits:
+- **It accepts a slowdown of any size,** including one that comes later and that you didn't mean. So take
+  the name out once the baseline has moved.
+- An accepted benchmark with too few samples is still undecided, so the exit code isn't 0. That's if its
+  fetch failed, or it has fewer pairs than `--min-samples`, or too few to reach the cutoff.
+- An accepted benchmark no longer raises the cutoff, so a borderline regression elsewhere can lose its flag.
+  Above, `suite/case_101` now passes.
+
 ## Options
 The operands are the baseline build and the candidate. `RESULTS_URL` is the server's address. If
 `RESULTS_TOKEN` is set, it's sent as a bearer token, which needs https or a server on this machine.
@@ -89,12 +118,14 @@ The operands are the baseline build and the candidate. `RESULTS_URL` is the serv
 | `--near FACTOR` | 4 | A p-value within this factor of the cutoff is near it |
 | `--min-change PERCENT` | 0 | The margin that a slowdown must exceed |
 | `--rule-out PERCENT` | off | The slowdown that a pass rules out. It must be above 0, and at least `--min-change` |
+| `--accept NAME` | none | A benchmark that may be slower by any amount. It can be given many times |
 
-A percentage is from 0 to 1000, with at most two decimals and no `%` sign.
+A percentage is from 0 to 1000, with at most two decimals and no `%` sign. NAME is a benchmark's whole name,
+matched exactly. If it starts with a dash, write `--accept=NAME`.
 
 | Exit code | Meaning |
 |-|-|
-| 0 | Every benchmark passes |
+| 0 | Every benchmark passes, or is under `Accepted` |
 | 1 | There's a regression |
 | 2 | An option or a setting is wrong |
 | 3 | There's no report: the suite couldn't be listed or is empty, or the output was lost |
@@ -129,22 +160,26 @@ Proved, for all inputs:
   given p-values: a whole run at a higher rate can still lose a flag, because it retests other benchmarks.
   The cutoff is the threshold for the number that are flagged, and is never above the rate.
 - **What's judged.** Each name in the server's list is judged once, and no other is. A benchmark's pairs
-  all came from fetches of its own name, and its p-value and any upper bound are from all of those that
-  it has.
+  all came from fetches of its own name. Any upper bound is from all of those that it has, and so is its
+  p-value, unless that's 1 because it's accepted or below `--min-samples`.
 - **The verdicts.** A benchmark with fewer than `--min-samples` pairs is judged undecided. Any other is
   judged a regression exactly when the procedure flags it. It never passes if one of its fetches failed, or
   if it has `--min-samples` pairs above the margin and none below it but equal ones. With `--rule-out`, it
   never passes unless the bound from all of its pairs is below that percentage. Otherwise it passes exactly
-  when it's above the cutoff, isn't near it, and has enough pairs that it could have reached it. Pairs that
-  aren't ranked count toward that, though they're no evidence either way. Apart from `--help`, the exit code
-  is never 0 if a benchmark is flagged, is below `--min-samples` or isn't cleared for `--rule-out`, or if a
-  fetch failed. Working out the bound, and which side of a margin above 0 a pair is on, is only tested.
+  when it isn't accepted, is above the cutoff, isn't near it, and has enough pairs that it could have reached
+  it. Pairs that aren't ranked count toward that, though they're no evidence either way. Apart from `--help`,
+  the exit code is never 0 if a benchmark is flagged, is below `--min-samples` or is neither accepted nor
+  cleared for `--rule-out`, or if a fetch failed. Working out the bound, and which side of a margin above 0
+  a pair is on, is only tested.
+- **Accepting.** The accepted benchmarks are just those that `--accept` names. Each is judged accepted, or
+  undecided if it has too few samples, so it's never a regression. No extra pairs are asked for it. Whatever
+  pairs it has, a round chooses the same others for a retest, and the others' verdicts are the same.
 - **Retests.** Extra pairs are asked for only for a benchmark that, in some round, was near the cutoff, was
   above it but not above an earlier one, or, with `--rule-out`, was neither flagged nor cleared. One that
   ends near the cutoff, without a flag that it had in any round, or neither flagged nor cleared, has had a
-  fetch of extra pairs tried, unless the budget is 0 or its first fetch failed or was short. No fetch asks
-  for more extra pairs than the budget, and no benchmark ends up with more. That last part rests on a check
-  of every reply's size at run time.
+  fetch of extra pairs tried, unless it's accepted, the budget is 0 or its first fetch failed or was short.
+  No fetch asks for more extra pairs than the budget, and no benchmark ends up with more. That last part
+  rests on a check of every reply's size at run time.
 - **The quota.** Each run has one pacer, with the `--quota` and `--window` that were given. It lets a request
   start only if it fits in the quota, along with those under way and those that ended within the last
   window. That's measured from the latest clock reading that it has been given, whatever order they came
@@ -167,6 +202,7 @@ Only tested:
 - The requests' addresses, the reading of replies, and that no pair which was fetched is left out.
 - Retries, including of replies that break off, pauses, giving up on a server that stays down, going on
   past a broken group, and the count of requests.
+- The warnings about accepted names that the server doesn't list.
 - The report's text and the other exit codes. Whole runs are compared with a plain model on generated
   suites and options, and a script compares a real run of 5,000 benchmarks with an exact one. Both are done
-  with and without `--min-change` and `--rule-out`.
+  with and without `--min-change`, `--rule-out` and `--accept`.
