@@ -160,31 +160,30 @@ Proved, for all inputs:
   given p-values: a whole run at a higher rate can still lose a flag, because it retests other benchmarks.
   The cutoff is the threshold for the number that are flagged, and is never above the rate.
 - **What's judged.** Each name in the server's list is judged once, and no other is. A benchmark's pairs
-  all came from fetches of its own name. Any upper bound is from all of those that it has, and so is its
-  p-value, unless that's 1 because it's accepted or below `--min-samples`.
-- **The verdicts.** A benchmark with fewer than `--min-samples` pairs is judged undecided. Any other is
-  judged a regression exactly when the procedure flags it. It never passes if one of its fetches failed, or
-  if it has `--min-samples` pairs above the margin and none below it but equal ones. With `--rule-out`, it
-  never passes unless the bound from all of its pairs is below that percentage. Otherwise it passes exactly
-  when it isn't accepted, is above the cutoff, isn't near it, and has enough pairs that it could have reached
-  it. Pairs that aren't ranked count toward that, though they're no evidence either way. Apart from `--help`,
-  the exit code is never 0 if a benchmark is flagged, is below `--min-samples` or is neither accepted nor
-  cleared for `--rule-out`, or if a fetch failed. Working out the bound, and which side of a margin above 0
-  a pair is on, is only tested.
+  all came from fetches of its own name. Its p-value and any upper bound are from all of the pairs that it
+  has, except that the p-value is 1 if it's accepted or below `--min-samples`.
+- **Regressions.** A benchmark with fewer than `--min-samples` pairs is undecided. Any other is a regression
+  exactly when the procedure flags it.
+- **Passing.** A benchmark passes exactly when all of these hold:
+  - It isn't accepted, and none of its fetches failed.
+  - Its p-value is above the cutoff, and isn't near it.
+  - It has at least `--min-samples` pairs, and enough that it could have reached the cutoff. Pairs that are
+    exactly at the margin (equal ones, by default) count here, though they're no evidence either way.
+  - If `--min-samples` or more of its pairs are above the margin, some pair with unequal timings is below it.
+  - With `--rule-out`, it's cleared: its upper bound is below that percentage.
+- **The exit code.** Apart from `--help`, it's never 0 if a fetch failed, or if a benchmark is flagged or is
+  below `--min-samples`. With `--rule-out`, it's never 0 unless every benchmark is cleared or accepted.
 - **Accepting.** The accepted benchmarks are just those that `--accept` names. Each is judged accepted, or
-  undecided if it has too few samples, so it's never a regression. No extra pairs are asked for it. Whatever
-  pairs it has, a round chooses the same others for a retest, and the others' verdicts are the same.
-- **Retests.** Extra pairs are asked for only for a benchmark that, in some round, was near the cutoff, was
-  above it but not above an earlier one, or, with `--rule-out`, was neither flagged nor cleared. One that
-  ends near the cutoff, without a flag that it had in any round, or neither flagged nor cleared, has had a
-  fetch of extra pairs tried, unless it's accepted, the budget is 0 or its first fetch failed or was short.
-  No fetch asks for more extra pairs than the budget, and no benchmark ends up with more. That last part
-  rests on a check of every reply's size at run time.
-- **The quota.** Each run has one pacer, with the `--quota` and `--window` that were given. It lets a request
-  start only if it fits in the quota, along with those under way and those that ended within the last
-  window. That's measured from the latest clock reading that it has been given, whatever order they came
-  in. The client gets a place before each request, and gives it back only if nothing was sent.
-  Otherwise it tells the pacer a time that it read after the request ended.
+  undecided if it has too few samples, so it's never a regression. No extra pairs are asked for it. Its
+  timings change neither which others a round retests, nor their verdicts.
+- **Retests.** A benchmark is only retested if, in some round, it was near the cutoff, the cutoff had dropped
+  past it, or, with `--rule-out`, it was neither flagged nor cleared. If it ends the run in one of those
+  states, its retest was tried, unless it's accepted, the budget is 0, or its first fetch failed or was short.
+- **The budget.** No fetch asks for more extra pairs than the budget. No benchmark ends up with more either,
+  since every reply's size is checked as it comes.
+- **The quota.** A request starts only if it fits in `--quota`, along with the run's requests that are under
+  way or that ended within the last `--window`. That's by the tool's own clock. Every request counts,
+  unless nothing was sent.
 
 The proofs rely on the claims of Stet's libraries. They stop at the HTTP library, and at the reply as it
 was parsed. They don't say that any fetch reaches the server or succeeds.
@@ -192,17 +191,20 @@ was parsed. They don't say that any fetch reaches the server or succeeds.
 Only tested:
 - That the server itself sees no more than the quota, against one that refuses, delays and hangs up. Also
   that the quota gets used, and that at most 8 requests are under way.
-- The signed-rank test's arithmetic, including that n pairs can't give a p-value below 1 in 2^n, the
-  margin, the effect sizes and the upper bounds. They use floating point. The bound's 95% is tried on
-  simulated noise.
-- That false discoveries stay under the rate when there are retests. A retest isn't corrected for looking
-  twice, so the procedure's guarantee doesn't cover it. The tests use simulated suites with independent
-  noise.
+- The arithmetic that the proved rules start from: p-values, effect sizes, upper bounds, which side of a
+  margin above 0 a pair is on, and that n pairs can't give a p-value below 1 in 2^n. The bound's 95% is
+  tried on simulated noise. It all uses floating point, and with no margin, equal ratios of timings that
+  aren't whole numbers may not tie. That can change a verdict, as REVIEWS.md shows.
+- That false discoveries stay under the rate when there are retests, in simulated suites with independent
+  noise and no `--rule-out`. A retest isn't corrected for looking twice, so the procedure's guarantee doesn't
+  cover it, and **with `--rule-out` the rate can be exceeded.** At `--fdr 0.05`, on suites that
+  hadn't changed, about 6% of runs raised a false alarm with a `--rule-out` close to the noise, and nearly
+  10% with `--near 1` as well.
 - The options' defaults, and that the statistics get the values that the user gave.
 - The requests' addresses, the reading of replies, and that no pair which was fetched is left out.
 - Retries, including of replies that break off, pauses, giving up on a server that stays down, going on
   past a broken group, and the count of requests.
 - The warnings about accepted names that the server doesn't list.
-- The report's text and the other exit codes. Whole runs are compared with a plain model on generated
-  suites and options, and a script compares a real run of 5,000 benchmarks with an exact one. Both are done
-  with and without `--min-change`, `--rule-out` and `--accept`.
+- The report's text, and the exit code in other cases. Whole runs are compared with a plain model on
+  generated suites and options, and a script compares a real run of 5,000 benchmarks with an exact one. Both
+  are done with and without `--min-change`, `--rule-out` and `--accept`.
