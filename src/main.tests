@@ -163,6 +163,31 @@ test "a regression that slows fewer than half of its pairs shows it, and is list
   })
 }
 
+test "equal ratios tie when the timings are decimals" {
+  (slower, faster, change) =
+    each(((0.2, 0.3), (0.9, 0.6), "+50.00%"), ((0.1, 0.11), (1.1, 1.0), "+10.00%"))
+  Peers.store(
+    "b",
+    List.filled(22, Pair { baseline: slower.0, candidate: slower.1 })
+      + List.filled(8, Pair { baseline: faster.0, candidate: faster.1 }),
+  )
+  with_server(() => {
+    stdout = """
+      Regressions: 1
+        benchmark   change   p-value  pairs
+        b          {change}  8.06e-03     30
+
+      Undecided: 0
+
+      Passing: 0 of 1
+      Cutoff: p <= 5.00e-02
+      Requests spent: 2
+
+      """
+    expect run_command(usual) == CommandResult { exit_code: 1, stdout }
+  })
+}
+
 // The six values are 1, 1, 1, 2, 2 and 4.
 test "the change counts equal timings, and is the mean of the middle two values" {
   Peers.store("b", equal_pairs(2) + [Pair { baseline: 100.0, candidate: 400.0 }])
