@@ -1,3 +1,4 @@
+import random
 import ./fdr
 import ./signed_rank { Pair }
 import ./suite { Plan }
@@ -13,4 +14,29 @@ pub fn pairs(slower: Size, faster: Size) -> List<Pair> {
 
 pub fn equal_pairs(count: Size) -> List<Pair> {
   List.filled(count, Pair { baseline: 100.0, candidate: 100.0 })
+}
+
+// A timing as it's written: `digits`, and then that many zeros.
+pub data Written { digits: Int, zeros: Size }
+
+// The timings have up to 15 digits. Their ratios are often equal, opposite, too close for a float to
+// tell apart, far from 1, or halfway between two hundredths of a percent.
+pub fn draw_decimals(edit rng: random.Rng, count: Size) -> List<(Written, Written)> {
+  base = [1, 799, 20_000, 1 + rng.below(333_333_333_333_330), 333_333_333_333_330][rng.below(5)]
+  gap = [0, 0, 1, 16, 40][rng.below(5)]
+  List.filled_by(count, _ => {
+    factor = 1 + rng.below(3)
+    low = base + rng.below(2)
+    a = Written { digits: factor * low, zeros: gap * rng.below(2) }
+    b = Written { digits: factor * (low + rng.below(3)), zeros: 0 }
+    if rng.below(2) == 0 { (a, b) } else { (b, a) }
+  })
+}
+
+// Multiplies every timing by 10^`exponent`, and reads it as a float.
+pub fn in_unit(sample: [(Written, Written)], exponent: Int) -> List<Pair> {
+  sample.map(((a, b)) => Pair {
+    baseline: F64.from_decimal(a.digits, a.zeros + exponent),
+    candidate: F64.from_decimal(b.digits, b.zeros + exponent),
+  })
 }

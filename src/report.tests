@@ -1,6 +1,7 @@
-import ./helpers { pairs, plan }
+import random
+import ./helpers { draw_decimals, in_unit, pairs, plan }
 import ./model
-import ./signed_rank { Pair }
+import ./signed_rank { Pair, Percent }
 import ./suite { Verdict }
 
 // Which of a benchmark's fetches failed.
@@ -68,4 +69,22 @@ test "every row shows the model's change, and the regressions come largest first
   }
 
   expect row_count == cases.size
+}
+
+fn report_on(samples: [List<Pair>], options: Plan) -> Text {
+  benchmarks = List.filled_by(samples.size, i => Benchmark.new("{i}", :pairs(samples[i]), options))
+  text(benchmarks, suite.judge(benchmarks, options), options, 0)
+}
+
+test "multiplying every timing by a power of ten changes nothing in the report" (seed: u32) {
+  var rng = random.new(seed)
+  samples = List.filled_by(12, _ => draw_decimals(edit rng, 1 + rng.below(12)))
+  margin = Percent.units([0, 0, 1, 200][rng.below(4)])
+  rule_out: Percent? = if rng.below(2) == 0 { none } else { max(margin, 0.01) }
+  options = Plan { ..plan, rate: certain / 10 * 9, min_samples: 5, margin, rule_out }
+
+  expected = report_on(samples.map(sample => in_unit(sample, 0)), options)
+  for exponent in [-307, -9, -3, -1, 1, 6, 253, rng.below(500) - 300] {
+    expect report_on(samples.map(sample => in_unit(sample, exponent)), options) == expected
+  }
 }

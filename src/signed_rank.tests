@@ -1,4 +1,6 @@
+import big { Nat }
 import random
+import ./helpers { draw_decimals, in_unit }
 import ./model
 
 fn pairs_of(candidates: [Int]) -> List<Pair> {
@@ -11,21 +13,24 @@ fn chance(pairs: [Pair]) -> F64 { F64(p_value(pairs)) / F64(certain) }
 type SmallTiming = Int where 1 <= it <= 6
 type SmallSample = List<(SmallTiming, SmallTiming)> where it.size <= 10
 
+fn whole(digits: Int, zeros: Size = 0) -> Nat {
+  Nat.from_u64(u64(digits)).mul(Nat.from_u64(10).pow(zeros))
+}
+
 // Ranks by counting, in exact fractions, and then tries every way to swap the pairs' timings.
-fn p_value_by_enumeration(sample: SmallSample, margin: Int = 0) -> Int {
+fn p_value_by_enumeration(sample: [(Nat, Nat)], margin: Percent = 0) -> Int {
   changed = sample
-    .map(((baseline, candidate)) => (baseline * (100 + margin), candidate * 100))
+    .map(((a, b)) => (a.mul(whole(10_000 + margin.units)), b.mul(whole(10_000))))
     .filter(((baseline, candidate)) => baseline != candidate)
-  fractions = changed.map(((a, b)) => (Int(max(a, b)), Int(min(a, b))))
+  fractions = changed.map(((a, b)) => if a.compare(b) > 0 { (a, b) } else { (b, a) })
   doubled_ranks = fractions.map(((top, bottom)) => {
-    below = fractions.count(other => other.0 * bottom < top * other.1)
-    equal = fractions.count(other => other.0 * bottom == top * other.1)
-    2 * below + equal + 1
+    orders = fractions.map(other => other.0.mul(bottom).compare(top.mul(other.1)))
+    2 * orders.count(order => order < 0) + orders.count(order => order == 0) + 1
   })
 
   var observed = 0, as_extreme = 0
   for i, pair in changed {
-    if pair.1 > pair.0 { observed += doubled_ranks[i] }
+    if pair.1.compare(pair.0) > 0 { observed += doubled_ranks[i] }
   }
 
   for slower in 0..1 << changed.size {
@@ -39,21 +44,33 @@ fn p_value_by_enumeration(sample: SmallSample, margin: Int = 0) -> Int {
 
 test "the p-value matches a count of every possible outcome" (sample: SmallSample) {
   pairs = sample.map(((a, b)) => Pair { baseline: F64(a), candidate: F64(b) })
-  expect p_value(pairs) == p_value_by_enumeration(sample)
+  expect p_value(pairs) == p_value_by_enumeration(sample.map(((a, b)) => (whole(a), whole(b))))
 }
 
 // Most of these margins are ratios of small timings, so pairs fall on them, and tie across them.
 test "so does the p-value against a margin, whatever the timings' unit" (sample: SmallSample) {
-  for margin in [2, 20, 25, 50, 100, 200, 1000] {
-    expected = p_value_by_enumeration(sample, margin)
+  for percent in [0, 2, 20, 25, 50, 100, 200, 1000] {
+    margin = Percent.units(100 * percent)
+    expected = p_value_by_enumeration(sample.map(((a, b)) => (whole(a), whole(b))), margin)
     for (scale, exponent) in [(1, 0), (1, -1), (1017, -9), (123_456_789_012_347, 0), (7, 300)] {
       pairs = sample.map(((a, b)) => Pair {
         baseline: F64.from_decimal(a * scale, exponent),
         candidate: F64.from_decimal(b * scale, exponent),
       })
 
-      expect p_value(pairs, Percent.units(100 * margin)) == expected
+      expect p_value(pairs, margin) == expected
     }
+  }
+}
+
+test "the p-value is that of the timings as they're written, however close the ratios" (seed: u32) {
+  var rng = random.new(seed)
+  for _ in 0..20 {
+    margin = Percent.units([0, 0, 1, 200, 2500, 100_000][rng.below(6)])
+    sample = draw_decimals(edit rng, 8)
+    written = sample.map(((a, b)) => (whole(a.digits, a.zeros), whole(b.digits, b.zeros)))
+    expect p_value(in_unit(sample, rng.below(500) - 300), margin)
+      == p_value_by_enumeration(written, margin)
   }
 }
 
