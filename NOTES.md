@@ -27,6 +27,8 @@
 10. Without `--min-change` and `--rule-out`, there's no margin, and no bound affects a report or a request.
 11. An accepted benchmark is never a regression, and its timings never change another benchmark's verdict.
 12. Without `--accept`, nothing is accepted, and the report has no `Accepted` section.
+13. Multiplying every timing by a power of ten changes nothing in the report, for timings of up to 15
+    significant digits. README.md gives the range of timings that this covers.
 
 ## Other rules
 - The cutoff is rate × flagged ÷ benchmarks, or rate ÷ benchmarks if none is flagged. It's rounded
@@ -43,8 +45,9 @@
   if the first reply was short. If it can't be fetched, the first p-value stands.
 - Pairs are ranked by their ratio divided by 1 + margin/100. Those exactly at the margin count as samples,
   but aren't ranked. With a margin above 0, a pair with equal timings is below it, and is ranked.
-- Against a margin above 0, timings are taken as the decimals that they're written as, so (0.1, 0.102) is
-  exactly at 2%.
+- Timings are taken as the decimals that they're written as, so (0.2, 0.3) ties with (0.9, 0.6), and
+  (0.1, 0.102) is exactly at a margin of 2%. One with more digits than a 64-bit float holds is taken as the
+  shortest decimal that gives the same float. A float holds at least 15, except below 1e-307.
 - The upper bound is the k-th largest of the values whose median is `change`, rounded as `change` is. For
   n pairs, equal timings included, k is the largest number such that the signed-rank sum of n untied pairs
   is below k with a chance of at most 5%. Above 200 pairs that's from the normal approximation.

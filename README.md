@@ -140,8 +140,11 @@ Its API is these two routes:
     GET /samples?benchmark=NAME&baseline=A&candidate=B&offset=0&limit=30
       {"pairs": [{"baseline": 101.5, "candidate": 117}]}
 
-Timings are positive numbers. A benchmark's pairs keep their order, and a reply has fewer than `limit`
-only if there are no more. The server refuses a request with 429, and may add `Retry-After`.
+Timings are positive numbers, in any unit. They're taken as the decimals that they're written as, so equal
+ratios tie. That's exact for up to 15 significant digits, from 1e-307 to 1e308.
+
+A benchmark's pairs keep their order, and a reply has fewer than `limit` only if there are no more. The
+server refuses a request with 429, and may add `Retry-After`.
 
 The quota is counted per run. Runs that overlap, or that follow one another within a window, have to divide
 it between them. A server that stalls can also see a request late, after the tool has given up on it, and
@@ -193,8 +196,9 @@ Only tested:
   that the quota gets used, and that at most 8 requests are under way.
 - The arithmetic that the proved rules start from: p-values, effect sizes, upper bounds, which side of a
   margin above 0 a pair is on, and that n pairs can't give a p-value below 1 in 2^n. The bound's 95% is
-  tried on simulated noise. It all uses floating point, and with no margin, equal ratios of timings that
-  aren't whole numbers may not tie. That can change a verdict, as REVIEWS.md shows.
+  tried on simulated noise.
+- That timings are ranked as the decimals that they're written as, and that multiplying them all by a power
+  of ten changes nothing in the report.
 - That false discoveries stay under the rate when there are retests, in simulated suites with independent
   noise and no `--rule-out`. A retest isn't corrected for looking twice, so the procedure's guarantee doesn't
   cover it, and **with `--rule-out` the rate can be exceeded.** At `--fdr 0.05`, on suites that

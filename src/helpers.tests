@@ -19,8 +19,8 @@ pub fn equal_pairs(count: Size) -> List<Pair> {
 // A timing as it's written: `digits`, and then that many zeros.
 pub data Written { digits: Int, zeros: Size }
 
-// The timings have up to 15 digits. Their ratios are often equal, opposite, too close for a float to
-// tell apart, far from 1, or halfway between two hundredths of a percent.
+// The timings have up to 15 digits. Their ratios are often equal, opposite, too close for a float
+// to tell apart, far from 1, or halfway between two hundredths of a percent.
 pub fn draw_decimals(edit rng: random.Rng, count: Size) -> List<(Written, Written)> {
   base = [1, 799, 20_000, 1 + rng.below(333_333_333_333_330), 333_333_333_333_330][rng.below(5)]
   gap = [0, 0, 1, 16, 40][rng.below(5)]

@@ -4,6 +4,7 @@
 // machine counts for no more than the others.
 import json { Json }
 import ./fdr { Probability, certain }
+import ./ratio { Ratio }
 
 // Any unit will do, if both timings of a pair have the same one.
 pub type Timing = F64 where it > 0.0 and it.is_finite(), "has to be a positive number"
@@ -20,7 +21,7 @@ const max_exact_pairs = 200
 // Returns the chance of pairs that look at least this much slower, if the candidate is slower by
 // just the margin. It's rounded up, so it's never 0.
 pub fn p_value(pairs: [Pair], margin: Percent = 0) -> Probability {
-  ranks = Ranks.of(pairs.map(pair => pair.discounted(margin)))
+  ranks = Ranks.of(pairs, margin)
   chance = if ranks.all.size <= max_exact_pairs { ranks.exact_tail() } else { ranks.normal_tail() }
   units = (chance * F64(certain)).ceil().to_int_clamped(1, certain)
   Probability(units)
@@ -29,50 +30,18 @@ pub fn p_value(pairs: [Pair], margin: Percent = 0) -> Probability {
 pub fn Pair.is_above(self, margin: Percent) -> Bool {
   claim if margin == 0 { result == (@candidate > @baseline) }
 
-  pair = @discounted(margin)
-  pair.candidate > pair.baseline
+  if margin == 0 { @candidate > @baseline } else { @ratio(margin).side is :above }
 }
 
 pub fn Pair.is_below(self, margin: Percent) -> Bool {
   claim if margin == 0 { result == (@candidate < @baseline) }
 
-  pair = @discounted(margin)
-  pair.candidate < pair.baseline
+  if margin == 0 { @candidate < @baseline } else { @ratio(margin).side is :below }
 }
 
-// Returns a pair whose ratio is this one's divided by 1 + margin / 100.
-//
-// Floats would put (0.1, 0.102) below a margin of 2%, and would split ties. So this works out the
-// fraction from the timings' decimal digits, and reduces it so that equal ratios give equal pairs.
-fn Pair.discounted(self, margin: Percent) -> Pair {
-  if margin == 0 { return self }
-
-  divisor = 10_000 + margin.units
-  (candidate, candidate_exponent) = @candidate.decimal_digits() else panic("a timing is finite")
-  (baseline, baseline_exponent) = @baseline.decimal_digits() else panic("a timing is finite")
-  shift = candidate_exponent - baseline_exponent
-  if append_zeros(i128(candidate) * 10_000, max(shift, 0)) is some(top)
-      and append_zeros(i128(baseline) * divisor, max(-shift, 0)) is some(bottom) {
-    common = gcd(top, bottom)
-    return Pair { baseline: F64(bottom / common), candidate: F64(top / common) }
-  }
-
-  // The timings are some 16 orders of magnitude apart, so the pair is nowhere near the margin.
-  divided = @candidate / (F64(divisor) / 10_000.0)
-  if divided > 0.0 { Pair { baseline: @baseline, candidate: divided } } else { self }
-}
-
-// Returns none if the result doesn't fit.
-fn append_zeros(number: i128, count: Int) -> i128? {
-  var product = number
-  for _ in 0..count { product = try product.checked_mul(10) }
-  product
-}
-
-fn gcd(a: i128, b: i128) -> i128 {
-  var divisor = a, remainder = b
-  while remainder != 0 { divisor = replace(edit remainder, divisor % remainder) }
-  divisor
+// The ratio of candidate to baseline, divided by 1 + margin / 100.
+fn Pair.ratio(self, margin: Percent = 0) -> Ratio {
+  Ratio.of(@candidate, @baseline, 10_000, 10_000 + margin.units)
 }
 
 // Whether this many pairs could give a p-value at or below `cutoff`. The smallest is 1 / 2^count,
@@ -89,7 +58,7 @@ pub fn can_reach(count: Size, cutoff: Probability) -> Bool {
 pub fn effect_size(pairs: [Pair]) -> F64 {
   require not pairs.is_empty()
 
-  logs = pairs.map(pair => pair.log_ratio()).sorted()
+  logs = pairs.map(pair => pair.ratio().ln()).sorted()
   count = logs.size * (logs.size + 1) / 2
   lower = (sum_at_rank(logs, (count + 1) / 2) / 2.0).exp()
   upper = (sum_at_rank(logs, count / 2 + 1) / 2.0).exp()
@@ -102,7 +71,7 @@ pub fn upper_bound(pairs: [Pair]) -> F64? {
   from_top = bound_rank(pairs.size)
   if from_top == 0 { return none }
 
-  logs = pairs.map(pair => pair.log_ratio()).sorted()
+  logs = pairs.map(pair => pair.ratio().ln()).sorted()
   count = logs.size * (logs.size + 1) / 2
   ratio = (sum_at_rank(logs, count + 1 - from_top) / 2.0).exp()
   percent = (ratio - 1.0) * 100.0
@@ -146,12 +115,6 @@ fn list_exact_bound_ranks() -> List<Int> {
   ranks
 }
 
-// It's from the spread so that equal ratios tie, and opposite ones cancel, with no rounding error.
-fn Pair.log_ratio(self) -> F64 {
-  if not @spread().is_finite() { return @candidate.ln() - @baseline.ln() }
-  if @candidate < @baseline { -@spread().ln() } else { @spread().ln() }
-}
-
 // Among the sums of every two values, returns the one at this rank, where the smallest has rank 1.
 // There are too many sums to list, so it bisects the floats, which takes at most 64 steps.
 fn sum_at_rank(ascending: [F64], rank: Int) -> F64 {
@@ -184,28 +147,24 @@ fn count_sums_up_to(ascending: [F64], limit: F64) -> Int {
   count
 }
 
-// `all` has the rank of each pair whose timings differ, in ascending order, and `faster_sum` is the
-// total for those where the candidate was faster. They're scaled to be the smallest whole numbers.
+// `all` has the rank of each pair that isn't at the margin, in ascending order, and `faster_sum` is
+// the total for those that are below it. They're scaled to be the smallest whole numbers.
 type Ranks { all: List<Int>, faster_sum: Int }
 
-fn Ranks.of(pairs: [Pair]) -> Ranks {
-  changed = pairs.filter(pair => pair.baseline != pair.candidate).sorted_by(pair => pair.spread())
+fn Ranks.of(pairs: [Pair], margin: Percent = 0) -> Ranks {
+  ratios = pairs.map(pair => pair.ratio(margin))
+  changed = ratios.filter(ratio => ratio.side is not :at).sorted_by(ratio => ratio.spread)
   var all = List<Int>(), faster_sum = 0, divisor = 0
-  for tied in changed.chunks_by(pair => pair.spread()) {
+  for tied in changed.chunks_by(ratio => ratio.spread) {
     // Tied pairs share their mean rank, which is doubled here to keep it whole.
     rank = 2 * all.size + tied.size + 1
     all.grow_by(tied.size, rank)
-    faster_sum += rank * tied.count(pair => pair.candidate < pair.baseline)
+    faster_sum += rank * tied.count(ratio => ratio.side is :below)
     divisor = divisor.gcd(rank)
   }
 
   if all.is_empty() { return Ranks { all, faster_sum } }
   Ranks { all: all.map(rank => rank / divisor), faster_sum: faster_sum / divisor }
-}
-
-// How far apart the timings are, whichever is larger.
-fn Pair.spread(self) -> F64 {
-  if @candidate > @baseline { @candidate / @baseline } else { @baseline / @candidate }
 }
 
 // Returns the chance of a sum of at most `faster_sum`, if a fair coin includes each rank.
