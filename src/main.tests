@@ -865,6 +865,36 @@ test "without a budget, those that aren't cleared stay undecided" {
   })
 }
 
+test "with --rule-out, a fluke is retested though it's flagged far from the cutoff" {
+  Peers.store("b", close_pairs(22, 8) + List.filled(30, close_pairs(1, 1)).join([]))
+  (options, rows, spent, exit_code): (Str, List<Text>, Int, Int) = each(
+    ("", ["  b          +1.00%  8.06e-03     30"], 2, 1),
+    ("--rule-out 5", ["  b          +0.00%  8.51e-02     90  near the cutoff"], 3, 4),
+    ("--rule-out 5 --near 1", [], 3, 0),
+  )
+  with_server(() => {
+    run = run_command("{usual} {options}")
+    expect run.stdout.lines().filter(line => line.starts_with("  b ")).join("\n") == rows.join("\n")
+    expect run.exit_code == exit_code and run.stdout.ends_with("Requests spent: {spent}\n")
+  })
+}
+
+test "with --rule-out, a regression rests on all of its pairs, if it can have more" {
+  (options, is_withheld, row, spent) = each(
+    ("", false, "1.00e-18     90", 3),
+    ("", true, "9.31e-10     30  a fetch failed: answered 404", 3),
+    ("--budget 0", false, "9.31e-10     30", 2),
+  )
+  Peers.store("slow", from_100(90, 110))
+  if is_withheld { Peers.withhold_extras("slow", 404) }
+  with_server(() => {
+    run = run_command("{usual} --rule-out 5 {options}")
+    expect run.stdout.starts_with("Regressions: 1\n") and run.exit_code == 1
+    expect run.stdout.contains("\n  slow       +10.00%  {row}\n")
+    expect run.stdout.ends_with("Requests spent: {spent}\n")
+  })
+}
+
 test "a bound that equals --rule-out doesn't clear a benchmark" {
   Peers.store("big", from_100(90, 110))
   with_server(() => {
