@@ -142,6 +142,17 @@ fn run(options: Options) -> report.Outcome {
   // Nor does it pass if any fetch of pairs failed.
   claim if succeeds and result is :all_passing { results.Server.pairs never failed _ }
 
+  // With --rule-out, no regression is reported until its retest has been tried, if it can have one.
+  claim before report.text(benchmarks, judgment, plan, _) {
+    every i, benchmark in benchmarks {
+      if judgment.verdicts[i] is :regression and options.rule_out is not none {
+        options.budget == 0
+          or benchmark.first_count < options.samples
+          or survey.was_asked_for_extras(benchmark.name, plan)
+      }
+    }
+  }
+
   // An accepted benchmark only holds up the build if it has too few samples.
   claim if succeeds and result is not :all_passing {
     any suite.judge(benchmarks, _) returned judgment {

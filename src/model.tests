@@ -183,7 +183,7 @@ pub fn Case.expected(self) -> Expected {
       if p <= limit { known.was_flagged = true }
 
       is_due = is_near(p, limit, @options)
-        or (known.was_flagged and p > limit)
+        or (known.was_flagged and (p > limit or @options.rule_out is not none))
         or (p > limit and doubt(known.seen, @options) is not none)
       may_have_more = not known.is_retested and known.seen.size == @options.samples
       if is_due and may_have_more and @options.budget > 0 and not known.is_accepted {

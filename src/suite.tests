@@ -95,26 +95,31 @@ fn noisy_pairs(edit rng: random.Rng, count: Size, slowdown: F64) -> List<Pair> {
   })
 }
 
+// Goes through the rounds of retests. `extra_pairs` gets a benchmark's position.
+fn final_verdicts(
+  take benchmarks: List<Benchmark>,
+  tried: Plan,
+  extra_pairs: fn(Int) -> List<Pair>,
+) -> List<Verdict> {
+  var highest_cutoff: Probability = 0
+  loop {
+    due = to_retest(benchmarks, tried, highest_cutoff)
+    if due.is_empty() { return judge(benchmarks, tried).verdicts }
+    highest_cutoff = max(highest_cutoff, fdr.cutoff(p_values(benchmarks), tried.rate))
+    for i in due { benchmarks[i].retest(:pairs(extra_pairs(i))) }
+  }
+}
+
 // Runs a suite of 50 benchmarks, of which the first `slower` really are 3% slower. Returns how many
 // of those are flagged, and the share of the flags that are false.
 fn trial(edit rng: random.Rng, slower: Size, budget: Size) -> (Int, F64) {
   tried = Plan { ..plan, budget }
   slowdowns = List.filled_by(50, i => if i < slower { 0.03 } else { 0.0 })
-  var benchmarks = slowdowns.map(slowdown => {
+  benchmarks = slowdowns.map(slowdown => {
     Benchmark.new("b", :pairs(noisy_pairs(edit rng, tried.samples, slowdown)), tried)
   })
 
-  var highest_cutoff: Probability = 0
-  loop {
-    due = to_retest(benchmarks, tried, highest_cutoff)
-    if due.is_empty() { break }
-    highest_cutoff = max(highest_cutoff, fdr.cutoff(p_values(benchmarks), tried.rate))
-    for i in due {
-      benchmarks[i].retest(:pairs(noisy_pairs(edit rng, budget, slowdowns[i])))
-    }
-  }
-
-  verdicts = judge(benchmarks, tried).verdicts
+  verdicts = final_verdicts(benchmarks, tried, i => noisy_pairs(edit rng, budget, slowdowns[i]))
   found = verdicts[..slower].count(verdict => verdict is :regression)
   false_flags = verdicts[slower..].count(verdict => verdict is :regression)
   (found, if false_flags == 0 { 0.0 } else { F64(false_flags) / F64(found + false_flags) })
@@ -136,4 +141,31 @@ test "retesting finds more of the real regressions" {
   }
 
   expect with_extra > without + 100
+}
+
+// The procedure's guarantee is for one test of each benchmark, so this keeps a run within the rate.
+test "with --rule-out, nothing is flagged that one test of all the pairs wouldn't flag" (
+  seed: u32,
+) {
+  var rng = random.new(seed)
+  for _ in 0..20 {
+    tried = Plan {
+      ..plan,
+      rate: certain / [2, 5, 20][rng.below(3)],
+      budget: 1 + rng.below(20),
+      near: 1 + rng.below(4),
+      rule_out: Percent.units([1, 100, 200, 10_000][rng.below(4)]),
+    }
+
+    stored = List.filled_by(1 + rng.below(10), _ => {
+      noisy_pairs(edit rng, tried.samples + tried.budget, [0.0, 0.0, 0.01][rng.below(3)])
+    })
+
+    firsts = stored.map(all => Benchmark.new("b", :pairs(copy all[..tried.samples]), tried))
+    verdicts = final_verdicts(firsts, tried, i => copy stored[i][tried.samples..])
+    at_once = judge(stored.map(all => Benchmark.new("b", :pairs(all), tried)), tried).verdicts
+    for i, verdict in verdicts {
+      if verdict is :regression { expect at_once[i] is :regression }
+    }
+  }
 }

@@ -161,7 +161,7 @@ spec fn is_retested_or_may_be(benchmark: Benchmark, plan: Plan) -> Bool {
     or was_asked_for_extras(benchmark.name, plan)
 }
 
-spec fn was_asked_for_extras(name: Str, plan: Plan) -> Bool {
+pub spec fn was_asked_for_extras(name: Str, plan: Plan) -> Bool {
   any Server.pairs(_, asked, offset, _) returned _ { asked == name and offset == plan.samples }
     or any Server.pairs(_, asked, offset, _) failed _ { asked == name and offset == plan.samples }
 }

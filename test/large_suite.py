@@ -57,7 +57,8 @@ def model(names, margin, rule_out, accept):
         ever_flagged |= flagged
         near = {name for name in names if cutoff / NEAR <= p[name] <= cutoff * NEAR}
         uncleared = {name for name in names if bounds[name]} - flagged
-        due = (near | (ever_flagged - flagged) | uncleared) - retested - accept
+        flags_to_retest = ever_flagged - flagged if rule_out is None else ever_flagged
+        due = (near | flags_to_retest | uncleared) - retested - accept
         if not due:
             break
         for name in due:
