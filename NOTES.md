@@ -12,7 +12,7 @@
    rank whose p-value meets its threshold.
 2. Given the same p-values, raising the rate never removes a flag.
 3. A benchmark only gets extra samples if it's near the cutoff, if it was flagged in one round and isn't
-   in a later one, or if, with `--rule-out`, it's neither flagged nor cleared in some round. It gets one
+   in a later one, or if, with `--rule-out`, it's flagged or isn't cleared in some round. It gets one
    retest at most, and never more than its budget. One that loses its flag is retested if it still can
    be, however far the cutoff has dropped past it. An accepted benchmark gets no retest.
 4. The server never sees more of a run's requests in a window than the quota, retries included.
@@ -29,6 +29,7 @@
 12. Without `--accept`, nothing is accepted, and the report has no `Accepted` section.
 13. Multiplying every timing by a power of ten changes nothing in the report, for timings of up to 15
     significant digits. README.md gives the range of timings that this covers.
+14. With `--rule-out`, no regression is reported until its retest has been tried, if it can have one.
 
 ## Other rules
 - The cutoff is rate × flagged ÷ benchmarks, or rate ÷ benchmarks if none is flagged. It's rounded

@@ -53,7 +53,7 @@ Against the demo server, only the two large regressions are left, and the report
     Cutoff: p <= 5.00e-04
     Min change: 2.00%
     Rule out: 10.00%
-    Requests spent: 201
+    Requests spent: 203
 
 `--min-change` is a margin that a slowdown must exceed. Each pair's ratio is divided by 1 + PERCENT/100
 before it's ranked, so the p-values and the flags are about slowdowns beyond the margin. `change` still
@@ -61,9 +61,21 @@ compares the candidate with the baseline itself. The rule on equal timings becom
 if at least `--min-samples` pairs are above the margin, and no pair is below it except equal ones.
 
 `--rule-out` makes a pass mean that a slowdown of that size is ruled out. Each benchmark gets an upper
-bound on its `change`, rounded to two decimals, and is cleared if that's below PERCENT. One that's neither
-flagged nor cleared gets its retest. If it ends uncleared, and would otherwise have passed, it's undecided,
-with a reason such as "could be +11.80%". Fewer than 5 pairs have no bound, and are "too few samples".
+bound on its `change`, rounded to two decimals, and is cleared if that's below PERCENT. One that isn't
+cleared gets its retest. If it ends uncleared, and would otherwise have passed, it's undecided, with a
+reason such as "could be +11.80%". Fewer than 5 pairs have no bound, and are "too few samples".
+
+With `--rule-out`, a benchmark that's flagged in any round gets its retest too, however far it is from the
+cutoff. That costs a request for each flag, and keeps false alarms within the rate. Here's how many of
+10,000 runs flagged anything at `--fdr 0.05`, on 20 unchanged benchmarks with 5% lognormal noise. Each
+share is good to about 0.4 points either way, and `slow/false_alarms.py` measures them.
+
+| Options | Runs with a false alarm |
+|-|-|
+| The defaults | 2.2% |
+| `--rule-out 5` | 2.0% |
+| `--rule-out 1` | 4.9% |
+| `--rule-out 1 --near 1` | 4.9% |
 
 They have limits:
 - A margin alone lets more real regressions pass, even ones above the margin, since it takes more evidence
@@ -180,8 +192,10 @@ Proved, for all inputs:
   undecided if it has too few samples, so it's never a regression. No extra pairs are asked for it. Its
   timings change neither which others a round retests, nor their verdicts.
 - **Retests.** A benchmark is only retested if, in some round, it was near the cutoff, the cutoff had dropped
-  past it, or, with `--rule-out`, it was neither flagged nor cleared. If it ends the run in one of those
+  past it, or, with `--rule-out`, it was flagged or wasn't cleared. If it ends the run in one of those
   states, its retest was tried, unless it's accepted, the budget is 0, or its first fetch failed or was short.
+  With those exceptions, `--rule-out` reports no regression until its retest has been tried. A retest that
+  fails, or isn't sent because the server kept failing, counts as tried.
 - **The budget.** No fetch asks for more extra pairs than the budget. No benchmark ends up with more either,
   since every reply's size is checked as it comes.
 - **The quota.** A request starts only if it fits in `--quota`, along with the run's requests that are under
@@ -200,10 +214,9 @@ Only tested:
 - That timings are ranked as the decimals that they're written as, and that multiplying them all by a power
   of ten changes nothing in the report.
 - That false discoveries stay under the rate when there are retests, in simulated suites with independent
-  noise and no `--rule-out`. A retest isn't corrected for looking twice, so the procedure's guarantee doesn't
-  cover it, and **with `--rule-out` the rate can be exceeded.** At `--fdr 0.05`, on suites that
-  hadn't changed, about 6% of runs raised a false alarm with a `--rule-out` close to the noise, and nearly
-  10% with `--near 1` as well.
+  noise. A retest isn't corrected for looking twice, so the procedure's guarantee doesn't cover it. With
+  `--rule-out`, the rate is measured above, and a test checks that nothing is flagged that one test of all
+  the pairs wouldn't flag.
 - The options' defaults, and that the statistics get the values that the user gave.
 - The requests' addresses, the reading of replies, and that no pair which was fetched is left out.
 - Retries, including of replies that break off, pauses, giving up on a server that stays down, going on

@@ -153,7 +153,9 @@ pub fn is_cleared(bound: F64?, rule_out: Percent?) -> Bool {
 }
 
 // Returns the positions of the benchmarks that should get extra samples now: those that are near
-// the cutoff, those that have lost a flag, and those that are neither flagged nor cleared.
+// the cutoff, those that have lost a flag, and with `rule_out`, those that are flagged or aren't
+// cleared. Retesting the uncleared gives noise a second chance at a flag, so a flag has to face a
+// second test too, or there would be more false alarms than the rate allows.
 //
 // `highest_cutoff` is the highest of the earlier rounds, or 0 in the first. A p-value only changes
 // at its retest, so one that hasn't had it was flagged exactly if it's at or below that.
@@ -163,15 +165,17 @@ pub fn to_retest(benchmarks: [Benchmark], plan: Plan, highest_cutoff: Probabilit
     benchmarks[i].allowance > 0
       and (is_near(benchmarks[i].p_value, fdr.cutoff(p_values(benchmarks), plan.rate), plan.near)
         or fdr.cutoff(p_values(benchmarks), plan.rate) < benchmarks[i].p_value <= highest_cutoff
-        or (fdr.cutoff(p_values(benchmarks), plan.rate) < benchmarks[i].p_value
-          and not is_cleared(benchmarks[i].bound, plan.rule_out)))
+        or (plan.rule_out is not none
+          and benchmarks[i].p_value <= fdr.cutoff(p_values(benchmarks), plan.rate))
+        or not is_cleared(benchmarks[i].bound, plan.rule_out))
   })
 
   cutoff = fdr.cutoff(p_values(benchmarks), plan.rate)
   var positions = List<Int>()
   for i, benchmark in benchmarks {
     has_lost_flag = cutoff < benchmark.p_value <= highest_cutoff
-    is_in_doubt = cutoff < benchmark.p_value and not is_cleared(benchmark.bound, plan.rule_out)
+    is_in_doubt = plan.rule_out is not none
+      and (benchmark.p_value <= cutoff or not is_cleared(benchmark.bound, plan.rule_out))
     if benchmark.allowance > 0
         and (is_near(benchmark.p_value, cutoff, plan.near) or has_lost_flag or is_in_doubt) {
       positions.push(i)

@@ -58,7 +58,8 @@ pub fn gather(server: Server, names: [Text], plan: Plan) -> List<Benchmark> {
   // for extra pairs.
   claim every benchmark in result { is_retested_or_may_be(benchmark, plan) }
 
-  // None with budget to spare is left near the final cutoff, or neither flagged nor cleared.
+  // None with budget to spare is left near the final cutoff or, with `rule_out`, flagged or
+  // uncleared.
   claim suite.to_retest(result, plan, 0).is_empty()
 
   // Nor has any with budget to spare lost a flag that it had in some round.
