@@ -1,6 +1,7 @@
 // These tests run the real main against a fake results server, on a simulated network and clock.
 import json
 import random
+import rate_limit { Bucket, BucketLimit }
 import server/scenarios {
   Behavior, CommandResult, FakeResponse, PeerRequest, Peers, peer_address, run_command,
   set_peer_behavior,
@@ -17,49 +18,86 @@ data Fetch { name: Text, offset: Int, limit: Int }
 
 fn Fetch.text(self) -> Text { "{@name} {@offset}+{@limit}" }
 
+// Which requests the server refuses, whatever they ask for.
+type Throttle = unthrottled | rate(BucketLimit, Bucket) | in_hand(limit: Int)
+
+fn per_second(n: Int, burst: Int) -> Throttle {
+  limit = BucketLimit { n, per: 1s, burst }
+  :rate(limit, Bucket.full(limit, Clock.monotonic()))
+}
+
+fn refusal(seconds: Int, delay_ms: Int = 0) -> FakeResponse {
+  FakeResponse { status: 429, headers: [("retry-after", "{seconds}")], delay_ms }
+}
+
 // A benchmark whose pairs are none is listed, but gets a 404.
 shared type FakeResults {
   suite: Map<Text, List<Pair>?> = Map(),
-  broken: Map<Text, u16> = Map(),          // these benchmarks always get that status
-  stalled: Text? = none,                   // this one gets no reply until its fifth attempt
+  broken: Map<Text, u16> = Map(),  // these benchmarks always get that status
+  stalled: Text? = none,  // this one gets no reply until its fifth attempt
   without_extras: Map<Text, u16> = Map(),  // these get that status for all but their first pairs
-  delay_ms: Int = 0,                       // how long it takes to send pairs
+  delay_ms: Int = 0,  // how long it takes to send pairs
+  scripted: Map<Text, List<FakeResponse>> = Map(),  // these benchmarks get those replies first
+  throttle: Throttle = :unthrottled,
   token: Text? = none,
   arrivals: List<MonotonicTime> = [],
+  reply_times: List<MonotonicTime> = [],
   fetches: List<Fetch> = [],
 }
 
 FakeResults is Peers {
   fn respond(edit self, request: PeerRequest) -> FakeResponse {
-    @arrivals.push(Clock.monotonic())
-    if request.header("authorization") != @token.map(token => "Bearer {token}") {
-      return FakeResponse { status: 401 }
-    }
-
-    if request.query["baseline"] != "v1" or request.query["candidate"] != "v2" {
-      return FakeResponse { status: 404 }
-    }
-
-    if request.route == ["GET", "benchmarks"] {
-      return FakeResponse { body: "\{\"benchmarks\": {json.encode(@suite.keys())}}" }
-    }
-
-    expect request.route == ["GET", "samples"]
-    name = request.query["benchmark"]
-    offset = request.query["offset"].to_int() else panic("the offset is a number")
-    limit = request.query["limit"].to_int() else panic("the limit is a number")
-    @fetches.push(Fetch { name, offset, limit })
-    if @broken.get(name) is some(status) { return FakeResponse { status } }
-    if @stalled == name and @fetches.count(fetch => fetch.name == name) < 5 {
-      return FakeResponse { delay_ms: 60_000 }
-    }
-
-    if offset > 0 and @without_extras.get(name) is some(status) { return FakeResponse { status } }
-
-    stored = @suite[name] else return FakeResponse { status: 404 }
-    page = stored[min(offset, stored.size)..].first_items(limit)
-    FakeResponse { body: "\{\"pairs\": {json.encode(copy page)}}", delay_ms: @delay_ms }
+    now = Clock.monotonic()
+    @arrivals.push(now)
+    response = @refuse(now) else @answer(request)
+    @reply_times.push(now + 1ms * response.delay_ms)
+    response
   }
+}
+
+fn FakeResults.in_hand(self, now: MonotonicTime) -> Int { @reply_times.count(at => at > now) }
+
+fn FakeResults.refuse(edit self, now: MonotonicTime) -> FakeResponse? {
+  in_hand = @in_hand(now)
+  match edit @throttle {
+    :unthrottled => none
+    :rate(limit, bucket) => if bucket.try_take(limit, now) is :allowed { none } else { refusal(1) }
+    :in_hand(limit) => if in_hand < limit { none } else { refusal(1) }
+  }
+}
+
+fn FakeResults.answer(edit self, request: PeerRequest) -> FakeResponse {
+  if request.header("authorization") != @token.map(token => "Bearer {token}") {
+    return FakeResponse { status: 401 }
+  }
+
+  if request.query["baseline"] != "v1" or request.query["candidate"] != "v2" {
+    return FakeResponse { status: 404 }
+  }
+
+  if request.route == ["GET", "benchmarks"] {
+    return FakeResponse { body: "\{\"benchmarks\": {json.encode(@suite.keys())}}" }
+  }
+
+  expect request.route == ["GET", "samples"]
+  name = request.query["benchmark"]
+  offset = request.query["offset"].to_int() else panic("the offset is a number")
+  limit = request.query["limit"].to_int() else panic("the limit is a number")
+  @fetches.push(Fetch { name, offset, limit })
+  if edit @scripted.get(name) is some(replies) and not replies.is_empty() {
+    return replies.remove(0)
+  }
+
+  if @broken.get(name) is some(status) { return FakeResponse { status } }
+  if @stalled == name and @fetches.count(fetch => fetch.name == name) < 5 {
+    return FakeResponse { delay_ms: 60_000 }
+  }
+
+  if offset > 0 and @without_extras.get(name) is some(status) { return FakeResponse { status } }
+
+  stored = @suite[name] else return FakeResponse { status: 404 }
+  page = stored[min(offset, stored.size)..].first_items(limit)
+  FakeResponse { body: "\{\"pairs\": {json.encode(copy page)}}", delay_ms: @delay_ms }
 }
 
 with Peers = FakeResults {}
@@ -701,6 +739,46 @@ test "the largest value of each option works" {
   )
   with_server(() => {
     expect run_command("{usual} {options}").exit_code == exit_code
+  })
+}
+
+// ## Refusals
+
+fn busiest_minute() -> Int {
+  Peers.arrivals.map(first => Peers.arrivals.count(other => 0s <= other - first < 1m)).max() else 0
+}
+
+fn FakeResults.set_throttle(edit self, take throttle: Throttle, delay_ms: Int) {
+  @throttle = throttle
+  @delay_ms = delay_ms
+}
+
+fn FakeResults.script(edit self, name: Str, take replies: List<FakeResponse>) {
+  @scripted[name] = replies
+}
+
+test "a healthy server's refusals lose no regression" {
+  set_time_limit(120s)
+  (throttle, delay_ms) =
+    each((per_second(5, 2), 0), (per_second(1, 1), 0), (Throttle.in_hand(2), 50))
+  Peers.set_throttle(throttle, delay_ms)
+  for i in 0..200 { Peers.store("slow{i}", from_100(90, 110)) }
+  with_server(() => {
+    stdout = run_command("{usual} --quota 300").stdout
+    expect stdout.starts_with("Regressions: 200\n") and stdout.contains("Undecided: 0\n")
+    expect busiest_minute() <= 300
+  })
+}
+
+test "a benchmark that's always refused gets five attempts, and the others get one" {
+  Peers.store_steady(200)
+  Peers.script("steady0", List.filled(9, refusal(1)))
+  with_server(() => {
+    run = run_command("{usual} --quota 1000")
+    expect rows_of(run.stdout) == ["steady0 0 too few samples a fetch failed"]
+    expect run.stdout.contains("a fetch failed: answered 429\n") and run.exit_code == 4
+    expect run.stdout.contains("Passing: 199 of 200\n") and run.stdout.ends_with("spent: 205\n")
+    expect Peers.fetches.count(fetch => fetch.name == "steady0") == 5
   })
 }
 
