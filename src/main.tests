@@ -19,7 +19,7 @@ data Fetch { name: Text, offset: Int, limit: Int }
 fn Fetch.text(self) -> Text { "{@name} {@offset}+{@limit}" }
 
 // Which requests the server refuses, whatever they ask for.
-type Throttle = unthrottled | rate(BucketLimit, Bucket) | in_hand(limit: Int)
+type Throttle = unthrottled | rate(BucketLimit, Bucket) | in_hand(limit: Int) | harsh(HarshThrottle)
 
 fn per_second(n: Int, burst: Int) -> Throttle {
   limit = BucketLimit { n, per: 1s, burst }
@@ -30,13 +30,48 @@ fn refusal(seconds: Int, delay_ms: Int = 0) -> FakeResponse {
   FakeResponse { status: 429, headers: [("retry-after", "{seconds}")], delay_ms }
 }
 
+// Answers the first request after its wait if that comes alone, and refuses others at random.
+type HarshThrottle {
+  rng: random.Rng,
+  refused_percent: Int,
+  wait_ends: MonotonicTime? = none,
+  alone_until: MonotonicTime = MonotonicTime.distant_past(),
+  was_crowded: Bool = false,  // a request that it had to answer turned out not to be alone
+}
+
+// `answer_ms` is how long an answer takes.
+fn HarshThrottle.refuse(
+  edit self,
+  now: MonotonicTime,
+  in_hand: Int,
+  answer_ms: Int,
+) -> FakeResponse? {
+  if now < @alone_until { @was_crowded = true }
+  if @wait_ends is some(end) and now >= end {
+    @wait_ends = none
+    if in_hand == 0 {
+      @alone_until = now + 1ms * answer_ms
+      return none
+    }
+  }
+
+  if @wait_ends is none and @rng.below(100) >= @refused_percent { return none }
+
+  // A 429 that names no wait means a window.
+  (status, seconds) = [(429, 1), (429, 7), (429, 0), (503, 2)][@rng.below(4)]
+  delay_ms = [0, 10, 3000][@rng.below(3)]
+  end = now + 1ms * delay_ms + if seconds == 0 { 10s } else { 1s * seconds }
+  @wait_ends = max(end, @wait_ends else end)
+  FakeResponse { ..refusal(seconds, delay_ms), status }
+}
+
 // A benchmark whose pairs are none is listed, but gets a 404.
 shared type FakeResults {
   suite: Map<Text, List<Pair>?> = Map(),
   broken: Map<Text, u16> = Map(),  // these benchmarks always get that status
   stalled: Text? = none,  // this one gets no reply until its fifth attempt
   without_extras: Map<Text, u16> = Map(),  // these get that status for all but their first pairs
-  delay_ms: Int = 0,  // how long it takes to send pairs
+  delay_ms: Int = 0,  // how long an answer takes
   scripted: Map<Text, List<FakeResponse>> = Map(),  // these benchmarks get those replies first
   throttle: Throttle = :unthrottled,
   token: Text? = none,
@@ -63,6 +98,7 @@ fn FakeResults.refuse(edit self, now: MonotonicTime) -> FakeResponse? {
     :unthrottled => none
     :rate(limit, bucket) => if bucket.try_take(limit, now) is :allowed { none } else { refusal(1) }
     :in_hand(limit) => if in_hand < limit { none } else { refusal(1) }
+    :harsh(harsh) => harsh.refuse(now, in_hand, @delay_ms)
   }
 }
 
@@ -76,7 +112,10 @@ fn FakeResults.answer(edit self, request: PeerRequest) -> FakeResponse {
   }
 
   if request.route == ["GET", "benchmarks"] {
-    return FakeResponse { body: "\{\"benchmarks\": {json.encode(@suite.keys())}}" }
+    return FakeResponse {
+      body: "\{\"benchmarks\": {json.encode(@suite.keys())}}",
+      delay_ms: @delay_ms,
+    }
   }
 
   expect request.route == ["GET", "samples"]
@@ -767,6 +806,29 @@ test "a healthy server's refusals lose no regression" {
     stdout = run_command("{usual} --quota 300").stdout
     expect stdout.starts_with("Regressions: 200\n") and stdout.contains("Undecided: 0\n")
     expect busiest_minute() <= 300
+  })
+}
+
+test "refusals change no verdict, if the first request after a wait is answered when it's alone" (
+  seed: u32,
+) {
+  set_time_limit(120s)
+  var rng = random.new(seed)
+  (count, refused_percent) = [(3, 100), (20, 100), (20, 50), (40, 10), (120, 2)][rng.below(5)]
+  for i in 0..count {
+    Peers.store("b{i}", pairs(15 + rng.below(12), 8) + pairs(30, 30))
+  }
+
+  quota = [2, 9, 1000][rng.below(3)]
+  delay_ms = [1, 50, 4000][rng.below(3)]
+  harsh = HarshThrottle { rng, refused_percent }
+  with_server(() => {
+    unrefused = run_command("{usual} --quota 1000")
+    Peers.set_throttle(:harsh(harsh), delay_ms)
+    run = run_command("{usual} --quota {quota} --window 10s")
+    expect run.stdout.cut_text("Requests spent").0 == unrefused.stdout.cut_text("Requests spent").0
+    expect run.exit_code == unrefused.exit_code
+    expect Peers.throttle is :harsh(after) and not after.was_crowded
   })
 }
 
