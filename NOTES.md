@@ -30,6 +30,8 @@
 13. Multiplying every timing by a power of ten changes nothing in the report, for timings of up to 15
     significant digits. README.md gives the range of timings that this covers.
 14. With `--rule-out`, no regression is reported until its retest has been tried, if it can have one.
+15. No benchmark is lost to refusals alone, if the server always answers the first request after its wait
+    when that comes alone.
 
 ## Other rules
 - The cutoff is rate × flagged ÷ benchmarks, or rate ÷ benchmarks if none is flagged. It's rounded
@@ -70,6 +72,9 @@
   off, it waits 1, 2, 4 and then 8 s. A 2xx that gives no length has broken off if it isn't JSON.
 - A 429, or a 503 or 507 with `Retry-After`, pauses all requests for as long as the server asks, up to
   a day. If it names no wait, or 0, a 429 pauses for one window. Standard error says so.
+- After such a refusal, requests go one at a time, in the order that their fetches began to wait. A refused
+  fetch keeps its place, and one that waits to be retried after another failure goes to the back. One more
+  may be under way each time that 50 have ended or gone to the back since the latest refusal.
 - Any other status isn't retried, and a redirect isn't followed. Nor is an error that says
   `x-should-retry: false`, unless it's one that pauses. Nor is a reply that's malformed, over 16 MiB or
   has more pairs than were asked for, and none of its pairs are used.

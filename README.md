@@ -162,6 +162,11 @@ The quota is counted per run. Runs that overlap, or that follow one another with
 it between them. A server that stalls can also see a request late, after the tool has given up on it, and
 so count it in a later window.
 
+A refusal pauses all requests for as long as the server asks. They then go one at a time, and build up to 8
+at once again over some 350 fetches. So no benchmark is lost to refusals alone, if the server always answers
+the first request after its wait when that comes alone. A server that refuses everything costs a pause for
+each attempt, which is about 200 pauses before the tool stops trying.
+
 A fetch gets 5 attempts. Once 40 fetches in a row have failed, each further one gets a single attempt, for
 as long as the latest failure was a 500. So a group of broken benchmarks doesn't hide the ones after it. A
 refusal is still waited out and retried, and an answer brings retries back. But at that point a failure of
@@ -221,6 +226,8 @@ Only tested:
 - The requests' addresses, the reading of replies, and that no pair which was fetched is left out.
 - Retries, including of replies that break off, pauses, giving up on a server that stays down, going on
   past a broken group, and the count of requests.
+- That no benchmark is lost to refusals, against servers that limit the rate, that limit the requests in
+  hand, and that refuse at random.
 - The warnings about accepted names that the server doesn't list.
 - The report's text, and the exit code in other cases. Whole runs are compared with a plain model on
   generated suites and options, and a script compares a real run of 5,000 benchmarks with an exact one. Both

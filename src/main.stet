@@ -11,6 +11,7 @@ import settings
 import system
 import web
 import ./fdr
+import ./line { Line, Turns }
 import ./outage { Outage, Streak }
 import ./pacer { Pacer, Quota }
 import ./report
@@ -208,7 +209,10 @@ fn main() -> u8 {
   quota = rate_limit.WindowLimit { n: options.quota, per: options.window }
 
   // The pool is quiet because the report gives the reason for each fetch that failed.
-  with Quota = Pacer.new(quota), Outage = Streak.new(), Http = client.new_pool(quiet: true) {
+  with Quota = Pacer.new(quota),
+      Turns = Line.new(),
+      Outage = Streak.new(),
+      Http = client.new_pool(quiet: true) {
     outcome = run(options) catch failure {
       return match failure {
         :bad_setting(message) => report_error(2, message)

@@ -759,8 +759,8 @@ test "requests that are refused together get one notice" {
   with_server(() => {
     set_peer_behavior("results", Behavior { path: "/samples", response: :status(429), delay: 1s })
 
-    // There's one for each of the five attempts.
-    expect run_command(usual).stderr.lines().size == 5
+    // The first attempts share one. Each fetch's other four go alone, and get one each.
+    expect run_command(usual).stderr.lines().size == 1 + 8 * 4
   })
 }
 
@@ -841,6 +841,44 @@ test "a benchmark that's always refused gets five attempts, and the others get o
     expect run.stdout.contains("a fetch failed: answered 429\n") and run.exit_code == 4
     expect run.stdout.contains("Passing: 199 of 200\n") and run.stdout.ends_with("spent: 205\n")
     expect Peers.fetches.count(fetch => fetch.name == "steady0") == 5
+  })
+}
+
+test "after a refusal, requests go one at a time, and then build up to 8 again"
+    with Peers = FakeResults { delay_ms: 1000 } {
+  set_time_limit(120s)
+  Peers.store_steady(400)
+  Peers.script("steady0", [refusal(5)])
+  with_server(() => {
+    expect run_command("{usual} --quota 1000").exit_code == 0
+
+    // The listing and the first 8 come before the refusal, and 7 of those count toward the
+    // first 50.
+    batches = arrival_seconds()[9..].chunks_by(second => second).map(batch => batch.size)
+    expect batches.find(2) == 43 and batches[..batches.size - 1].is_sorted()
+    expect batches.max() == 8
+  })
+}
+
+test "after a refusal, a fetch that waits to be retried doesn't hold up the others"
+    with Peers = FakeResults { delay_ms: 10 } {
+  Peers.store_broken("broken")
+  Peers.script("broken", [refusal(5)])
+  Peers.store_steady(20)
+  with_server(() => {
+    expect run_command(usual).stdout.contains("Passing: 20 of 21\n")
+    expect arrival_seconds() == List.filled(9, 0) + List.filled(14, 5) + [7, 11, 19]
+  })
+}
+
+test "whatever fails among refusals, the run ends, and no regression passes" {
+  Peers.set_throttle(:in_hand(1), 50)
+  for i in 0..3 { Peers.store("slow{i}", from_100(30, 110)) }
+  with_server(() => {
+    run = simulate(() => run_command(usual))
+    if not run.stdout.is_empty() {
+      expect run.exit_code is 1 | 4 and run.stdout.contains("Passing: 0 of 3\n")
+    }
   })
 }
 

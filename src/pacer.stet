@@ -5,7 +5,15 @@
 // rate_limit.Limiter counts from the start, which a slow connection would defeat.
 import rate_limit { Decision, Window, WindowLimit, micros_of }
 
-pub shared port Quota = Pacer { try_start, finish, release, pause_until, is_paused, requests_spent }
+pub shared port Quota = Pacer {
+  try_start,
+  finish,
+  release,
+  pause_until,
+  is_paused,
+  requests_under_way,
+  requests_spent,
+}
 
 pub type Pacer {
   pub readonly quota: WindowLimit,
@@ -136,6 +144,8 @@ pub fn Pacer.pause_until(edit self, end: MonotonicTime) {
 }
 
 pub fn Pacer.is_paused(self, now: MonotonicTime) -> Bool { now < @paused_until }
+
+pub fn Pacer.requests_under_way(self) -> Size { @under_way }
 
 pub fn Pacer.requests_spent(self) -> Size {
   claim result == @end_times.size

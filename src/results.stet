@@ -2,6 +2,7 @@
 import json { Json }
 import tasks
 import web
+import ./line { Place, Turns }
 import ./outage { Outage }
 import ./pacer { Quota }
 import ./signed_rank { Pair }
@@ -24,6 +25,8 @@ pub type Server { api: web.Client, builds: Builds, window: Duration }
 
 // Why a fetch gave nothing, in words for the user.
 pub data FetchError { message: Text }
+
+const interrupted = FetchError { message: "the wait was interrupted" }
 
 // `window` is the length of the quota's window.
 pub fn Server.new(take api: web.Client, take builds: Builds, window: Duration) -> Server {
@@ -80,9 +83,9 @@ fn Server.get(self, path: Url) -> web.Response {
     fail FetchError { message: "not tried, since the server kept failing" }
   }
 
-  var attempt = 1
+  var attempt = 1, place = line.join()
   loop {
-    sent = check_body(@send_in_turn(path))
+    sent = check_body(@send_in_turn(path, place))
     failure = FetchError { message: sent.describe() }
     var is_last = attempt == max_attempts
     match web.verdict(get_request, sent) {
@@ -94,11 +97,18 @@ fn Server.get(self, path: Url) -> web.Response {
         Outage.note_answer()
         fail failure
       }
-      :busy(refusal) => @pause_all(refusal.wait())
+      :busy(refusal) => {
+        Turns.note_refusal()
+        @pause_all(refusal.wait())
+      }
       :retry(_) => {
         // Another fetch's answer may have brought retries back since this one began.
         if effort is :one_attempt and Outage.effort() is not :all_attempts { is_last = true }
-        if not is_last { sleep(first_retry_delay * (1 << (attempt - 1))) }
+        if not is_last {
+          _ = take place  // The others needn't wait too.
+          sleep(first_retry_delay * (1 << (attempt - 1)))
+          place = line.join()
+        }
       }
     }
 
@@ -138,7 +148,7 @@ fn Server.pause_all(self, asked: Duration) {
   Quota.pause_until(now + pause)
 }
 
-fn Server.send_in_turn(self, path: Url) -> web.SendResult {
+fn Server.send_in_turn(self, path: Url, place: Place) -> web.SendResult {
   claim before web.Client.send(_, _, _) { last Quota.try_start returned :allowed }
   claim web.Client.send.calls.size <= 1 and web.Http.send.calls.size <= 1
   claim before web.Client.send(_, _, request) { request.max_redirects == 0 }
@@ -161,18 +171,23 @@ fn Server.send_in_turn(self, path: Url) -> web.SendResult {
 
   claim if fails { web.Client.send never called }
 
-  wait_for_turn()
+  wait_for_turn(place)
   sent = @api.send(path, get_request)
   if sent is :not_sent(_) | :invalid(_) { Quota.release() } else { Quota.finish(Clock.monotonic()) }
   sent
 }
 
-fn wait_for_turn() {
+fn wait_for_turn(place: Place) {
   claim before Quota.try_start(now) { last Clock.monotonic returned time and time == now }
 
-  while Quota.try_start(Clock.monotonic()) is :wait(delay) { sleep(delay) }
+  // A refusal during the sleep may take the turn away again.
+  loop {
+    if not place.wait() { fail interrupted }
+    :wait(delay) = Quota.try_start(Clock.monotonic()) else return
+    sleep(delay)
+  }
 }
 
 fn sleep(delay: Duration) {
-  if tasks.sleep(delay) is not :woke { fail FetchError { message: "the wait was interrupted" } }
+  if tasks.sleep(delay) is not :woke { fail interrupted }
 }

@@ -5,7 +5,7 @@ import rate_limit { WindowLimit }
 import test_peers { Step, response_steps, with_peers }
 import tls { Tls }
 
-with fake_net, Http = client.new_pool(quiet: true)
+with fake_net, Http = client.new_pool(quiet: true), Turns = line.Line.new()
 
 const one_pair = `{"pairs": [{"baseline": 100, "candidate": 125.5}]}`
 const roomy = WindowLimit { n: 100, per: 1m }
