@@ -75,6 +75,7 @@ shared type FakeResults {
   scripted: Map<Text, List<FakeResponse>> = Map(),  // these benchmarks get those replies first
   throttle: Throttle = :unthrottled,
   token: Text? = none,
+  expires_after: Int? = none,  // every request after this many gets a 401
   arrivals: List<MonotonicTime> = [],
   reply_times: List<MonotonicTime> = [],
   fetches: List<Fetch> = [],
@@ -103,6 +104,10 @@ fn FakeResults.refuse(edit self, now: MonotonicTime) -> FakeResponse? {
 }
 
 fn FakeResults.answer(edit self, request: PeerRequest) -> FakeResponse {
+  if @expires_after is some(count) and @arrivals.size > count {
+    return FakeResponse { status: 401 }
+  }
+
   if request.header("authorization") != @token.map(token => "Bearer {token}") {
     return FakeResponse { status: 401 }
   }
@@ -721,6 +726,35 @@ test "many missing benchmarks don't look like an outage" {
   Peers.store("slower", pairs(30, 0))
   with_server(() => {
     expect run_command(usual).stdout.starts_with("Regressions: 1\n")
+  })
+}
+
+test "when the token expires, the run stops asking, and says so"
+    with Peers = FakeResults { expires_after: 100 } {
+  set_time_limit(120s)
+  Peers.store_steady(1000)
+  with_server(() => {
+    run = run_command("{usual} --quota 2000")
+    expect run.stdout.contains("Undecided: 901\n") and run.stdout.contains("Passing: 99 of 1000\n")
+    expect 140 <= Peers.arrivals.size <= 147 and run.exit_code == 4
+    expect run.stdout.ends_with("Requests spent: {Peers.arrivals.size}\n")
+    expect run.stderr
+      == "regressions: stopped trying, since the server kept failing: answered 401\n"
+  })
+}
+
+test "one 401, or a group that gets a 403, doesn't look like an expired token" {
+  (count, status) = each((1, 401), (60, 403))
+  for i in 0..count { Peers.store_broken("denied{i}", u16(status)) }
+  Peers.store_steady(199 - count)
+  Peers.store("slow", from_100(90, 110))
+  with_server(() => {
+    run = run_command("{usual} --quota 1000")
+    expect run.stdout.starts_with("Regressions: 1\n")
+      and run.stdout.contains("Undecided: {count}\n")
+    expect run.stdout.contains("Passing: {199 - count} of 200\n")
+    expect run.stdout.ends_with("Requests spent: 201\n")
+    expect run.stderr.is_empty() and run.exit_code == 1
   })
 }
 
