@@ -2,6 +2,7 @@
 import client
 import fake_net
 import rate_limit { WindowLimit }
+import system { FakeLog }
 import test_peers { Step, response_steps, with_peers }
 import tls { Tls }
 
@@ -346,6 +347,9 @@ table Ending            | statuses: List<u16> {
   refused_then_broken   | [429, 500, 500, 500, 500]
   failed_then_broken    | [502, 502, 502, 502, 500]
   broken_then_failed    | [500, 500, 500, 500, 503]
+  expired               | [401]
+  failed_then_expired   | [502, 401]
+  forbidden             | [403]
 }
 
 // Makes a fetch for each ending, one after another. Returns whether one more is then sent.
@@ -412,9 +416,9 @@ fn attempts_at(server: Server, ending: Ending) -> Int {
   http.sent.size
 }
 
-test "whatever the earlier fetches got, each has the attempts that NOTES.md gives it" (
+test "whatever the earlier fetches got, each has its attempts, and a stop is announced once" (
   stretches: Stretches,
-) {
+) with Log = FakeLog.new() {
   endings = List.filled(38, Ending.broken) + stretches.flat_map(stretch => match stretch {
     :one(ending) => List.filled(1, ending)
     :many(ending) => List.filled(39, ending)
@@ -422,21 +426,52 @@ test "whatever the earlier fetches got, each has the attempts that NOTES.md give
 
   server = test_server(roomy)
   var failures = List<u16>()  // the last status of each fetch since the latest answer
+  var stops = List<Text>()
   with Quota = pacer.Pacer.new(roomy), Outage = outage.Streak.new() {
     for ending in endings {
       if failures.size >= 40 and failures.last() != 500 {
         expect attempts_at(server, ending) == 0
+        if failures.last() is some(latest) { stops = [stop_notice(latest)] }
         continue
       }
 
       last = ending.statuses.find_where(status => {
-        status is 200 | 404 or (failures.size >= 40 and status != 429)
+        status is 200 | 401 | 403 | 404 or (failures.size >= 40 and status != 429)
       }) else 4
 
       expect attempts_at(server, ending) == last + 1
 
       status = ending.statuses[last]
-      if status is 200 | 404 { failures.clear() } else { failures.push(status) }
+      if status is 200 | 403 | 404 { failures.clear() } else { failures.push(status) }
     }
   }
+
+  expect stop_notices(Log.lines) == stops
+}
+
+fn stop_notice(status: Int) -> Text {
+  "regressions: stopped trying, since the server kept failing: answered {status}"
+}
+
+fn stop_notices(logged: [Text]) -> List<Text> {
+  logged.filter(notice => not notice.contains("so waiting"))
+}
+
+test "whatever status the server keeps giving, the tool goes on, or else stops and says so once"
+    with Log = FakeLog.new() {
+  set_time_limit(120s)
+  server = test_server(roomy)
+  var stops = List<Text>()
+  for status in 300..600 {
+    var http = web.FakeHttp { replies: List.filled(45 * max_attempts, web.reply(u16(status))) }
+    with Http = edit http, Quota = pacer.Pacer.new(roomy), Outage = outage.Streak.new() {
+      answers = List.filled_by(45, _ => Call.pairs.make(server) catch e { e.message })
+      should_stop = status is 401 | 408 | 425 | 429 | 499 | 501..=599
+      expect (status, answers.count(answer => answer.starts_with("not tried")))
+        == (status, if should_stop { 5 } else { 0 })
+      if should_stop { stops.push(stop_notice(status)) }
+    }
+  }
+
+  expect stop_notices(Log.lines) == stops
 }
