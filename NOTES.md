@@ -78,9 +78,12 @@
 - Any other status isn't retried, and a redirect isn't followed. Nor is an error that says
   `x-should-retry: false`, unless it's one that pauses. Nor is a reply that's malformed, over 16 MiB or
   has more pairs than were asked for, and none of its pairs are used.
-- After 40 fetches in a row have used up their attempts, what a new fetch gets depends on the latest of
-  them to end. If its last attempt got a 500, the new one gets one attempt, though a refusal is still
-  waited out and retried, up to 5 attempts. Otherwise it isn't tried. The report is still printed.
+- After 40 fetches in a row have used up their attempts or got a 401, what a new fetch gets depends on the
+  latest of them to end. If its last attempt got a 500, the new one gets one attempt, though a refusal is
+  still waited out and retried, up to 5 attempts. Otherwise it isn't tried. The report is still printed.
 - A fetch that gets an answer starts that count again, and brings retries back, also for fetches that
-  are under way. A 404 is an answer, and so is any other reply that isn't to be retried. A fetch that was
-  under way when the 40th failed keeps its 5 attempts, and if it gets an answer, retests go ahead.
+  are under way. A 404 is an answer, and so is any other reply that isn't to be retried, except a 401. A
+  fetch that was under way when the 40th failed keeps its 5 attempts, and if it gets an answer, retests go
+  ahead. One that's waiting for the quota or for its turn is under way.
+- At the first fetch that isn't tried, standard error says that the tool has stopped trying, and gives the
+  latest failure. It says so again only if an answer has come since, and the tool then stops again.

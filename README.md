@@ -173,6 +173,9 @@ refusal is still waited out and retried, and an answer brings retries back. But 
 any other kind, such as a 502 or a timeout, ends the fetching, and the benchmarks that are left are
 undecided. So a large group that fails in another way still hides the later ones.
 
+A 401 isn't retried, but it counts as such a failure, so an expired token ends the fetching too. When the
+tool stops trying, one line on standard error says so, and gives the latest failure.
+
 ## What's proved, and what's tested
 Proved, for all inputs:
 - **The procedure.** Given p-values and a rate, the flagged ones are exactly those ranked at or below the
@@ -224,8 +227,8 @@ Only tested:
   the pairs wouldn't flag.
 - The options' defaults, and that the statistics get the values that the user gave.
 - The requests' addresses, the reading of replies, and that no pair which was fetched is left out.
-- Retries, including of replies that break off, pauses, giving up on a server that stays down, going on
-  past a broken group, and the count of requests.
+- Retries, including of replies that break off, pauses, giving up on a server that stays down or on an
+  expired token and saying so, going on past a broken group, and the count of requests.
 - That no benchmark is lost to refusals, against servers that limit the rate, that limit the requests in
   hand, and that refuse at random.
 - The warnings about accepted names that the server doesn't list.

@@ -653,6 +653,8 @@ test "when the server stays down, the run stops asking and the rest are undecide
     tried = run.stdout.count("answered 502")
     expect 40 <= tried <= 47 and run.stdout.count("not tried") == 500 - tried
     expect run.stdout.ends_with("Requests spent: {1 + tried * 5}\n")
+    expect run.stderr
+      == "regressions: stopped trying, since the server kept failing: answered 502\n"
   })
 }
 
@@ -718,6 +720,22 @@ test "a late answer ends an outage, so retests go ahead"
   with_server(() => {
     stdout = run_command("{usual} --quota 1000").stdout
     expect stdout.contains("not tried") and extra_fetches() == ["late 30+60"]
+  })
+}
+
+test "if the tool stops trying again after a late answer, it says so again"
+    with Peers = FakeResults { stalled: "late" } {
+  Peers.store("late", pairs(30, 0))
+  for i in 0..60 {
+    Peers.store("slow{i}", pairs(30, 0))
+    Peers.withhold_extras("slow{i}", 401)
+  }
+
+  for i in 0..60 { Peers.store_broken("broken{i}") }
+  with_server(() => {
+    stop = "regressions: stopped trying, since the server kept failing"
+    expect run_command("{usual} --quota 1000 --rule-out 5").stderr
+      == "{stop}: answered 502\n{stop}: answered 401\n"
   })
 }
 

@@ -1,19 +1,28 @@
-// Notices that the server is down, so that thousands of fetches don't each wait through retries.
+// Notices that the server is down or the token has expired, so that thousands of fetches don't each
+// spend the quota and wait through retries.
 
 const max_failures_in_a_row = 40
 
-pub shared port Outage = Streak { note_answer, note_failure, effort }
+pub shared port Outage = Streak { note_answer, note_failure, effort, note_stop }
 
-// The latest fetches that used up all of their attempts, and the last status of the last of them.
-pub type Streak { failures: Size, latest_status: u16? }
+// The latest fetches that used up all of their attempts or got a 401, and how the last one ended.
+pub type Streak { failures: Size, latest_status: u16?, latest_message: Text, has_stopped: Bool }
 
-pub fn Streak.new() -> Streak { Streak { failures: 0, latest_status: none } }
+pub fn Streak.new() -> Streak {
+  Streak { failures: 0, latest_status: none, latest_message: "", has_stopped: false }
+}
 
-pub fn Streak.note_answer(edit self) { @failures = 0 }
+pub fn Streak.note_answer(edit self) { self = Streak.new() }
 
-pub fn Streak.note_failure(edit self, status: u16?) {
+pub fn Streak.note_failure(edit self, status: u16?, message: Str) {
   @failures += 1
   @latest_status = status
+  @latest_message = message
+}
+
+// Notes a fetch that wasn't tried. For the first of a streak, it returns the failure to announce.
+pub fn Streak.note_stop(edit self) -> Text? {
+  if replace(edit @has_stopped, true) { none } else { @latest_message }
 }
 
 // How hard a fetch should try.

@@ -1,5 +1,6 @@
 // The client for the results server. README.md describes its two routes.
 import json { Json }
+import system
 import tasks
 import web
 import ./line { Place, Turns }
@@ -80,6 +81,11 @@ fn parse<T: Json + Owned>(response: web.Response) -> T {
 fn Server.get(self, path: Url) -> web.Response {
   effort = Outage.effort()
   if effort is :no_attempt {
+    if Outage.note_stop() is some(latest) {
+      reason = system.unquoted_line(latest)
+      Log.line("regressions: stopped trying, since the server kept failing: {reason}")
+    }
+
     fail FetchError { message: "not tried, since the server kept failing" }
   }
 
@@ -93,6 +99,8 @@ fn Server.get(self, path: Url) -> web.Response {
         Outage.note_answer()
         return response
       }
+      // A bad token isn't worth a retry, but every other fetch would fail in the same way.
+      :give_up(_, _) if sent.status() == 401 => is_last = true
       :give_up(_, _) | :outcome_unknown(_) => {
         Outage.note_answer()
         fail failure
@@ -113,7 +121,7 @@ fn Server.get(self, path: Url) -> web.Response {
     }
 
     if is_last {
-      Outage.note_failure(sent.status())
+      Outage.note_failure(sent.status(), failure.message)
       fail failure
     }
 

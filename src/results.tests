@@ -382,7 +382,7 @@ test "any answer ends a run of failed fetches, and the count starts again" {
 
 test "after 40 fetches got a 500, one that's under way is retried only if another gets an answer" {
   var streak = outage.Streak.new()
-  for _ in 0..40 { streak.note_failure(500) }
+  for _ in 0..40 { streak.note_failure(500, "answered 500") }
 
   (other_reply, seconds): (List<Step>, List<Int>) = each(
     (response_steps(5, 200, one_pair), [0, 0, 3]),
