@@ -848,6 +848,31 @@ fn FakeResults.script(edit self, name: Str, take replies: List<FakeResponse>) {
   @scripted[name] = replies
 }
 
+fn waiting(seconds: Int) -> Text {
+  "regressions: the server refused a request, so waiting {seconds}s\n"
+}
+
+test "a longer wait is announced as soon as its refusal comes" {
+  for name in ["a", "b"] { Peers.store(name, pairs(15, 15)) }
+  Peers.script("a", [refusal(1, delay_ms: 100)])
+  Peers.script("b", [refusal(120, delay_ms: 300)])
+  with_server(() => {
+    process = scenarios.start_command(usual)
+    expect process.wait_for_exit(400ms) is none and process.stderr() == waiting(1) + waiting(120)
+    expect process.wait_for_exit(121s) == 0 and process.stderr() == waiting(1) + waiting(120)
+    expect process.stdout().contains("Passing: 2 of 2\n") and Peers.arrivals.size == 5
+  })
+}
+
+test "eight benchmarks that are each refused once, together, get one notice" {
+  Peers.store_steady(8)
+  for i in 0..8 { Peers.script("steady{i}", [refusal(5, delay_ms: 100 + i)]) }
+  with_server(() => {
+    run = run_command(usual)
+    expect run.exit_code == 0 and run.stderr == waiting(5)
+  })
+}
+
 test "a healthy server's refusals lose no regression" {
   set_time_limit(120s)
   (throttle, delay_ms) =
