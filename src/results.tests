@@ -6,7 +6,7 @@ import system { FakeLog }
 import test_peers { Step, response_steps, with_peers }
 import tls { Tls }
 
-with fake_net, Http = client.new_pool(quiet: true), Turns = line.Line.new()
+with Log = FakeLog.new(), fake_net, Http = client.new_pool(quiet: true), Turns = line.Line.new()
 
 const one_pair = `{"pairs": [{"baseline": 100, "candidate": 125.5}]}`
 const roomy = WindowLimit { n: 100, per: 1m }
@@ -176,6 +176,38 @@ test "a refusal holds back every call, for as long as the server asks or else fo
   )
   expect run.answers == ["1 fetched", "1 fetched"]
   expect run.seconds() == [0, wait, wait] and run.spent == 3
+}
+
+// Each is how many tenths of a second a refusal comes after the one before, and its wait in
+// seconds.
+type Refusals = List<(Tenths, WaitSeconds)> where 1 <= it.size <= 8
+type Tenths = Int where 1 <= it <= 15
+type WaitSeconds = Int where 1 <= it <= 6
+
+test "however refusals overlap, no pause runs more than a second past what was announced" (
+  refusals: Refusals,
+) {
+  times = List.filled_by(refusals.size, i => 100 * refusals[..i + 1].sum(other => other.0))
+  run = run_calls(refusals.size, :pairs, arrivals => {
+    i = arrivals.size - 1
+    if i >= refusals.size { return response_steps(0, 200, one_pair) }
+    [Step { after_ms: times[i], action: :send([]) }] + refusal(429, refusals[i].1)
+  })
+
+  var notices = List<Text>(), pause_end = 0, announced_end = 0
+  for i, (_, wait) in refusals {
+    end = times[i] + 1000 * wait
+    if times[i] >= pause_end or end > announced_end + 1000 {
+      notices.push("regressions: the server refused a request, so waiting {wait}s")
+      announced_end = end
+    }
+
+    pause_end = max(pause_end, end)
+  }
+
+  expect Log.lines == notices
+  resumed = run.arrivals[refusals.size].at_ms - run.arrivals[0].at_ms
+  expect pause_end <= resumed <= announced_end + 1000
 }
 
 test "a request that's slow to arrive doesn't share a window with the next" {
@@ -418,7 +450,7 @@ fn attempts_at(server: Server, ending: Ending) -> Int {
 
 test "whatever the earlier fetches got, each has its attempts, and a stop is announced once" (
   stretches: Stretches,
-) with Log = FakeLog.new() {
+) {
   endings = List.filled(38, Ending.broken) + stretches.flat_map(stretch => match stretch {
     :one(ending) => List.filled(1, ending)
     :many(ending) => List.filled(39, ending)
@@ -446,19 +478,18 @@ test "whatever the earlier fetches got, each has its attempts, and a stop is ann
     }
   }
 
-  expect stop_notices(Log.lines) == stops
+  expect stop_notices() == stops
 }
 
 fn stop_notice(status: Int) -> Text {
   "regressions: stopped trying, since the server kept failing: answered {status}"
 }
 
-fn stop_notices(logged: [Text]) -> List<Text> {
-  logged.filter(notice => not notice.contains("so waiting"))
+fn stop_notices() -> List<Text> {
+  Log.lines.filter(notice => not notice.contains("so waiting"))
 }
 
-test "whatever status the server keeps giving, the tool goes on, or else stops and says so once"
-    with Log = FakeLog.new() {
+test "whatever status the server keeps giving, the tool goes on, or else stops and says so once" {
   set_time_limit(120s)
   server = test_server(roomy)
   var stops = List<Text>()
@@ -473,5 +504,5 @@ test "whatever status the server keeps giving, the tool goes on, or else stops a
     }
   }
 
-  expect stop_notices(Log.lines) == stops
+  expect stop_notices() == stops
 }
