@@ -71,7 +71,8 @@
 - A fetch gets 5 attempts of 30 s each. After a 5xx, a 408, a 425, a 499, no reply or one that breaks
   off, it waits 1, 2, 4 and then 8 s. A 2xx that gives no length has broken off if it isn't JSON.
 - A 429, or a 503 or 507 with `Retry-After`, pauses all requests for as long as the server asks, up to
-  a day. If it names no wait, or 0, a 429 pauses for one window. Standard error says so.
+  a day. If it names no wait, or 0, a 429 pauses for one window. Standard error announces the wait.
+  During a pause, it does so only if the refusal puts the end more than a second past the last one announced.
 - After such a refusal, requests go one at a time, in the order that their fetches began to wait. A refused
   fetch keeps its place, and one that waits to be retried after another failure goes to the back. One more
   may be under way each time that 50 have ended or gone to the back since the latest refusal.

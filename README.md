@@ -162,10 +162,11 @@ The quota is counted per run. Runs that overlap, or that follow one another with
 it between them. A server that stalls can also see a request late, after the tool has given up on it, and
 so count it in a later window.
 
-A refusal pauses all requests for as long as the server asks. They then go one at a time, and build up to 8
-at once again over some 350 fetches. So no benchmark is lost to refusals alone, if the server always answers
-the first request after its wait when that comes alone. A server that refuses everything costs a pause for
-each attempt, which is about 200 pauses before the tool stops trying.
+A refusal pauses all requests for as long as the server asks. Standard error announces the wait, and any
+later one that ends more than a second past it. Requests then go one at a time, and build up to 8 at once
+again over some 350 fetches. So no benchmark is lost to refusals alone, if the server always answers the
+first request after its wait when that comes alone. A server that refuses everything costs a pause for each
+attempt, which is about 200 pauses before the tool stops trying.
 
 A fetch gets 5 attempts. Once 40 fetches in a row have failed, each further one gets a single attempt, for
 as long as the latest failure was a 500. So a group of broken benchmarks doesn't hide the ones after it. A

@@ -9,8 +9,7 @@ pub shared port Quota = Pacer {
   try_start,
   finish,
   release,
-  pause_until,
-  is_paused,
+  pause,
   requests_under_way,
   requests_spent,
 }
@@ -21,6 +20,7 @@ pub type Pacer {
   spent: Size,
   ended: Window,
   paused_until: MonotonicTime,
+  announced_until: MonotonicTime,  // the end of the latest wait that the user was told of
 
   // The latest time that a caller has given. Each task reads the clock before it gets the pacer, so
   // times may come out of order.
@@ -40,6 +40,10 @@ pub type Pacer {
     @quota == old @quota and (old @end_times).is_prefix_of(@end_times)
   }
   claim @spent == @end_times.size
+
+  // No pause runs more than a second past the end that the user was told of.
+  claim micros_of(@paused_until) <= micros_of(@announced_until) + 1_000_000
+
   claim @ended.is_well_formed(@quota) and @ended.last_seen_micros() <= micros_of(@latest)
 
   // The window has room for each request that's under way.
@@ -66,6 +70,7 @@ pub fn Pacer.new(quota: WindowLimit) -> Pacer {
     spent: 0,
     ended: Window.new(),
     paused_until: MonotonicTime.distant_past(),
+    announced_until: MonotonicTime.distant_past(),
     latest: MonotonicTime.distant_past(),
     end_times: proof_only([]),
   }
@@ -136,14 +141,24 @@ pub fn Pacer.release(edit self) {
   @under_way -= 1
 }
 
-// Lets nothing start before `end`. It never shortens an earlier pause.
-pub fn Pacer.pause_until(edit self, end: MonotonicTime) {
-  claim identical(self, Pacer { ..old self, paused_until: max(old @paused_until, end) })
+// Lets nothing start for `wait`. It never shortens an earlier pause. Returns whether to announce
+// the wait, which isn't worth it for each of several requests that are refused together.
+pub fn Pacer.pause(edit self, now: MonotonicTime, wait: Duration) -> Bool {
+  require wait > 0s
+  claim identical(self, Pacer {
+    ..old self,
+    paused_until: max(old @paused_until, now + wait),
+    announced_until: if result { now + wait } else { old @announced_until },
+  })
 
+  end = now + wait
+  is_news = not @is_paused(now) or end - @announced_until > 1s
+  if is_news { @announced_until = end }
   @paused_until = max(@paused_until, end)
+  is_news
 }
 
-pub fn Pacer.is_paused(self, now: MonotonicTime) -> Bool { now < @paused_until }
+fn Pacer.is_paused(self, now: MonotonicTime) -> Bool { now < @paused_until }
 
 pub fn Pacer.requests_under_way(self) -> Size { @under_way }
 

@@ -21,10 +21,16 @@ test "a request that wasn't sent costs nothing" {
 test "the longest pause holds" {
   now = Clock.monotonic()
   var pacer = Pacer.new(WindowLimit { n: 5, per: 1s })
-  pacer.pause_until(now + 30s)
-  pacer.pause_until(now + 2s)
+  expect pacer.pause(now, 30s) and not pacer.pause(now, 2s)
   expect pacer.try_start(now + 5s) == :wait(25s)
   expect pacer.try_start(now + 30s) == :allowed
+}
+
+test "small extensions of a pause are announced once they add up to more than a second" {
+  now = Clock.monotonic()
+  var pacer = Pacer.new(WindowLimit { n: 5, per: 1s })
+  expect [0, 600, 1000, 1001, 2001, 2002].map(ms => pacer.pause(now + 1ms * ms, 5s))
+    == [true, false, false, true, false, true]
 }
 
 test "a time that comes out of order frees no place early" {

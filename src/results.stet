@@ -148,12 +148,9 @@ fn check_body(take sent: web.SendResult) -> web.SendResult {
 // If the server doesn't say how long to wait, a whole window is sure to renew the quota.
 fn Server.pause_all(self, asked: Duration) {
   pause = if asked > 0s { asked } else { @window }
-  now = Clock.monotonic()
-  if not Quota.is_paused(now) {
+  if Quota.pause(Clock.monotonic(), pause) {
     Log.line("regressions: the server refused a request, so waiting {pause}")
   }
-
-  Quota.pause_until(now + pause)
 }
 
 fn Server.send_in_turn(self, path: Url, place: Place) -> web.SendResult {

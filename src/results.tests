@@ -187,7 +187,8 @@ type WaitSeconds = Int where 1 <= it <= 6
 test "however refusals overlap, no pause runs more than a second past what was announced" (
   refusals: Refusals,
 ) {
-  times = List.filled_by(refusals.size, i => 100 * refusals[..i + 1].sum(other => other.0))
+  // The network adds a millisecond or two, so the 10 * i avoids exact ties. pacer.tests has those.
+  times = List.filled_by(refusals.size, i => 100 * refusals[..i + 1].sum(other => other.0) + 10 * i)
   run = run_calls(refusals.size, :pairs, arrivals => {
     i = arrivals.size - 1
     if i >= refusals.size { return response_steps(0, 200, one_pair) }
