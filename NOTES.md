@@ -1,11 +1,7 @@
 # Notes
 
 ## Open questions about the spec
-- Should `--accept` also cover a benchmark with too few samples? Its ticket puts an accepted benchmark
-  under `Accepted`, with no say in the exit code. But SPEC.md and rule 5 say that one with too few samples
-  is reported as undecided, and the ticket doesn't lift that. So for now it's undecided, and the exit code
-  isn't 0. That's if it's below `--min-samples`, as it is when its fetch failed, or if it has too few
-  pairs to reach the cutoff.
+None.
 
 ## Rules that must always hold
 1. Given p-values and a rate, the flagged benchmarks are exactly those ranked at or below the largest
@@ -19,6 +15,7 @@
    README.md gives the limit of that for a server that stalls.
 5. A benchmark with too few samples is reported as undecided, never as passing, even if it's accepted.
 6. A benchmark never passes if one of its fetches failed, or wasn't tried because the server kept failing.
+   `--accept` doesn't excuse that either.
 7. A benchmark never passes if at least `--min-samples` pairs are above the `--min-change` margin, and no
    pair is below it except those with equal timings.
 8. The report accounts for every benchmark and every request, and shows every fetch that failed.
