@@ -231,7 +231,7 @@ Only tested:
 - Retries, including of replies that break off, pauses, giving up on a server that stays down or on an
   expired token and saying so, going on past a broken group, and the count of requests.
 - That no benchmark is lost to refusals, against servers that limit the rate, that limit the requests in
-  hand, and that refuse at random.
+  hand, and that refuse at random. `slow/throttles.py` tries the first two kinds in real time.
 - The warnings about accepted names that the server doesn't list.
 - The report's text, and the exit code in other cases. Whole runs are compared with a plain model on
   generated suites and options, and a script compares a real run of 5,000 benchmarks with an exact one. Both
