@@ -73,6 +73,7 @@ shared type FakeResults {
   without_extras: Map<Text, u16> = Map(),  // these get that status for all but their first pairs
   delay_ms: Int = 0,  // how long an answer takes
   scripted: Map<Text, List<FakeResponse>> = Map(),  // these benchmarks get those replies first
+  scripted_listing: List<FakeResponse> = [],
   throttle: Throttle = :unthrottled,
   token: Text? = none,
   expires_after: Int? = none,  // every request after this many gets a 401
@@ -117,6 +118,7 @@ fn FakeResults.answer(edit self, request: PeerRequest) -> FakeResponse {
   }
 
   if request.route == ["GET", "benchmarks"] {
+    if not @scripted_listing.is_empty() { return @scripted_listing.remove(0) }
     return FakeResponse {
       body: "\{\"benchmarks\": {json.encode(@suite.keys())}}",
       delay_ms: @delay_ms,
@@ -242,6 +244,31 @@ test "a regression that slows fewer than half of its pairs shows it, and is list
 
       """
     expect run_command("{usual} --samples 90") == CommandResult { exit_code: 1, stdout }
+  })
+}
+
+test "regressions with the same change come in the server's order" {
+  Peers.store("b", from_100(20, 110))
+  Peers.store("c", List.filled(30, Pair { baseline: 0.1, candidate: 0.11 }))
+  Peers.store("a", from_100(25, 110))
+  Peers.store("d", from_100(10, 120))
+  with_server(() => {
+    stdout = """
+      Regressions: 4
+        benchmark   change   p-value  pairs
+        d          +20.00%  9.77e-04     10
+        b          +10.00%  9.54e-07     20
+        c          +10.00%  9.31e-10     30
+        a          +10.00%  2.98e-08     25
+
+      Undecided: 0
+
+      Passing: 0 of 4
+      Cutoff: p <= 5.00e-02
+      Requests spent: 5
+
+      """
+    expect run_command(usual) == CommandResult { exit_code: 1, stdout }
   })
 }
 
@@ -517,15 +544,28 @@ test "without a list of benchmarks, there's no report" {
   })
 }
 
+test "a listing that always gets a 502 is asked for five times" {
+  Peers.store_steady(1)
+  Peers.script_listing(List.filled(9, FakeResponse { status: 502 }))
+  with_server(() => {
+    stderr = "regressions: can't list the benchmarks: answered 502\n"
+    expect run_command(usual) == CommandResult { exit_code: 3, stderr }
+    expect Peers.arrivals.size == 5
+  })
+}
+
 test "a bad option is refused before any request" {
   (arguments, message) = each(
     ("v1 v2 --quota 5", "--fdr is needed"),
     ("v1 v2 --fdr 0.05", "--quota is needed"),
+    ("v1 --fdr 0.05 --quota 100", "CANDIDATE"),
     ("v1 '' --fdr 0.05 --quota 5", "can't be empty"),
     ("{usual} --fdr 0", "above 0 and below 1"),
     ("{usual} --fdr 1", "above 0 and below 1"),
     ("{usual} --quota 0", "--quota"),
     ("{usual} --window 0s", "--window"),
+    ("{usual} --window 8785h", "--window"),
+    ("{usual} --near 0", "--near"),
     ("{usual} --samples 9", "--samples is below --min-samples"),
     ("{usual} --min-change 1.005", "--min-change"),
     ("{usual} --min-change -0.01", "--min-change"),
@@ -538,6 +578,10 @@ test "a bad option is refused before any request" {
     ("{usual} --rule-out 10%", "--rule-out"),
     ("{usual} --min-change 2.5 --rule-out 2.49", "--rule-out is below --min-change"),
     ("RESULTS_URL= {usual} --min-change 2.5 --rule-out 2.5", "RESULTS_URL isn't set"),
+    (
+      "RESULTS_URL= v1 v2 --fdr 5e-2 --quota 100 --min-change 25e-1 --rule-out 2.500",
+      "RESULTS_URL isn't set",
+    ),
     ("{usual} --accept auth/login --accept ''", "--accept"),
     ("{usual} --accept", "--accept"),
     ("{usual} --accept --budget=0", "--accept needs a value"),
@@ -551,7 +595,8 @@ test "a bad option is refused before any request" {
   )
   with_server(() => {
     run = run_command(arguments)
-    expect run.stderr.contains(message) and run.exit_code == 2 and Peers.arrivals.is_empty()
+    expect run.stderr.contains(message) and run.exit_code == 2
+    expect run.stdout.is_empty() and Peers.arrivals.is_empty()
   })
 }
 
@@ -761,6 +806,16 @@ test "when the token expires, the run stops asking, and says so"
   })
 }
 
+test "if no fetch is left to skip after 40 failures, the tool doesn't say that it stopped" {
+  for i in 0..40 { Peers.store_broken("b{i}", 401) }
+  with_server(() => {
+    run = run_command(usual)
+    expect run.stdout.contains("Undecided: 40\n") and run.stdout.ends_with("Requests spent: 41\n")
+    expect run.stdout.count("a fetch failed: answered 401\n") == 40
+    expect run.stderr.is_empty() and run.exit_code == 4
+  })
+}
+
 test "one 401, or a group that gets a 403, doesn't look like an expired token" {
   (count, status) = each((1, 401), (60, 403))
   for i in 0..count { Peers.store_broken("denied{i}", u16(status)) }
@@ -848,8 +903,22 @@ fn FakeResults.script(edit self, name: Str, take replies: List<FakeResponse>) {
   @scripted[name] = replies
 }
 
+fn FakeResults.script_listing(edit self, take replies: List<FakeResponse>) {
+  @scripted_listing = replies
+}
+
 fn waiting(seconds: Int) -> Text {
   "regressions: the server refused a request, so waiting {seconds}s\n"
+}
+
+test "a refusal of the listing is announced and waited out" {
+  Peers.store_steady(1)
+  Peers.script_listing([refusal(2)])
+  with_server(() => {
+    run = run_command(usual)
+    expect run.exit_code == 0 and run.stderr == waiting(2) and arrival_seconds() == [0, 2, 2]
+    expect run.stdout.contains("Passing: 1 of 1\n") and run.stdout.ends_with("Requests spent: 3\n")
+  })
 }
 
 test "a longer wait is announced as soon as its refusal comes" {
@@ -1147,6 +1216,30 @@ test "with --rule-out, a regression rests on all of its pairs, if it can have mo
     expect run.stdout.starts_with("Regressions: 1\n") and run.exit_code == 1
     expect run.stdout.contains("\n  slow       +10.00%  {row}\n")
     expect run.stdout.ends_with("Requests spent: {spent}\n")
+  })
+}
+
+test "one bad timing in a retest keeps all of its pairs from being used" {
+  most = close_pairs(22, 67)
+  with_server(() => {
+    Peers.store("b", most + close_pairs(0, 1))
+    sound = run_command("{usual} --rule-out 5")
+    expect sound.stdout.contains("Passing: 1 of 1\n") and sound.exit_code == 0
+    expect sound.stdout.ends_with("Requests spent: 3\n")
+
+    // A Pair can't hold a timing of 0.
+    extras = most[30..].map(pair => json.encode(pair)) + [`{"baseline": 0, "candidate": 100}`]
+    Peers.script("b", [
+      FakeResponse { body: "\{\"pairs\": {json.encode(copy most[..30])}}" },
+      FakeResponse { body: "\{\"pairs\": [{extras.join(", ")}]}" },
+    ])
+    run = run_command("{usual} --rule-out 5")
+    expect run.stdout.starts_with("Regressions: 1\n") and run.exit_code == 1
+    expect run.stdout.ends_with("Requests spent: 3\n")
+
+    row = run.stdout.lines()[2]
+    expect row.starts_with("  b          +1.00%  8.06e-03     30  a fetch failed: ")
+    expect row.ends_with("has to be a positive number")
   })
 }
 
