@@ -8,10 +8,10 @@ import error
 import io
 import rate_limit
 import settings
-import system
 import web
 import ./fdr
 import ./line { Line, Turns }
+import ./notice
 import ./outage { Outage, Streak }
 import ./pacer { Pacer, Quota }
 import ./report
@@ -176,7 +176,9 @@ fn run(options: Options) -> report.Outcome {
   }
 
   plan = options.plan()
-  for name in plan.accepted.difference(Set.of(names)) { warn_of_unlisted(name) }
+  for name in plan.accepted.difference(Set.of(names)) {
+    notice.print("--accept \"{name}\": the server doesn't list it")
+  }
 
   // An empty suite mustn't look like one that passed.
   if names.is_empty() {
@@ -192,20 +194,10 @@ fn run(options: Options) -> report.Outcome {
   report.outcome(judgment)
 }
 
-// A log would cut a long name short if it were left to quote it.
-fn warn_of_unlisted(name: Str) {
-  message = "--accept \"{name}\": the server doesn't list it"
-  Log.line("regressions: {system.unquoted_line(message)}")
-}
-
-fn report_error(exit_code: u8, message: Str) -> u8 {
-  io.report(exit_code, "regressions: {system.unquoted_line(message)}")
-}
-
 fn main() -> u8 {
   claim if result == 0 { run returned :all_passing or cli.read<Options> failed _ }
 
-  options = cli.read<Options>("regressions") catch e { return cli.report(e) }
+  options = cli.read<Options>(notice.program_name) catch e { return cli.report(e) }
   quota = rate_limit.WindowLimit { n: options.quota, per: options.window }
 
   // The pool is quiet because the report gives the reason for each fetch that failed.
@@ -214,10 +206,13 @@ fn main() -> u8 {
       Outage = Streak.new(),
       Http = client.new_pool(quiet: true) {
     outcome = run(options) catch failure {
-      return match failure {
-        :bad_setting(message) => report_error(2, message)
-        :no_report(message) => report_error(3, message)
+      (exit_code, message): (u8, Str) = match failure {
+        :bad_setting(reason) => (2, reason)
+        :no_report(reason) => (3, reason)
       }
+
+      notice.print(message)
+      return exit_code
     }
 
     outcome.exit_code

@@ -1,9 +1,9 @@
 // The client for the results server. README.md describes its two routes.
 import json { Json }
-import system
 import tasks
 import web
 import ./line { Place, Turns }
+import ./notice
 import ./outage { Outage }
 import ./pacer { Quota }
 import ./signed_rank { Pair }
@@ -82,8 +82,7 @@ fn Server.get(self, path: Url) -> web.Response {
   effort = Outage.effort()
   if effort is :no_attempt {
     if Outage.note_stop() is some(latest) {
-      reason = system.unquoted_line(latest)
-      Log.line("regressions: stopped trying, since the server kept failing: {reason}")
+      notice.print("stopped trying, since the server kept failing: {latest}")
     }
 
     fail FetchError { message: "not tried, since the server kept failing" }
@@ -149,7 +148,7 @@ fn check_body(take sent: web.SendResult) -> web.SendResult {
 fn Server.pause_all(self, asked: Duration) {
   pause = if asked > 0s { asked } else { @window }
   if Quota.pause(Clock.monotonic(), pause) {
-    Log.line("regressions: the server refused a request, so waiting {pause}")
+    notice.print("the server refused a request, so waiting {pause}")
   }
 }
 
