@@ -1,23 +1,23 @@
 // Notices that the server is down or the token has expired, so that thousands of fetches don't each
-// spend the quota and wait through retries.
-
-const max_failures_in_a_row = 40
+// spend the quota and wait through retries. This keeps the count, and failures.stet has the rules.
+import ./failures { Effort, FailedRequest, max_failures_in_a_row }
 
 pub shared port Outage = Streak { note_answer, note_failure, effort, note_stop }
 
-// The latest fetches that used up all of their attempts or got a 401, and how the last one ended.
-pub type Streak { failures: Size, latest_status: u16?, latest_message: Text, has_stopped: Bool }
+// The fetches that have failed since the latest answer, and how the last of them ended.
+pub type Streak { length: Size, in_outage: Effort, latest_message: Text, has_stopped: Bool }
 
 pub fn Streak.new() -> Streak {
-  Streak { failures: 0, latest_status: none, latest_message: "", has_stopped: false }
+  Streak { length: 0, in_outage: :no_attempt, latest_message: "", has_stopped: false }
 }
 
 pub fn Streak.note_answer(edit self) { self = Streak.new() }
 
-pub fn Streak.note_failure(edit self, status: u16?, message: Str) {
-  @failures += 1
-  @latest_status = status
-  @latest_message = message
+// Notes a fetch that failed, given its last request.
+pub fn Streak.note_failure(edit self, last: FailedRequest) {
+  @in_outage = last.kind.in_outage else return @note_answer()
+  @latest_message = last.message
+  @length += 1
 }
 
 // Notes a fetch that wasn't tried. For the first of a streak, it returns the failure to announce.
@@ -25,12 +25,6 @@ pub fn Streak.note_stop(edit self) -> Text? {
   if replace(edit @has_stopped, true) { none } else { @latest_message }
 }
 
-// How hard a fetch should try.
-pub type Effort = all_attempts | one_attempt | no_attempt
-
 pub fn Streak.effort(self) -> Effort {
-  if @failures < max_failures_in_a_row { return :all_attempts }
-
-  // A 500 may only mean that a group of benchmarks is broken, and that the later ones are fine.
-  if @latest_status == 500 { :one_attempt } else { :no_attempt }
+  if @length < max_failures_in_a_row { :all_attempts } else { @in_outage }
 }

@@ -2,14 +2,13 @@
 import json { Json }
 import tasks
 import web
+import ./failures { Effort, FailedRequest }
 import ./line { Place, Turns }
 import ./notice
 import ./outage { Outage }
 import ./pacer { Quota }
 import ./signed_rank { Pair }
 
-const max_attempts = 5
-const first_retry_delay = 1s
 const timeout = 30s
 
 const get_request = web.Request {
@@ -78,50 +77,45 @@ fn parse<T: Json + Owned>(response: web.Response) -> T {
   response.parse_json<T>() catch e { fail FetchError { message: e.operator_message() } }
 }
 
+// Makes one fetch unless an outage rules that out, and tells `Outage` how it ended.
 fn Server.get(self, path: Url) -> web.Response {
   effort = Outage.effort()
   if effort is :no_attempt {
-    if Outage.note_stop() is some(latest) {
-      notice.print("stopped trying, since the server kept failing: {latest}")
-    }
-
+    announce_stop()
     fail FetchError { message: "not tried, since the server kept failing" }
   }
 
+  response = @send_with_retries(path, effort) catch FailedRequest(last) {
+    Outage.note_failure(last)
+    fail FetchError { message: last.message }
+  }
+
+  Outage.note_answer()
+  response
+}
+
+fn announce_stop() {
+  if Outage.note_stop() is some(latest) {
+    notice.print("stopped trying, since the server kept failing: {latest}")
+  }
+}
+
+fn Server.send_with_retries(self, path: Url, effort_at_start: Effort) -> web.Response {
   var attempt = 1, place = line.join()
   loop {
     sent = check_body(@send_in_turn(path, place))
-    failure = FetchError { message: sent.describe() }
-    var is_last = attempt == max_attempts
-    match web.verdict(get_request, sent) {
-      :done(response) => {
-        Outage.note_answer()
-        return response
-      }
-      // A bad token isn't worth a retry, but every other fetch would fail in the same way.
-      :give_up(_, _) if sent.status() == 401 => is_last = true
-      :give_up(_, _) | :outcome_unknown(_) => {
-        Outage.note_answer()
-        fail failure
-      }
-      :busy(refusal) => {
-        Turns.note_refusal()
-        @pause_all(refusal.wait())
-      }
-      :retry(_) => {
-        // Another fetch's answer may have brought retries back since this one began.
-        if effort is :one_attempt and Outage.effort() is not :all_attempts { is_last = true }
-        if not is_last {
-          _ = take place  // The others needn't wait too.
-          sleep(first_retry_delay * (1 << (attempt - 1)))
-          place = line.join()
-        }
-      }
+    failure = match take failures.classify(get_request, sent) {
+      :done(response) => return response
+      :failed(failed) => failed
     }
 
-    if is_last {
-      Outage.note_failure(sent.status(), failure.message)
-      fail failure
+    // The other fetches have to wait even if this was the last attempt.
+    if failure.kind.retry is :after_pause { @pause_all(failure.asked_wait) }
+    if not failure.kind.is_retried(attempt, effort_at_start, Outage.effort()) { fail failure }
+    if failure.kind.retry is :after_backoff {
+      _ = take place  // The others needn't wait too.
+      sleep(failures.backoff_after(attempt))
+      place = line.join()
     }
 
     attempt += 1
@@ -146,6 +140,7 @@ fn check_body(take sent: web.SendResult) -> web.SendResult {
 
 // If the server doesn't say how long to wait, a whole window is sure to renew the quota.
 fn Server.pause_all(self, asked: Duration) {
+  Turns.note_refusal()
   pause = if asked > 0s { asked } else { @window }
   if Quota.pause(Clock.monotonic(), pause) {
     notice.print("the server refused a request, so waiting {pause}")

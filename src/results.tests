@@ -256,7 +256,7 @@ test "however the server refuses or delays, it never sees more than the quota" (
 
   // A call only fails once it has used all of its attempts.
   bad_replies = moods.count(mood => mood is :refuses | :breaks | :hangs_up | :silent)
-  expect run.answers.count(answer => answer != "1 fetched") <= bad_replies / max_attempts
+  expect run.answers.count(answer => answer != "1 fetched") <= bad_replies / failures.max_attempts
 }
 
 test "a request that's lost after a kept-alive reply isn't sent again behind the quota's back" {
@@ -415,7 +415,9 @@ test "any answer ends a run of failed fetches, and the count starts again" {
 
 test "after 40 fetches got a 500, one that's under way is retried only if another gets an answer" {
   var streak = outage.Streak.new()
-  for _ in 0..40 { streak.note_failure(500, "answered 500") }
+  for _ in 0..40 {
+    streak.note_failure(FailedRequest { kind: :broken, message: "answered 500" })
+  }
 
   (other_reply, seconds): (List<Step>, List<Int>) = each(
     (response_steps(5, 200, one_pair), [0, 0, 3]),
@@ -495,7 +497,10 @@ test "whatever status the server keeps giving, the tool goes on, or else stops a
   server = test_server(roomy)
   var stops = List<Text>()
   for status in 300..600 {
-    var http = web.FakeHttp { replies: List.filled(45 * max_attempts, web.reply(u16(status))) }
+    var http = web.FakeHttp {
+      replies: List.filled(45 * failures.max_attempts, web.reply(u16(status))),
+    }
+
     with Http = edit http, Quota = pacer.Pacer.new(roomy), Outage = outage.Streak.new() {
       answers = List.filled_by(45, _ => Call.pairs.make(server) catch e { e.message })
       should_stop = status is 401 | 408 | 425 | 429 | 499 | 501..=599
