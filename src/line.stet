@@ -27,7 +27,7 @@ pub fn join() -> Place { Place { number: Turns.join() } }
 
 // Returns false if the wait was interrupted. Each request's end is followed by a departure or a
 // refusal, and both of those wake it.
-pub fn Place.wait(self) -> Bool {
+pub fn Place.wait_for_turn(self) -> Bool {
   moved.wait_until(forever, () => Turns.is_turn(@number, Quota.requests_under_way()))
 }
 

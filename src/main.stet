@@ -21,10 +21,10 @@ import ./suite { Count, Plan }
 import ./survey
 
 // No request gets around the pacer.
-claim never uses Http except [results.Server.send_in_turn]
-claim never uses Quota.try_start except [results.wait_for_turn]
-claim never uses Quota.finish except [results.Server.send_in_turn]
-claim never uses Quota.release except [results.Server.send_in_turn]
+claim never uses Http except [results.Server.send_paced]
+claim never uses Quota.try_start except [results.wait_to_send]
+claim never uses Quota.finish except [results.Server.send_paced]
+claim never uses Quota.release except [results.Server.send_paced]
 
 // There's one pacer, and it has the quota that the user gave.
 claim before Pacer.new(quota) {

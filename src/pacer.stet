@@ -1,8 +1,12 @@
-// Keeps requests within the server's quota.
+// Decides when a request may start, by the server's quota and the pauses that it asks for, and
+// counts the requests that are spent. Which fetch goes next is up to line.stet.
 //
 // The server counts a request when it arrives, which may be any time between its start and its
-// end. So a request holds its place from its start until a whole window after its end. A
-// rate_limit.Limiter counts from the start, which a slow connection would defeat.
+// end. So a request holds its place in the quota from its start until a whole window after its end.
+// A rate_limit.Limiter counts from the start, which a slow connection would defeat.
+//
+// A refusal pauses all requests. Refusals can overlap, so the pacer also remembers which wait the
+// user was last told of, and says whether a new one needs announcing.
 import rate_limit { Decision, Window, WindowLimit, micros_of }
 
 pub shared port Quota = Pacer {

@@ -103,7 +103,7 @@ fn announce_stop() {
 fn Server.send_with_retries(self, path: Url, effort_at_start: Effort) -> web.Response {
   var attempt = 1, place = line.join()
   loop {
-    sent = check_body(@send_in_turn(path, place))
+    sent = check_body(@send_paced(path, place))
     failure = match take failures.classify(get_request, sent) {
       :done(response) => return response
       :failed(failed) => failed
@@ -147,7 +147,8 @@ fn Server.pause_all(self, asked: Duration) {
   }
 }
 
-fn Server.send_in_turn(self, path: Url, place: Place) -> web.SendResult {
+// Sends one request, and accounts for it in the quota.
+fn Server.send_paced(self, path: Url, place: Place) -> web.SendResult {
   claim before web.Client.send(_, _, _) { last Quota.try_start returned :allowed }
   claim web.Client.send.calls.size <= 1 and web.Http.send.calls.size <= 1
   claim before web.Client.send(_, _, request) { request.max_redirects == 0 }
@@ -158,7 +159,7 @@ fn Server.send_in_turn(self, path: Url, place: Place) -> web.SendResult {
       and after web.Client.send(_, _, _) returned _ { Clock.monotonic returned end }
   }
 
-  // Each place is either spent or given back, and it's given back only if nothing was sent.
+  // Its share of the quota is either spent or given back, and only given back if nothing was sent.
   claim if succeeds { Quota.finish.calls.size + Quota.release.calls.size == 1 }
   claim if succeeds {
     Quota.release called == (result is :not_sent(_) | :invalid(_))
@@ -170,18 +171,19 @@ fn Server.send_in_turn(self, path: Url, place: Place) -> web.SendResult {
 
   claim if fails { web.Client.send never called }
 
-  wait_for_turn(place)
+  wait_to_send(place)
   sent = @api.send(path, get_request)
   if sent is :not_sent(_) | :invalid(_) { Quota.release() } else { Quota.finish(Clock.monotonic()) }
   sent
 }
 
-fn wait_for_turn(place: Place) {
+// Waits until it's this fetch's turn in the line, and the pacer lets a request start too.
+fn wait_to_send(place: Place) {
   claim before Quota.try_start(now) { last Clock.monotonic returned time and time == now }
 
   // A refusal during the sleep may take the turn away again.
   loop {
-    if not place.wait() { fail interrupted }
+    if not place.wait_for_turn() { fail interrupted }
     :wait(delay) = Quota.try_start(Clock.monotonic()) else return
     sleep(delay)
   }
