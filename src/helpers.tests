@@ -1,7 +1,7 @@
 import random
 import ./fdr
-import ./signed_rank { Pair }
 import ./suite { Plan }
+import ./timings { Pair }
 
 pub const plan = Plan { rate: fdr.certain / 20, samples: 20, min_samples: 10, budget: 40, near: 4 }
 
@@ -14,6 +14,10 @@ pub fn pairs(slower: Size, faster: Size) -> List<Pair> {
 
 pub fn equal_pairs(count: Size) -> List<Pair> {
   List.filled(count, Pair { baseline: 100.0, candidate: 100.0 })
+}
+
+pub fn pairs_of(candidates: [Int]) -> List<Pair> {
+  candidates.map(candidate => Pair { baseline: 1000.0, candidate: F64(candidate) })
 }
 
 // A timing as it's written: `digits`, and then that many zeros.

@@ -14,9 +14,9 @@ import ./line { Line, Turns }
 import ./notice
 import ./outage { Outage, Streak }
 import ./pacer { Pacer, Quota }
+import ./ratio { Percent }
 import ./report
 import ./results
-import ./signed_rank { Percent }
 import ./suite { Count, Plan }
 import ./survey
 

@@ -8,7 +8,7 @@ import server/scenarios {
 }
 import ./helpers { equal_pairs, pairs }
 import ./model
-import ./signed_rank { Pair }
+import ./timings { Pair }
 
 with scenarios
 

@@ -8,6 +8,9 @@ pub data Ratio { side: Side, spread: Spread }
 // Where a ratio is, compared with 1.
 pub type Side = below | at | above
 
+// The size of a slowdown.
+pub type Percent = Decimal(2) where 0 <= it <= 1000, "has to be from 0 to 1000"
+
 // A ratio or its inverse, whichever is larger, in scientific notation with 45 decimal places.
 // That's exact enough, since two unequal fractions of `Term`s differ by more than 1e-45.
 pub type Spread { exponent: Int, digits: (Int, Int, Int) }

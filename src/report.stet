@@ -1,8 +1,8 @@
 // The report that's printed, and the outcome of the whole run.
 import printf
 import unicode
+import ./effect
 import ./fdr { Probability, certain }
-import ./signed_rank
 import ./suite { Benchmark, Doubt, Judgment, Plan }
 
 // Those that are reported as accepted have no say in it.
@@ -35,7 +35,7 @@ pub fn text(benchmarks: [Benchmark], judgment: Judgment, plan: Plan, requests_sp
     }
   }
 
-  worst_first = regressions.sorted_by(benchmark => -signed_rank.effect_size(benchmark.pairs))
+  worst_first = regressions.sorted_by(benchmark => -effect.estimate(benchmark.pairs))
   section("Regressions", worst_first.map(benchmark => row(benchmark, "")))
     + section("Undecided", undecided)
     + (if plan.accepted.is_empty() { "" } else { section("Accepted", accepted) })
@@ -75,7 +75,7 @@ fn row(benchmark: Benchmark, reason: Str) -> List<Text> {
   if benchmark.problem is some(problem) { notes.push("a fetch failed: {problem}") }
   [
     benchmark.name,
-    if benchmark.pairs.is_empty() { "-" } else { change(signed_rank.effect_size(benchmark.pairs)) },
+    if benchmark.pairs.is_empty() { "-" } else { change(effect.estimate(benchmark.pairs)) },
     if benchmark.p_value == certain { "-" } else { probability(benchmark.p_value) },
     "{benchmark.pairs.size}",
     notes.join("; "),

@@ -1,8 +1,9 @@
 import random
 import ./helpers { draw_decimals, in_unit, pairs, plan }
 import ./model
-import ./signed_rank { Pair, Percent }
+import ./ratio { Percent }
 import ./suite { Verdict }
+import ./timings { Pair }
 
 // Which of a benchmark's fetches failed.
 type Trouble = no_trouble | first_fetch | retest

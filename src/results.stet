@@ -7,7 +7,7 @@ import ./line { Place, Turns }
 import ./notice
 import ./outage { Outage }
 import ./pacer { Quota }
-import ./signed_rank { Pair }
+import ./timings { Pair }
 
 const timeout = 30s
 

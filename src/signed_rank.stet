@@ -1,18 +1,11 @@
 // Wilcoxon's signed-rank test, one-sided: is the candidate slower than the baseline?
 //
 // Pairs are ranked by their ratio and not their difference, so a pair that was measured on a slow
-// machine counts for no more than the others.
-import json { Json }
+// machine counts for no more than the others. The test's distribution also gives the rank that
+// effect.stet takes its upper bound from.
 import ./fdr { Probability, certain }
-import ./ratio { Ratio }
-
-// Any unit will do, if both timings of a pair have the same one.
-pub type Timing = F64 where it > 0.0 and it.is_finite(), "has to be a positive number"
-
-pub data Pair is Json { baseline: Timing, candidate: Timing }
-
-// The size of a slowdown.
-pub type Percent = Decimal(2) where 0 <= it <= 1000, "has to be from 0 to 1000"
+import ./ratio { Percent }
+import ./timings { Pair }
 
 // The exact distribution takes time in proportion to the cube of the number of pairs. Above this
 // many, the normal approximation is used.
@@ -27,23 +20,6 @@ pub fn p_value(pairs: [Pair], margin: Percent = 0) -> Probability {
   Probability(units)
 }
 
-pub fn Pair.is_above(self, margin: Percent) -> Bool {
-  claim if margin == 0 { result == (@candidate > @baseline) }
-
-  if margin == 0 { @candidate > @baseline } else { @ratio(margin).side is :above }
-}
-
-pub fn Pair.is_below(self, margin: Percent) -> Bool {
-  claim if margin == 0 { result == (@candidate < @baseline) }
-
-  if margin == 0 { @candidate < @baseline } else { @ratio(margin).side is :below }
-}
-
-// The ratio of candidate to baseline, divided by 1 + margin / 100.
-fn Pair.ratio(self, margin: Percent = 0) -> Ratio {
-  Ratio.of(@candidate, @baseline, 10_000, 10_000 + margin.units)
-}
-
 // Whether this many pairs could give a p-value at or below `cutoff`. The smallest is 1 / 2^count,
 // for when every pair is slower.
 pub fn can_reach(count: Size, cutoff: Probability) -> Bool {
@@ -53,36 +29,9 @@ pub fn can_reach(count: Size, cutoff: Probability) -> Bool {
   if count >= 60 { cutoff >= 1 } else { certain.ceil_div(1 << count) <= cutoff }
 }
 
-// The Hodges-Lehmann estimate of candidate / baseline, so 1.1 means 10% slower. It's the median of
-// the geometric means of every two ratios, and of each ratio with itself.
-pub fn effect_size(pairs: [Pair]) -> F64 {
-  require not pairs.is_empty()
-
-  logs = pairs.map(pair => pair.ratio().ln()).sorted()
-  count = logs.size * (logs.size + 1) / 2
-  lower = (sum_at_rank(logs, (count + 1) / 2) / 2.0).exp()
-  upper = (sum_at_rank(logs, count / 2 + 1) / 2.0).exp()
-  (lower + upper) / 2.0
-}
-
-// A one-sided 95% upper bound on the effect size, as a percentage that's rounded to two decimals in
-// the same way as the report's change. Fewer than 5 pairs have none.
-pub fn upper_bound(pairs: [Pair]) -> F64? {
-  from_top = bound_rank(pairs.size)
-  if from_top == 0 { return none }
-
-  logs = pairs.map(pair => pair.ratio().ln()).sorted()
-  count = logs.size * (logs.size + 1) / 2
-  ratio = (sum_at_rank(logs, count + 1 - from_top) / 2.0).exp()
-  percent = (ratio - 1.0) * 100.0
-  if not percent.is_finite() { return percent }
-
-  percent.to_fixed(2).to_float() else panic("that's a number")
-}
-
 // The largest k such that the signed-rank sum of this many untied pairs is below k with a chance of
 // at most 5%.
-fn bound_rank(count: Size) -> Int {
+pub fn bound_rank(count: Size) -> Int {
   if count <= max_exact_pairs { return exact_bound_ranks[count] }
 
   // As in `normal_tail`, the 0.5 is the correction for continuity.
@@ -113,38 +62,6 @@ fn list_exact_bound_ranks() -> List<Int> {
   }
 
   ranks
-}
-
-// Among the sums of every two values, returns the one at this rank, where the smallest has rank 1.
-// There are too many sums to list, so it bisects the floats, which takes at most 64 steps.
-fn sum_at_rank(ascending: [F64], rank: Int) -> F64 {
-  var low = (2.0 * ascending[0]).ordered_bits()
-  var high = (2.0 * ascending[ascending.size - 1]).ordered_bits()
-  while low < high {
-    middle = low + (high - low) / 2
-    if count_sums_up_to(ascending, F64.from_ordered_bits(middle)) >= rank {
-      high = middle
-    } else {
-      low = middle + 1
-    }
-  }
-
-  F64.from_ordered_bits(low)
-}
-
-// A value's sum with itself counts too.
-fn count_sums_up_to(ascending: [F64], limit: F64) -> Int {
-  var count = 0, start = 0, end = ascending.size
-  while start < end {
-    if ascending[start] + ascending[end - 1] <= limit {
-      count += end - start
-      start += 1
-    } else {
-      end -= 1
-    }
-  }
-
-  count
 }
 
 // `all` has the rank of each pair that isn't at the margin, in ascending order, and `faster_sum` is

@@ -1,7 +1,10 @@
 // What's known about each benchmark, which ones should get extra samples, and the verdicts. It uses
 // no ports.
+import ./effect
 import ./fdr { Probability, Rate, certain }
-import ./signed_rank { Pair, Percent }
+import ./ratio { Percent }
+import ./signed_rank
+import ./timings { Pair }
 
 pub type Count = Int where it >= 1
 
@@ -49,7 +52,7 @@ pub type Benchmark {
     }
 
   // So is its bound.
-  claim identical(@bound, if @rule_out is none { none } else { signed_rank.upper_bound(@pairs) })
+  claim identical(@bound, if @rule_out is none { none } else { effect.upper_bound(@pairs) })
 
 pub fn Benchmark.new(take name: Text, take first: Fetched, plan: Plan) -> Benchmark {
   claim result.first_count == result.pairs.size and result.budget == plan.budget
@@ -97,7 +100,7 @@ fn p_value_of(pairs: [Pair], min_samples: Count, margin: Percent) -> Probability
 }
 
 fn bound_of(pairs: [Pair], rule_out: Percent?) -> F64? {
-  if rule_out is none { none } else { signed_rank.upper_bound(pairs) }
+  if rule_out is none { none } else { effect.upper_bound(pairs) }
 }
 
 // Tests the first and the extra pairs together. The whole budget is spent at once, since requests
@@ -317,5 +320,5 @@ spec fn only_slows(pairs: [Pair], plan: Plan) -> Bool {
 }
 
 pub spec fn rules_out(pairs: [Pair], limit: Percent) -> Bool {
-  signed_rank.upper_bound(pairs) is some(bound) and bound < F64(limit.units) / 100.0
+  effect.upper_bound(pairs) is some(bound) and bound < F64(limit.units) / 100.0
 }

@@ -78,7 +78,7 @@ test "if the extra samples can't be fetched, the first test stands and isn't tri
 test "for every percentage, a slowdown of just that size isn't cleared, and one just below it is" {
   for hundredths in 1..=100_000 {
     pair = Pair { baseline: 10_000.0, candidate: F64(10_000 + hundredths - 1) }
-    bound = signed_rank.upper_bound(List.filled(5, pair))
+    bound = effect.upper_bound(List.filled(5, pair))
     expect is_cleared(bound, Percent.units(hundredths))
     expect not is_cleared(bound, Percent.units(hundredths - 1))
   }

@@ -2,8 +2,8 @@
 import tasks
 import ./fdr { Probability }
 import ./results { FetchError, Server }
-import ./signed_rank { Pair }
 import ./suite { Benchmark, Fetched, Plan }
+import ./timings { Pair }
 
 // Enough that a slow reply doesn't leave the quota unused, and few enough for a shared server.
 const max_fetches_at_once = 8
