@@ -3,15 +3,12 @@ import ./signed_rank
 import ./timings { Pair }
 
 // The Hodges-Lehmann estimate of candidate / baseline, so 1.1 means 10% slower. It's the median of
-// the geometric means of every two ratios, and of each ratio with itself.
+// the pairs' `Means`.
 pub fn estimate(pairs: [Pair]) -> F64 {
   require not pairs.is_empty()
 
-  logs = pairs.map(pair => pair.ratio().ln()).sorted()
-  count = logs.size * (logs.size + 1) / 2
-  lower = (sum_at_rank(logs, (count + 1) / 2) / 2.0).exp()
-  upper = (sum_at_rank(logs, count / 2 + 1) / 2.0).exp()
-  (lower + upper) / 2.0
+  means = Means.of(pairs)
+  (means.at_rank((means.count() + 1) / 2) + means.at_rank(means.count() / 2 + 1)) / 2.0
 }
 
 // A one-sided 95% upper bound on the effect size, as a percentage that's rounded to two decimals in
@@ -20,14 +17,25 @@ pub fn upper_bound(pairs: [Pair]) -> F64? {
   from_top = signed_rank.bound_rank(pairs.size)
   if from_top == 0 { return none }
 
-  logs = pairs.map(pair => pair.ratio().ln()).sorted()
-  count = logs.size * (logs.size + 1) / 2
-  ratio = (sum_at_rank(logs, count + 1 - from_top) / 2.0).exp()
+  means = Means.of(pairs)
+  ratio = means.at_rank(means.count() + 1 - from_top)
   percent = (ratio - 1.0) * 100.0
   if not percent.is_finite() { return percent }
 
   percent.to_fixed(2).to_float() else panic("that's a number")
 }
+
+// The geometric means of every two ratios, and of each ratio with itself. It keeps just the ratios'
+// logarithms, in ascending order.
+type Means { logs: List<F64> }
+
+fn Means.of(pairs: [Pair]) -> Means {
+  Means { logs: pairs.map(pair => pair.ratio().ln()).sorted() }
+}
+
+fn Means.count(self) -> Int { @logs.size * (@logs.size + 1) / 2 }
+
+fn Means.at_rank(self, rank: Int) -> F64 { (sum_at_rank(@logs, rank) / 2.0).exp() }
 
 // Among the sums of every two values, returns the one at this rank, where the smallest has rank 1.
 // There are too many sums to list, so it bisects the floats, which takes at most 64 steps.
