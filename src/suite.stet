@@ -206,8 +206,10 @@ fn Benchmark.verdict(self, cutoff: Probability, plan: Plan) -> Verdict {
   if @problem is not none { return :undecided(:too_few_samples) }
 
   // Equal timings may come from a coarse timer, so they can't pad a slower sample into a pass.
-  if @pairs.count(pair => pair.is_above(plan.margin)) >= plan.min_samples
-      and not @pairs.any(pair => pair.candidate != pair.baseline and pair.is_below(plan.margin)) {
+  if @pairs.count(pair => pair.side(plan.margin) is :above) >= plan.min_samples
+      and not @pairs.any(
+        pair => pair.candidate != pair.baseline and pair.side(plan.margin) is :below
+      ) {
     return :undecided(:too_few_samples)
   }
 
@@ -314,9 +316,10 @@ pub proof fn accepted_timings_affect_no_other(
 }
 
 spec fn only_slows(pairs: [Pair], plan: Plan) -> Bool {
-  pairs.count(pair => pair.is_above(plan.margin)) >= plan.min_samples and every pair in pairs {
-    if pair.is_below(plan.margin) { pair.candidate == pair.baseline }
-  }
+  pairs.count(pair => pair.side(plan.margin) is :above) >= plan.min_samples
+    and every pair in pairs {
+      if pair.side(plan.margin) is :below { pair.candidate == pair.baseline }
+    }
 }
 
 pub spec fn rules_out(pairs: [Pair], limit: Percent) -> Bool {
