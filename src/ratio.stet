@@ -17,16 +17,22 @@ pub type Spread { exponent: Int, digits: (Int, Int, Int) }
 
 Spread is Ordered
 
-// A timing's 17 digits, times a `Weight`.
-type Term = i128 where 0 < it <= 11_000_000_000_000_000_000_000
-pub type Weight = Int where 1 <= it <= 110_000
+// 1 + margin / 100, in hundredths of a percent so that it's whole. The largest is for the largest
+// `Percent`, so a wider range there needs a larger `Term`, more places and a smaller `step`.
+type Weight = Int where unit_weight <= it <= max_weight
+const unit_weight = 10_000
+const max_weight = unit_weight + 1000 * 100
 
-// Returns (top × top_weight) / (bottom × bottom_weight), for floats that are positive and finite.
-pub fn Ratio.of(top: F64, bottom: F64, top_weight: Weight, bottom_weight: Weight) -> Ratio {
+// A timing's digits, of which a float has at most 17, times a `Weight`.
+type Term = i128 where 0 < it <= max_term
+const max_term = i128(100_000_000_000_000_000) * max_weight
+
+// Returns top / bottom, divided by 1 + margin / 100, for floats that are positive and finite.
+pub fn Ratio.of(top: F64, bottom: F64, margin: Percent) -> Ratio {
   (top_digits, top_exponent) = top.decimal_digits() else panic("a timing is finite")
   (bottom_digits, bottom_exponent) = bottom.decimal_digits() else panic("a timing is finite")
-  numerator = Term(i128(top_digits) * top_weight)
-  denominator = Term(i128(bottom_digits) * bottom_weight)
+  numerator = Term(i128(top_digits) * unit_weight)
+  denominator = Term(i128(bottom_digits) * Weight(unit_weight + margin.units))
   shift = top_exponent - bottom_exponent
 
   quotient = divide(numerator, denominator, shift)
@@ -37,7 +43,8 @@ pub fn Ratio.of(top: F64, bottom: F64, top_weight: Weight, bottom_weight: Weight
   Ratio { side: if quotient == one { :at } else { :above }, spread: quotient }
 }
 
-// Long division works out this many decimal places at a time, which is all that an i128 allows.
+// Long division works out this many decimal places at a time. A remainder can be nearly ten times
+// `max_term`, so that's all that an i128 allows.
 const step = 1_000_000_000_000_000
 const one = Spread { exponent: 0, digits: (step, 0, 0) }
 
@@ -70,9 +77,17 @@ pub fn Ratio.ln(self) -> F64 {
   if @side is :below { -@spread.ln() } else { @spread.ln() }
 }
 
+// Adding the logarithms of the digits and the power of ten rounds several times, which could tip a
+// change that's halfway between two hundredths. So that's only for a ratio that no float can hold.
 fn Spread.ln(self) -> F64 {
-  written = "{@digits.0}{@digits.1.zero_pad(15)}e{@exponent - 30}"
-  if written.to_float() is some(nearest) and nearest.is_finite() { return nearest.ln() }
+  if @nearest_float() is some(nearest) { return nearest.ln() }
 
   F64.from_decimal(@digits.0, -15).ln() + F64(@exponent) * F64(10.0).ln()
+}
+
+// Returns none if it's too large. This goes through text because the 16 digits of `@digits.0` don't
+// settle which float is nearest, and the 31 that are used here don't fit in `from_decimal`'s Int.
+fn Spread.nearest_float(self) -> F64? {
+  nearest = try "{@digits.0}{@digits.1.zero_pad(15)}e{@exponent - 30}".to_float()
+  if nearest.is_finite() { nearest } else { none }
 }

@@ -91,7 +91,7 @@ test "any timings can be ranked against any margin" (pair: Pair, margin: Percent
   if pair.candidate / pair.baseline > 12.0 { expect p_value([pair], margin) == certain / 2 }
 }
 
-test "the margin applies to ratios that are too far from 1 for exact fractions" {
+test "the margin applies to a ratio however far it is from 1" {
   pairs = [Pair { baseline: 1.0, candidate: 3e60 }, Pair { baseline: 1e60, candidate: 1.0 }]
   expect p_value(pairs, 50) == certain / 2 and p_value(pairs, 100) == certain / 4 * 3
 

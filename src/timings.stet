@@ -20,6 +20,4 @@ pub fn Pair.side(self, margin: Percent) -> Side {
 }
 
 // The ratio of candidate to baseline, divided by 1 + margin / 100.
-pub fn Pair.ratio(self, margin: Percent = 0) -> Ratio {
-  Ratio.of(@candidate, @baseline, 10_000, 10_000 + margin.units)
-}
+pub fn Pair.ratio(self, margin: Percent = 0) -> Ratio { Ratio.of(@candidate, @baseline, margin) }
