@@ -1,9 +1,15 @@
 import random
 import ./fdr
-import ./suite { Plan }
+import ./suite { Fetched, Plan, Suite }
 import ./timings { Pair }
 
 pub const plan = Plan { rate: fdr.certain / 20, samples: 20, min_samples: 10, budget: 40, near: 4 }
+
+// Each benchmark is named for its position.
+pub fn suite_of(samples: [List<Pair>], tried: Plan = plan) -> Suite {
+  names = List.filled_by(samples.size, i => "{i}")
+  Suite.new(tried, names, samples.map(sample => Fetched.pairs(sample)))
+}
 
 // Pairs that are 25% slower, and then pairs that are faster by the same ratio. They all tie, so the
 // p-value is that of a sign test.

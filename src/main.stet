@@ -17,7 +17,7 @@ import ./pacer { Pacer, Quota }
 import ./ratio { Percent }
 import ./report
 import ./results
-import ./suite { Count, Plan }
+import ./suite { Count, Plan, Suite }
 import ./survey
 
 // No request gets around the pacer.
@@ -102,30 +102,35 @@ fn run(options: Options) -> report.Outcome {
     plan == options.plan() and results.Server.benchmark_names returned names
   }
 
-  claim before suite.judge(benchmarks, plan) {
-    plan == options.plan()
-      and any survey.gather returned gathered { identical(gathered, benchmarks) }
+  claim before Suite.judge(judged) {
+    judged.plan == options.plan()
+      and any survey.gather returned gathered { identical(gathered, judged) }
   }
 
-  claim before report.text(benchmarks, judgment, plan, _) {
-    plan == options.plan() and any suite.judge(judged, _) returned made {
-      identical(judged, benchmarks) and identical(made, judgment)
-    }
+  claim before report.text(reported, judgment, _) {
+    reported.plan == options.plan()
+      and any Suite.judge(judged) returned made {
+        identical(judged, reported) and identical(made, judgment)
+      }
   }
 
   // The accepted benchmarks are just those that the user named.
-  claim before suite.judge(benchmarks, _) {
-    every benchmark in benchmarks {
+  claim before Suite.judge(judged) {
+    every benchmark in judged.benchmarks {
       benchmark.is_accepted == any name in options.accept { name == benchmark.name }
     }
   }
 
   // A run never passes if a benchmark has too few samples, or if the procedure flags one.
   claim if succeeds and result is :all_passing {
-    any survey.gather returned benchmarks {
-      every benchmark in benchmarks {
+    any survey.gather returned gathered {
+      every benchmark in gathered.benchmarks {
         benchmark.pairs.size >= options.min_samples
-          and not fdr.is_flagged(benchmark.p_value, suite.p_values(benchmarks), options.fdr.units)
+          and not fdr.is_flagged(
+            benchmark.p_value,
+            suite.p_values(gathered.benchmarks),
+            options.fdr.units,
+          )
       }
     }
   }
@@ -133,8 +138,8 @@ fn run(options: Options) -> report.Outcome {
   // Nor does it pass unless every benchmark's pairs rule out the slowdown that the user named, or
   // the user accepted that benchmark.
   claim if succeeds and result is :all_passing and options.rule_out is some(limit) {
-    any survey.gather returned benchmarks {
-      every benchmark in benchmarks {
+    any survey.gather returned gathered {
+      every benchmark in gathered.benchmarks {
         benchmark.is_accepted or suite.rules_out(benchmark.pairs, limit)
       }
     }
@@ -144,20 +149,20 @@ fn run(options: Options) -> report.Outcome {
   claim if succeeds and result is :all_passing { results.Server.pairs never failed _ }
 
   // With --rule-out, no regression is reported until its retest has been tried, if it can have one.
-  claim before report.text(benchmarks, judgment, plan, _) {
-    every i, benchmark in benchmarks {
+  claim before report.text(reported, judgment, _) {
+    every i, benchmark in reported.benchmarks {
       if judgment.verdicts[i] is :regression and options.rule_out is not none {
         options.budget == 0
           or benchmark.first_count < options.samples
-          or survey.was_asked_for_extras(benchmark.name, plan)
+          or survey.was_asked_for_extras(benchmark.name, reported.plan)
       }
     }
   }
 
   // An accepted benchmark only holds up the build if it has too few samples.
   claim if succeeds and result is not :all_passing {
-    any suite.judge(benchmarks, _) returned judgment {
-      any i, benchmark in benchmarks {
+    any Suite.judge(judged) returned judgment {
+      any i, benchmark in judged.benchmarks {
         if benchmark.is_accepted {
           result is :undecided and judgment.verdicts[i] == :undecided(:too_few_samples)
         } else {
@@ -185,9 +190,9 @@ fn run(options: Options) -> report.Outcome {
     fail Failure.no_report("the server has no benchmarks for these builds")
   }
 
-  benchmarks = survey.gather(server, names, plan)
-  judgment = suite.judge(benchmarks, plan)
-  io.write_stdout(report.text(benchmarks, judgment, plan, Quota.requests_spent())) catch e {
+  gathered = survey.gather(server, names, plan)
+  judgment = gathered.judge()
+  io.write_stdout(report.text(gathered, judgment, Quota.requests_spent())) catch e {
     fail Failure.no_report("the report is incomplete: {e}")
   }
 

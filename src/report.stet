@@ -3,7 +3,7 @@ import printf
 import unicode
 import ./effect
 import ./fdr { Probability, certain }
-import ./suite { Benchmark, Doubt, Judgment, Plan }
+import ./suite { Benchmark, Doubt, Judgment, Suite }
 
 // Those that are reported as accepted have no say in it.
 pub table Outcome | exit_code: u8 {
@@ -21,9 +21,10 @@ pub fn outcome(judgment: Judgment) -> Outcome {
   if judgment.verdicts.any(verdict => verdict is :undecided(_)) { :undecided } else { :all_passing }
 }
 
-pub fn text(benchmarks: [Benchmark], judgment: Judgment, plan: Plan, requests_spent: Size) -> Text {
-  require judgment.verdicts.size == benchmarks.size
+pub fn text(suite: Suite, judgment: Judgment, requests_spent: Size) -> Text {
+  require judgment.verdicts.size == suite.benchmarks.size
 
+  Suite { plan, benchmarks } = suite
   var regressions = List<Benchmark>(), undecided = List<List<Text>>(), passing = 0
   var accepted = List<List<Text>>()
   for i, benchmark in benchmarks {

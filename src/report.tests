@@ -1,26 +1,33 @@
 import random
-import ./helpers { draw_decimals, in_unit, pairs, plan }
+import ./helpers { draw_decimals, in_unit, pairs, plan, suite_of }
 import ./model
 import ./ratio { Percent }
-import ./suite { Verdict }
+import ./suite { Fetched, Plan, Verdict }
 import ./timings { Pair }
 
 // Which of a benchmark's fetches failed.
 type Trouble = no_trouble | first_fetch | retest
 
-fn Trouble.benchmark(self, name: Str) -> Benchmark {
-  reason = "no luck with {name}"
-  if self is :first_fetch { return Benchmark.new(name, :failed(reason), plan) }
+// Its plan accepts a name, so that the report prints every section.
+fn suite_with(troubles: [Trouble]) -> Suite {
+  names = List.filled_by(troubles.size, i => "<{i}>")
+  failures = names.map(name => Fetched.failed("no luck with {name}"))
+  firsts = List.filled_by(troubles.size, i => {
+    if troubles[i] is :first_fetch { failures[i] } else { Fetched.pairs(pairs(14, 6)) }
+  })
 
-  var benchmark = Benchmark.new(name, :pairs(pairs(14, 6)), plan)
-  if self is :retest { benchmark.retest(:failed(reason)) }
-  benchmark
+  var troubled = Suite.new(Plan { ..plan, accepted: Set.of(["other"]) }, names, firsts)
+  for i, trouble in troubles {
+    if trouble is :retest { troubled.retest([i], [failures[i]]) }
+  }
+
+  troubled
 }
 
 test "each failed fetch is reported once, beside its benchmark, whatever the verdict" (
   cases: List<(Trouble, Verdict)>,
 ) {
-  benchmarks = List.filled_by(cases.size, i => cases[i].0.benchmark("<{i}>"))
+  troubled = suite_with(cases.map(case => case.0))
 
   // `judge` leaves a benchmark with no pairs undecided, and passes none that had a failure.
   verdicts = cases.map(case => match case {
@@ -28,9 +35,7 @@ test "each failed fetch is reported once, beside its benchmark, whatever the ver
     (_, verdict) => verdict
   })
 
-  // This plan has the report print every section.
-  accepting = Plan { ..plan, accepted: Set.of(benchmarks.map(benchmark => benchmark.name)) }
-  lines = text(benchmarks, Judgment { cutoff: plan.rate, verdicts }, accepting, 0).lines()
+  lines = text(troubled, Judgment { cutoff: plan.rate, verdicts }, 0).lines()
   for i, (trouble, _) in cases {
     mentions = lines.count(line => {
       line.starts_with("  <{i}> ") and line.ends_with("a fetch failed: no luck with <{i}>")
@@ -47,17 +52,13 @@ type Sample = List<(SmallTiming, SmallTiming)> where not it.is_empty()
 test "every row shows the model's change, and the regressions come largest first" (
   cases: List<(Sample, Bool)>,
 ) {
-  benchmarks = List.filled_by(cases.size, i => {
-    timings = cases[i].0.map(((a, b)) => Pair { baseline: F64(a), candidate: F64(b) })
-    Benchmark.new("{i}", :pairs(timings), plan)
-  })
-
+  samples = cases.map(case => case.0.map(((a, b)) => Pair { baseline: F64(a), candidate: F64(b) }))
   verdicts = cases.map(((_, is_flagged)) => {
     if is_flagged { Verdict.regression } else { :undecided(:near_cutoff) }
   })
 
   var row_count = 0, previous = F64.infinity()
-  for line in text(benchmarks, Judgment { cutoff: plan.rate, verdicts }, plan, 0).lines() {
+  for line in text(suite_of(samples), Judgment { cutoff: plan.rate, verdicts }, 0).lines() {
     [name, shown, ..] = line.words().list() else continue
     (sample, is_flagged) = cases[name.to_int() else continue]
     percent = 100.0 * (model.effect_size(sample.map(((a, b)) => F64(b) / F64(a))) - 1.0)
@@ -73,8 +74,8 @@ test "every row shows the model's change, and the regressions come largest first
 }
 
 fn report_on(samples: [List<Pair>], options: Plan) -> Text {
-  benchmarks = List.filled_by(samples.size, i => Benchmark.new("{i}", :pairs(samples[i]), options))
-  text(benchmarks, suite.judge(benchmarks, options), options, 0)
+  tested = suite_of(samples, options)
+  text(tested, tested.judge(), 0)
 }
 
 test "multiplying every timing by a power of ten changes nothing in the report" (seed: u32) {

@@ -1,78 +1,75 @@
 import random
-import ./helpers { equal_pairs, pairs, plan }
-
-fn sampled(slower: Size, faster: Size) -> Benchmark {
-  Benchmark.new("b", :pairs(pairs(slower, faster)), plan)
-}
+import ./helpers { equal_pairs, pairs, plan, suite_of }
 
 // The verdict on one benchmark, in a suite whose others show no change.
-fn verdict_among(others: Size, benchmark: Benchmark) -> Verdict {
-  judge([benchmark] + List.filled(others, sampled(10, 10)), plan).verdicts[0]
+fn verdict_among(others: Size, sample: List<Pair>, tried: Plan = plan) -> Verdict {
+  suite_of([sample] + List.filled(others, pairs(10, 10)), tried).judge().verdicts[0]
 }
 
 test "the same samples are a regression in a small suite, and noise in a large one" {
-  benchmark = sampled(16, 4)  // p = 0.0059
-  expect verdict_among(7, benchmark) == :regression
-  expect verdict_among(8, benchmark) == :undecided(:near_cutoff)
-  expect verdict_among(32, benchmark) == :undecided(:near_cutoff)
-  expect verdict_among(33, benchmark) == :passing
+  sample = pairs(16, 4)  // p = 0.0059
+  expect verdict_among(7, sample) == :regression
+  expect verdict_among(8, sample) == :undecided(:near_cutoff)
+  expect verdict_among(32, sample) == :undecided(:near_cutoff)
+  expect verdict_among(33, sample) == :passing
 }
 
 test "a benchmark below the minimum is undecided, whichever way it leans" {
   (slower, faster) = each((0, 0), (9, 0), (0, 9))
-  expect verdict_among(0, sampled(slower, faster)) == :undecided(:too_few_samples)
-  expect verdict_among(0, sampled(10, 0)) == :regression
-  expect verdict_among(0, sampled(0, 10)) == :passing
+  expect verdict_among(0, pairs(slower, faster)) == :undecided(:too_few_samples)
+  expect verdict_among(0, pairs(10, 0)) == :regression
+  expect verdict_among(0, pairs(0, 10)) == :passing
 }
 
 test "a benchmark that couldn't be fetched is undecided" {
-  expect verdict_among(3, Benchmark.new("b", :failed("down"), plan)) == :undecided(:too_few_samples)
+  firsts = [Fetched.failed("down")] + List.filled(3, Fetched.pairs(pairs(10, 10)))
+  tested = Suite.new(plan, ["a", "b", "c", "d"], firsts)
+  expect tested.judge().verdicts[0] == :undecided(:too_few_samples)
 }
 
 test "in a large suite, a sample that's too small to be flagged doesn't pass" {
-  expect verdict_among(4999, sampled(10, 0)) == :undecided(:too_few_samples)
-  expect verdict_among(4999, sampled(0, 16)) == :undecided(:too_few_samples)
-  expect verdict_among(4999, sampled(0, 17)) == :passing
-  expect verdict_among(4999, sampled(17, 0)) == :regression
+  expect verdict_among(4999, pairs(10, 0)) == :undecided(:too_few_samples)
+  expect verdict_among(4999, pairs(0, 16)) == :undecided(:too_few_samples)
+  expect verdict_among(4999, pairs(0, 17)) == :passing
+  expect verdict_among(4999, pairs(17, 0)) == :regression
 }
 
-fn accepted(take timings: List<Pair>) -> Benchmark {
-  Benchmark.new("b", :pairs(timings), Plan { ..plan, accepted: Set.of(["b"]) })
-}
+const accepting_first = Plan { ..plan, accepted: Set.of(["0"]) }
 
 test "in a large suite, a sample that's too small to be flagged is undecided though it's accepted" {
-  expect verdict_among(4999, accepted(pairs(16, 0))) == :undecided(:too_few_samples)
-  expect verdict_among(4999, accepted(pairs(17, 0))) == :accepted
+  expect verdict_among(4999, pairs(16, 0), accepting_first) == :undecided(:too_few_samples)
+  expect verdict_among(4999, pairs(17, 0), accepting_first) == :accepted
 }
 
 test "a slowdown that a coarse timer leaves undecided can be accepted" {
-  expect verdict_among(204, accepted(pairs(10, 0) + equal_pairs(10))) == :accepted
+  expect verdict_among(204, pairs(10, 0) + equal_pairs(10), accepting_first) == :accepted
 }
 
 test "a sample that's only slower or equal can still be flagged, or be near the cutoff" {
-  benchmark = Benchmark.new("b", :pairs(pairs(10, 0) + equal_pairs(10)), plan)  // p = 0.00098
-  expect verdict_among(50, benchmark) == :regression
-  expect verdict_among(51, benchmark) == :undecided(:near_cutoff)
-  expect verdict_among(203, benchmark) == :undecided(:near_cutoff)
-  expect verdict_among(204, benchmark) == :undecided(:too_few_samples)
+  sample = pairs(10, 0) + equal_pairs(10)  // p = 0.00098
+  expect verdict_among(50, sample) == :regression
+  expect verdict_among(51, sample) == :undecided(:near_cutoff)
+  expect verdict_among(203, sample) == :undecided(:near_cutoff)
+  expect verdict_among(204, sample) == :undecided(:too_few_samples)
 }
 
 test "untested benchmarks count toward the size of the suite, and don't raise the cutoff" {
-  benchmarks = [sampled(10, 10)] + List.filled(9, sampled(9, 0))
-  expect judge(benchmarks, plan).cutoff == plan.rate / 10
+  samples = [pairs(10, 10)] + List.filled(9, pairs(9, 0))
+  expect suite_of(samples).judge().cutoff == plan.rate / 10
 }
 
 test "at a high rate, a benchmark that doesn't lean slower still passes" {
-  expect judge([sampled(10, 10)], Plan { ..plan, rate: certain / 2 }).verdicts == [:passing]
+  expect suite_of([pairs(10, 10)], Plan { ..plan, rate: certain / 2 }).judge().verdicts
+    == [:passing]
 }
 
 test "if the extra samples can't be fetched, the first test stands and isn't tried again" {
-  var benchmark = sampled(14, 6)  // p = 0.058
-  expect to_retest([benchmark], plan, 0) == [0]
+  var tested = suite_of([pairs(14, 6)])  // p = 0.058
+  expect tested.to_retest(0) == [0]
 
-  benchmark.retest(:failed("down"))
-  expect benchmark.problem == "down" and to_retest([benchmark], plan, 0).is_empty()
-  expect verdict_among(0, benchmark) == :undecided(:near_cutoff)
+  tested.retest([0], [:failed("down")])
+  expect tested.benchmarks[0].problem == "down" and tested.to_retest(0).is_empty()
+  expect tested.judge().verdicts == [:undecided(:near_cutoff)]
 }
 
 test "for every percentage, a slowdown of just that size isn't cleared, and one just below it is" {
@@ -96,17 +93,13 @@ fn noisy_pairs(edit rng: random.Rng, count: Size, slowdown: F64) -> List<Pair> {
 }
 
 // Goes through the rounds of retests. `extra_pairs` gets a benchmark's position.
-fn final_verdicts(
-  take benchmarks: List<Benchmark>,
-  tried: Plan,
-  extra_pairs: fn(Int) -> List<Pair>,
-) -> List<Verdict> {
+fn final_verdicts(take tested: Suite, extra_pairs: fn(Int) -> List<Pair>) -> List<Verdict> {
   var highest_cutoff: Probability = 0
   loop {
-    due = to_retest(benchmarks, tried, highest_cutoff)
-    if due.is_empty() { return judge(benchmarks, tried).verdicts }
-    highest_cutoff = max(highest_cutoff, fdr.cutoff(p_values(benchmarks), tried.rate))
-    for i in due { benchmarks[i].retest(:pairs(extra_pairs(i))) }
+    due = tested.to_retest(highest_cutoff)
+    if due.is_empty() { return tested.judge().verdicts }
+    highest_cutoff = max(highest_cutoff, tested.cutoff())
+    tested.retest(due, due.map(i => Fetched.pairs(extra_pairs(i))))
   }
 }
 
@@ -115,11 +108,9 @@ fn final_verdicts(
 fn trial(edit rng: random.Rng, slower: Size, budget: Size) -> (Int, F64) {
   tried = Plan { ..plan, budget }
   slowdowns = List.filled_by(50, i => if i < slower { 0.03 } else { 0.0 })
-  benchmarks = slowdowns.map(slowdown => {
-    Benchmark.new("b", :pairs(noisy_pairs(edit rng, tried.samples, slowdown)), tried)
-  })
-
-  verdicts = final_verdicts(benchmarks, tried, i => noisy_pairs(edit rng, budget, slowdowns[i]))
+  firsts =
+    suite_of(slowdowns.map(slowdown => noisy_pairs(edit rng, tried.samples, slowdown)), tried)
+  verdicts = final_verdicts(firsts, i => noisy_pairs(edit rng, budget, slowdowns[i]))
   found = verdicts[..slower].count(verdict => verdict is :regression)
   false_flags = verdicts[slower..].count(verdict => verdict is :regression)
   (found, if false_flags == 0 { 0.0 } else { F64(false_flags) / F64(found + false_flags) })
@@ -161,9 +152,9 @@ test "with --rule-out, nothing is flagged that one test of all the pairs wouldn'
       noisy_pairs(edit rng, tried.samples + tried.budget, [0.0, 0.0, 0.01][rng.below(3)])
     })
 
-    firsts = stored.map(all => Benchmark.new("b", :pairs(copy all[..tried.samples]), tried))
-    verdicts = final_verdicts(firsts, tried, i => copy stored[i][tried.samples..])
-    at_once = judge(stored.map(all => Benchmark.new("b", :pairs(all), tried)), tried).verdicts
+    firsts = suite_of(stored.map(all => copy all[..tried.samples]), tried)
+    verdicts = final_verdicts(firsts, i => copy stored[i][tried.samples..])
+    at_once = suite_of(stored, tried).judge().verdicts
     for i, verdict in verdicts {
       if verdict is :regression { expect at_once[i] is :regression }
     }
