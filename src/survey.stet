@@ -58,12 +58,7 @@ pub fn gather(server: Server, names: [Text], plan: Plan) -> Suite {
     }
   }
 
-  firsts = tasks.map(names, max_tasks: max_fetches_at_once, name => {
-    fetch(server, name, 0, plan.samples)
-  })
-
-  prove every i, first in firsts { is_fetch_of(first, names[i], 0, plan.samples) }
-  var gathered = Suite.new(plan, names, firsts)
+  var gathered = fetch_and_test(server, names, plan)
 
   // New p-values move the cutoff, which may bring it near other benchmarks, or past them. This ends
   // because each one is retested only once.
@@ -79,12 +74,30 @@ pub fn gather(server: Server, names: [Text], plan: Plan) -> Suite {
     if due.is_empty() { return gathered }
 
     highest_cutoff = max(highest_cutoff, gathered.cutoff())
-    extras = tasks.map(due, max_tasks: max_fetches_at_once, i => {
-      fetch(server, names[i], plan.samples, plan.budget)
-    })
-
-    gathered.retest(due, extras)
+    fetch_and_retest(server, edit gathered, due)
   }
+}
+
+fn fetch_and_test(server: Server, names: [Text], plan: Plan) -> Suite {
+  Suite.new(plan, names, fetch_each(server, names, 0, plan.samples))
+}
+
+// One round of retests. Only a benchmark whose first fetch was full is ever due, so its extra pairs
+// start at `samples`.
+fn fetch_and_retest(server: Server, edit gathered: Suite, due: [Int]) {
+  names = due.map(i => gathered.benchmarks[i].name)
+  extras = fetch_each(server, names, gathered.plan.samples, gathered.plan.budget)
+  gathered.retest(due, extras)
+}
+
+fn fetch_each(server: Server, names: [Text], offset: Size, limit: Int) -> List<Fetched> {
+  claim result.size == names.size
+  claim every i, fetched in result { is_fetch_of(fetched, names[i], offset, limit) }
+  claim every Server.pairs(_, name, _, _) failed _ {
+    any i, fetched in result { names[i] == name and fetched is :failed(_) }
+  }
+
+  tasks.map(names, max_tasks: max_fetches_at_once, name => fetch(server, name, offset, limit))
 }
 
 fn fetch(server: Server, name: Str, offset: Size, limit: Int) -> Fetched {
@@ -160,9 +173,11 @@ spec fn was_fetched(name: Str, offset: Int, pairs: [Pair]) -> Bool {
 }
 
 spec fn is_fetch_of(fetched: Fetched, name: Str, offset: Int, limit: Int) -> Bool {
-  if fetched is :pairs(pairs) {
-    pairs.size <= limit and was_fetched(name, offset, pairs)
-  } else {
-    true
+  match fetched {
+    :pairs(pairs) => pairs.size <= limit
+      and any Server.pairs(_, asked, from, _) returned sent {
+        asked == name and from == offset and identical(sent, pairs)
+      }
+    :failed(_) => any Server.pairs(_, asked, from, _) failed _ { asked == name and from == offset }
   }
 }
