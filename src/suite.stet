@@ -129,7 +129,17 @@ pub fn Suite.retest(edit self, due: [Int], take extras: List<Fetched>) {
     due.has(i) or identical(benchmark, (old @benchmarks)[i])
   }
 
-  for at, extra in take extras { @benchmarks[due[at]].retest(extra, @plan) }
+  for at, extra in take extras {
+    invariant every done in 0..at {
+      is_retest(@benchmarks[due[done]], (old @benchmarks)[due[done]], (old extras)[done])
+    }
+
+    invariant every i, benchmark in @benchmarks {
+      due[..at].has(i) or identical(benchmark, (old @benchmarks)[i])
+    }
+
+    @benchmarks[due[at]].retest(extra, @plan)
+  }
 }
 
 // Tests the first and the extra pairs together. The whole budget is spent at once, since requests
@@ -196,9 +206,14 @@ pub fn Suite.to_retest(self, highest_cutoff: Probability) -> List<Int> {
   require not @benchmarks.is_empty()
   claim result == range_list(0, @benchmarks.size).filter(i => {
     @benchmarks[i].can_retest
-      and (is_near(@benchmarks[i].p_value, @cutoff(), @plan.near)
-        or @cutoff() < @benchmarks[i].p_value <= highest_cutoff
-        or (@plan.rule_out is not none and @benchmarks[i].p_value <= @cutoff())
+      and (is_near(
+        @benchmarks[i].p_value,
+        fdr.cutoff(p_values(@benchmarks), @plan.rate),
+        @plan.near,
+      )
+        or fdr.cutoff(p_values(@benchmarks), @plan.rate) < @benchmarks[i].p_value <= highest_cutoff
+        or (@plan.rule_out is not none
+          and @benchmarks[i].p_value <= fdr.cutoff(p_values(@benchmarks), @plan.rate))
         or not is_cleared(@benchmarks[i].bound, @plan.rule_out))
   })
 
