@@ -1,3 +1,4 @@
+// Samples, a plan and other helpers that the tests of several modules share.
 import random
 import ./fdr
 import ./suite { Fetched, Plan, Suite }
@@ -16,6 +17,22 @@ pub fn suite_of(samples: [List<Pair>], tried: Plan = plan) -> Suite {
 pub fn pairs(slower: Size, faster: Size) -> List<Pair> {
   List.filled(slower, Pair { baseline: 100.0, candidate: 125.0 })
     + List.filled(faster, Pair { baseline: 125.0, candidate: 100.0 })
+}
+
+// Like `pairs`, but the timings are only 1% apart.
+pub fn close_pairs(slower: Size, faster: Size) -> List<Pair> {
+  List.filled(slower, Pair { baseline: 100.0, candidate: 101.0 })
+    + List.filled(faster, Pair { baseline: 101.0, candidate: 100.0 })
+}
+
+// Close pairs that are slower and faster by turns.
+pub fn steady_pairs(count: Size) -> List<Pair> {
+  List.filled_by(count, i => close_pairs(1, 1)[i % 2])
+}
+
+// Pairs whose baseline is 100.
+pub fn from_100(count: Size, candidate: Int) -> List<Pair> {
+  List.filled(count, Pair { baseline: 100.0, candidate: F64(candidate) })
 }
 
 pub fn equal_pairs(count: Size) -> List<Pair> {
@@ -49,4 +66,9 @@ pub fn in_unit(sample: [(Written, Written)], exponent: Int) -> List<Pair> {
     baseline: F64.from_decimal(a.digits, a.zeros + exponent),
     candidate: F64.from_decimal(b.digits, b.zeros + exponent),
   })
+}
+
+// The most arrivals in any window, wherever it starts.
+pub fn busiest_window(arrivals: [Duration], window: Duration) -> Int {
+  arrivals.map(first => arrivals.count(other => 0s <= other - first < window)).max() else 0
 }

@@ -6,7 +6,7 @@ import server/scenarios {
   Behavior, CommandResult, FakeResponse, PeerRequest, Peers, peer_address, run_command,
   set_peer_behavior,
 }
-import ./helpers { equal_pairs, pairs }
+import ./helpers { busiest_window, close_pairs, equal_pairs, from_100, pairs, steady_pairs }
 import ./model
 import ./timings { Pair }
 
@@ -169,19 +169,15 @@ fn extra_fetches() -> List<Text> {
 }
 
 // When each request arrived, counted from the first.
-fn arrival_seconds() -> List<Int> { Peers.arrivals.map(at => (at - Peers.arrivals[0]).seconds()) }
+fn arrival_times() -> List<Duration> { Peers.arrivals.map(at => at - Peers.arrivals[0]) }
+
+fn arrival_seconds() -> List<Int> { arrival_times().map(time => time.seconds()) }
 
 const usual = "v1 v2 --fdr 0.05 --quota 100"
 
-// Like `pairs`, but the timings are only 1% apart.
-fn close_pairs(slower: Size, faster: Size) -> List<Pair> {
-  List.filled(slower, Pair { baseline: 100.0, candidate: 101.0 })
-    + List.filled(faster, Pair { baseline: 101.0, candidate: 100.0 })
-}
-
 fn FakeResults.store_steady(edit self, count: Size) {
-  by_turns = List.filled(45, close_pairs(1, 1)).join([])
-  for i in 0..count { @store("steady{i}", by_turns) }
+  steady = steady_pairs(90)
+  for i in 0..count { @store("steady{i}", steady) }
 }
 
 // At first "real" has p = 0.008 and the flukes have 0.021. The cutoff falls 51-fold when they
@@ -855,9 +851,7 @@ test "whatever fails, no regression passes, and the quota and the budget hold" {
     }
 
     expect extra_fetches().all(fetch => fetch == "slower 30+60")
-    for first in Peers.arrivals {
-      expect Peers.arrivals.count(other => 0s <= other - first < 10s) <= 2
-    }
+    expect busiest_window(arrival_times(), 10s) <= 2
   })
 }
 
@@ -889,10 +883,6 @@ test "the largest value of each option works" {
 }
 
 // ## Refusals
-
-fn busiest_minute() -> Int {
-  Peers.arrivals.map(first => Peers.arrivals.count(other => 0s <= other - first < 1m)).max() else 0
-}
 
 fn FakeResults.set_throttle(edit self, take throttle: Throttle, delay_ms: Int) {
   @throttle = throttle
@@ -951,7 +941,7 @@ test "a healthy server's refusals lose no regression" {
   with_server(() => {
     stdout = run_command("{usual} --quota 300").stdout
     expect stdout.starts_with("Regressions: 200\n") and stdout.contains("Undecided: 0\n")
-    expect busiest_minute() <= 300
+    expect busiest_window(arrival_times(), 1m) <= 300
   })
 }
 
@@ -1029,10 +1019,6 @@ test "whatever fails among refusals, the run ends, and no regression passes" {
 }
 
 // ## --min-change
-
-fn from_100(count: Size, candidate: Int) -> List<Pair> {
-  List.filled(count, Pair { baseline: 100.0, candidate: F64(candidate) })
-}
 
 test "--min-change ignores a slowdown that's below the margin, or exactly at it" {
   Peers.store("small", from_100(90, 101))
@@ -1126,7 +1112,7 @@ fn swings(count: Size) -> List<Pair> {
 }
 
 fn FakeResults.store_noisy(edit self) {
-  @store("calm", List.filled(45, close_pairs(1, 1)).join([]))
+  @store("calm", steady_pairs(90))
   @store("clears", swings(30))
   @store("short", swings(10))
   @store("hidden", swings(10) + from_100(60, 125))
@@ -1190,7 +1176,7 @@ test "without a budget, those that aren't cleared stay undecided" {
 }
 
 test "with --rule-out, a fluke is retested though it's flagged far from the cutoff" {
-  Peers.store("b", close_pairs(22, 8) + List.filled(30, close_pairs(1, 1)).join([]))
+  Peers.store("b", close_pairs(22, 8) + steady_pairs(60))
   (options, rows, spent, exit_code): (Str, List<Text>, Int, Int) = each(
     ("", ["  b          +1.00%  8.06e-03     30"], 2, 1),
     ("--rule-out 5", ["  b          +0.00%  8.51e-02     90  near the cutoff"], 3, 4),
@@ -1290,9 +1276,7 @@ test "whatever fails, --rule-out passes no hidden regression, and the quota and 
     }
 
     expect extra_fetches().all(fetch => fetch.ends_with(" 30+60"))
-    for first in Peers.arrivals {
-      expect Peers.arrivals.count(other => 0s <= other - first < 10s) <= 2
-    }
+    expect busiest_window(arrival_times(), 10s) <= 2
   })
 }
 
@@ -1300,7 +1284,7 @@ test "whatever fails, --rule-out passes no hidden regression, and the quota and 
 
 fn FakeResults.store_auth_calm_and_parse(edit self) {
   @store("auth", from_100(90, 120))
-  @store("calm", List.filled(45, close_pairs(1, 1)).join([]))
+  @store("calm", steady_pairs(90))
   @store("parse", from_100(90, 110))
 }
 

@@ -5,6 +5,7 @@ import rate_limit { WindowLimit }
 import system { FakeLog }
 import test_peers { Step, response_steps, with_peers }
 import tls { Tls }
+import ./helpers { busiest_window }
 
 with Log = FakeLog.new(), fake_net, Http = client.new_pool(quiet: true), Turns = line.Line.new()
 
@@ -62,13 +63,6 @@ fn run_calls(
 }
 
 fn Run.seconds(self) -> List<Int> { @arrivals.map(arrival => arrival.at_ms / 1000) }
-
-// The most requests in any window, wherever it starts.
-fn busiest_window(arrivals: [Arrival], window_ms: Int) -> Int {
-  counts =
-    arrivals.map(first => arrivals.count(other => 0 <= other.at_ms - first.at_ms < window_ms))
-  counts.max() else 0
-}
 
 fn refusal(status: Int, retry_after: Int) -> List<Step> {
   head = "HTTP/1.1 {status} No\r\nretry-after: {retry_after}\r\ncontent-length: 0\r\n\r\n"
@@ -251,7 +245,7 @@ test "however the server refuses or delays, it never sees more than the quota" (
     quota: WindowLimit { n, per: 3s },
     dials: dial_delays.map(delay => fake_net.ConnectOutcome.delay(Int(delay) * 15)),
   )
-  expect busiest_window(run.arrivals, 3000) <= n
+  expect busiest_window(run.arrivals.map(arrival => 1ms * arrival.at_ms), 3s) <= n
   expect run.spent == run.arrivals.size
 
   // A call only fails once it has used all of its attempts.
