@@ -3,8 +3,7 @@ import json
 import random
 import rate_limit { Bucket, BucketLimit }
 import server/scenarios {
-  Behavior, CommandResult, FakeResponse, PeerRequest, Peers, peer_address, run_command,
-  set_peer_behavior,
+  CommandResult, FakeResponse, PeerRequest, Peers, peer_address, run_command,
 }
 import ./helpers { busiest_window, close_pairs, equal_pairs, from_100, pairs, steady_pairs }
 import ./model
@@ -25,6 +24,11 @@ fn per_second(n: Int, burst: Int) -> Throttle {
   limit = BucketLimit { n, per: 1s, burst }
   :rate(limit, Bucket.full(limit, Clock.monotonic()))
 }
+
+fn status(code: Int) -> FakeResponse { FakeResponse { status: code } }
+
+// This comes after the tool has given up on the request.
+const stall = FakeResponse { delay_ms: 60_000 }
 
 fn refusal(seconds: Int, delay_ms: Int = 0) -> FakeResponse {
   FakeResponse { status: 429, headers: [("retry-after", "{seconds}")], delay_ms }
@@ -58,25 +62,42 @@ fn HarshThrottle.refuse(
   if @wait_ends is none and @rng.below(100) >= @refused_percent { return none }
 
   // A 429 that names no wait means a window.
-  (status, seconds) = [(429, 1), (429, 7), (429, 0), (503, 2)][@rng.below(4)]
+  (code, seconds) = [(429, 1), (429, 7), (429, 0), (503, 2)][@rng.below(4)]
   delay_ms = [0, 10, 3000][@rng.below(3)]
   end = now + 1ms * delay_ms + if seconds == 0 { 10s } else { 1s * seconds }
   @wait_ends = max(end, @wait_ends else end)
-  FakeResponse { ..refusal(seconds, delay_ms), status }
+  FakeResponse { ..refusal(seconds, delay_ms), status: code }
 }
 
-// A benchmark whose pairs are none is listed, but gets a 404.
+// Which of a benchmark's requests get a fault.
+type When = always | next(count: Size) | for_extras
+
+// A reply that takes the place of the right one.
+data Fault { benchmark: Text?, reply: FakeResponse, when: When }
+
+// This stands in for a benchmark's name, to give the listing a fault.
+const listing: Str? = none
+
+fn Fault.strikes(edit self, benchmark: Str?, offset: Int) -> Bool {
+  if benchmark != @benchmark { return false }
+
+  match @when {
+    :always => true
+    :for_extras => offset > 0
+    :next(0) => false
+    :next(count) => {
+      @when = :next(count - 1)
+      true
+    }
+  }
+}
+
 shared type FakeResults {
-  suite: Map<Text, List<Pair>?> = Map(),
-  broken: Map<Text, u16> = Map(),  // these benchmarks always get that status
-  stalled: Text? = none,  // this one gets no reply until its fifth attempt
-  without_extras: Map<Text, u16> = Map(),  // these get that status for all but their first pairs
-  delay_ms: Int = 0,  // how long an answer takes
-  scripted: Map<Text, List<FakeResponse>> = Map(),  // these benchmarks get those replies first
-  scripted_listing: List<FakeResponse> = [],
+  suite: Map<Text, List<Pair>> = Map(),
+  faults: List<Fault> = [],  // the first that strikes wins
   throttle: Throttle = :unthrottled,
   token: Text? = none,
-  expires_after: Int? = none,  // every request after this many gets a 401
+  delay_ms: Int = 0,  // how long an answer takes
   arrivals: List<MonotonicTime> = [],
   reply_times: List<MonotonicTime> = [],
   fetches: List<Fetch> = [],
@@ -105,20 +126,12 @@ fn FakeResults.refuse(edit self, now: MonotonicTime) -> FakeResponse? {
 }
 
 fn FakeResults.answer(edit self, request: PeerRequest) -> FakeResponse {
-  if @expires_after is some(count) and @arrivals.size > count {
-    return FakeResponse { status: 401 }
-  }
+  if request.header("authorization") != @token.map(token => "Bearer {token}") { return status(401) }
 
-  if request.header("authorization") != @token.map(token => "Bearer {token}") {
-    return FakeResponse { status: 401 }
-  }
-
-  if request.query["baseline"] != "v1" or request.query["candidate"] != "v2" {
-    return FakeResponse { status: 404 }
-  }
+  if request.query["baseline"] != "v1" or request.query["candidate"] != "v2" { return status(404) }
 
   if request.route == ["GET", "benchmarks"] {
-    if not @scripted_listing.is_empty() { return @scripted_listing.remove(0) }
+    if @faulty_reply(listing, 0) is some(reply) { return reply }
     return FakeResponse {
       body: "\{\"benchmarks\": {json.encode(@suite.keys())}}",
       delay_ms: @delay_ms,
@@ -130,33 +143,38 @@ fn FakeResults.answer(edit self, request: PeerRequest) -> FakeResponse {
   offset = request.query["offset"].to_int() else panic("the offset is a number")
   limit = request.query["limit"].to_int() else panic("the limit is a number")
   @fetches.push(Fetch { name, offset, limit })
-  if edit @scripted.get(name) is some(replies) and not replies.is_empty() {
-    return replies.remove(0)
-  }
+  if @faulty_reply(name, offset) is some(reply) { return reply }
 
-  if @broken.get(name) is some(status) { return FakeResponse { status } }
-  if @stalled == name and @fetches.count(fetch => fetch.name == name) < 5 {
-    return FakeResponse { delay_ms: 60_000 }
-  }
-
-  if offset > 0 and @without_extras.get(name) is some(status) { return FakeResponse { status } }
-
-  stored = @suite[name] else return FakeResponse { status: 404 }
+  stored = @suite[name]
   page = stored[min(offset, stored.size)..].first_items(limit)
   FakeResponse { body: "\{\"pairs\": {json.encode(copy page)}}", delay_ms: @delay_ms }
 }
 
-with Peers = FakeResults {}
+fn FakeResults.faulty_reply(edit self, benchmark: Str?, offset: Int) -> FakeResponse? {
+  for edit fault in @faults {
+    if fault.strikes(benchmark, offset) { return fault.reply }
+  }
 
-fn FakeResults.store(edit self, name: Str, take stored: List<Pair>?) { @suite[name] = stored }
-
-fn FakeResults.store_broken(edit self, name: Str, status: u16 = 502) {
-  @store(name, none)
-  @broken[name] = status
+  none
 }
 
-fn FakeResults.withhold_extras(edit self, name: Str, status: u16 = 410) {
-  @without_extras[name] = status
+with Peers = FakeResults {}
+
+fn FakeResults.store(edit self, name: Str, take stored: List<Pair>) { @suite[name] = stored }
+
+fn FakeResults.add_fault(
+  edit self,
+  benchmark: Str?,
+  take reply: FakeResponse,
+  when: When = :always,
+) {
+  @faults.push(Fault { benchmark, reply, when })
+}
+
+// Lists a benchmark that always gets this status.
+fn FakeResults.store_broken(edit self, name: Str, code: Int) {
+  @store(name, [])
+  @add_fault(name, status(code))
 }
 
 fn with_server(scene: fn()) {
@@ -196,7 +214,7 @@ test "the report lists regressions, the worst first, and what's undecided" {
   Peers.store("render", List.filled(30, Pair { baseline: 0.5, candidate: 1.25 }))
   Peers.store("faster", pairs(0, 30))
   Peers.store("new", pairs(1, 3))
-  Peers.store("gone", none)
+  Peers.store_broken("gone", 404)
   with_server(() => {
     stdout = """
       Regressions: 2
@@ -384,7 +402,7 @@ test "if a retest can't be fetched, the first test stands and the report says so
   Peers.store("flagged", pairs(22, 8) + pairs(0, 60))
   Peers.store("unclear", pairs(20, 10) + pairs(60, 0))
   Peers.store("steady", pairs(15, 15))
-  for name in ["flagged", "unclear"] { Peers.withhold_extras(name) }
+  for name in ["flagged", "unclear"] { Peers.add_fault(name, status(410), :for_extras) }
   with_server(() => {
     stdout = """
       Regressions: 1
@@ -408,7 +426,7 @@ test "if a retest can't be fetched, the first test stands and the report says so
 // p = 0.049, no longer near it.
 test "a benchmark whose retest failed stays undecided when the cutoff moves away" {
   Peers.store("real", pairs(20, 10) + pairs(60, 0))
-  Peers.withhold_extras("real")
+  Peers.add_fault("real", status(410), :for_extras)
   for i in 0..2 {
     Peers.store("fluke{i}", pairs(22, 8) + pairs(25, 35))
     Peers.store("steady{i}", pairs(15, 15))
@@ -433,7 +451,7 @@ test "a benchmark whose retest failed stays undecided when the cutoff moves away
 
 test "a benchmark doesn't pass if its retest failed" {
   Peers.store_real_among_flukes()
-  Peers.withhold_extras("real", 404)
+  Peers.add_fault("real", status(404), :for_extras)
   (rate, cutoff) = each(("0.05", "5.00e-04"), ("0.08", "8.00e-04"))
   with_server(() => {
     stdout = """
@@ -458,7 +476,7 @@ test "a benchmark doesn't pass if its retest wasn't tried" {
   for i in 0..200 { Peers.store("fluke{i}", pairs(21, 9) + pairs(0, 60)) }
   for i in 0..60 {
     Peers.store("broken{i}", pairs(20, 10))
-    Peers.withhold_extras("broken{i}", 502)
+    Peers.add_fault("broken{i}", status(502), :for_extras)
   }
 
   with_server(() => {
@@ -542,7 +560,7 @@ test "without a list of benchmarks, there's no report" {
 
 test "a listing that always gets a 502 is asked for five times" {
   Peers.store_steady(1)
-  Peers.script_listing(List.filled(9, FakeResponse { status: 502 }))
+  Peers.add_fault(listing, status(502))
   with_server(() => {
     stderr = "regressions: can't list the benchmarks: answered 502\n"
     expect run_command(usual) == CommandResult { exit_code: 3, stderr }
@@ -684,9 +702,8 @@ test "--min-samples is the fewest pairs that can pass, and is 10 by default" {
 }
 
 test "when the server stays down, the run stops asking and the rest are undecided" {
-  for i in 0..500 { Peers.store("b{i}", pairs(15, 15)) }
+  for i in 0..500 { Peers.store_broken("b{i}", 502) }
   with_server(() => {
-    set_peer_behavior("results", Behavior { path: "/samples", response: :status(502) })
     run = run_command(usual)
     expect run.exit_code == 4 and run.stdout.contains("Undecided: 500\n")
 
@@ -713,13 +730,13 @@ test "a group of benchmarks that always get a 500 doesn't hide the ones after it
 }
 
 test "if every fetch gets a 500 each is tried, for few requests, but a 502 ends the fetching" {
-  (status, tried, max_spent) = each((500, (200, 200), 400), (502, (40, 50), 241))
-  for i in 0..200 { Peers.store_broken("b{i}", u16(status)) }
+  (code, tried, max_spent) = each((500, (200, 200), 400), (502, (40, 50), 241))
+  for i in 0..200 { Peers.store_broken("b{i}", code) }
   with_server(() => {
     run = run_command("{usual} --quota 1000")
     expect run.exit_code == 4 and run.stdout.contains("Undecided: 200\n")
 
-    answered = run.stdout.count("answered {status}")
+    answered = run.stdout.count("answered {code}")
     expect tried.0 <= answered <= tried.1 and run.stdout.count("not tried") == 200 - answered
     expect Peers.arrivals.size <= max_spent
     expect run.stdout.ends_with("Requests spent: {Peers.arrivals.size}\n")
@@ -740,10 +757,11 @@ test "after a group that gets a 500, a failure of another kind ends the fetching
 
 test "failures that are spread over a suite don't look like an outage" {
   set_time_limit(120s)
-  between: List<Pair>? = each(pairs(15, 15), none)
+  are_others_missing = each(false, true)
   for i in 0..60 {
-    Peers.store_broken("broken{i}")
-    Peers.store("b{i}", between)
+    Peers.store_broken("broken{i}", 502)
+    Peers.store("b{i}", pairs(15, 15))
+    if are_others_missing { Peers.add_fault("b{i}", status(404)) }
   }
 
   Peers.store("slower", pairs(30, 0))
@@ -754,25 +772,25 @@ test "failures that are spread over a suite don't look like an outage" {
   })
 }
 
-test "a late answer ends an outage, so retests go ahead"
-    with Peers = FakeResults { stalled: "late" } {
+test "a late answer ends an outage, so retests go ahead" {
   Peers.store("late", pairs(24, 6) + pairs(60, 0))
-  for i in 0..60 { Peers.store_broken("broken{i}") }
+  Peers.add_fault("late", stall, :next(4))
+  for i in 0..60 { Peers.store_broken("broken{i}", 502) }
   with_server(() => {
     stdout = run_command("{usual} --quota 1000").stdout
     expect stdout.contains("not tried") and extra_fetches() == ["late 30+60"]
   })
 }
 
-test "if the tool stops trying again after a late answer, it says so again"
-    with Peers = FakeResults { stalled: "late" } {
+test "if the tool stops trying again after a late answer, it says so again" {
   Peers.store("late", pairs(30, 0))
+  Peers.add_fault("late", stall, :next(4))
   for i in 0..60 {
     Peers.store("slow{i}", pairs(30, 0))
-    Peers.withhold_extras("slow{i}", 401)
+    Peers.add_fault("slow{i}", status(401), :for_extras)
   }
 
-  for i in 0..60 { Peers.store_broken("broken{i}") }
+  for i in 0..60 { Peers.store_broken("broken{i}", 502) }
   with_server(() => {
     stop = "regressions: stopped trying, since the server kept failing"
     expect run_command("{usual} --quota 1000 --rule-out 5").stderr
@@ -781,17 +799,17 @@ test "if the tool stops trying again after a late answer, it says so again"
 }
 
 test "many missing benchmarks don't look like an outage" {
-  for i in 0..100 { Peers.store("gone{i}", none) }
+  for i in 0..100 { Peers.store_broken("gone{i}", 404) }
   Peers.store("slower", pairs(30, 0))
   with_server(() => {
     expect run_command(usual).stdout.starts_with("Regressions: 1\n")
   })
 }
 
-test "when the token expires, the run stops asking, and says so"
-    with Peers = FakeResults { expires_after: 100 } {
+test "when the token expires, the run stops asking, and says so" {
   set_time_limit(120s)
   Peers.store_steady(1000)
+  for i in 99..1000 { Peers.add_fault("steady{i}", status(401)) }
   with_server(() => {
     run = run_command("{usual} --quota 2000")
     expect run.stdout.contains("Undecided: 901\n") and run.stdout.contains("Passing: 99 of 1000\n")
@@ -813,8 +831,8 @@ test "if no fetch is left to skip after 40 failures, the tool doesn't say that i
 }
 
 test "one 401, or a group that gets a 403, doesn't look like an expired token" {
-  (count, status) = each((1, 401), (60, 403))
-  for i in 0..count { Peers.store_broken("denied{i}", u16(status)) }
+  (count, code) = each((1, 401), (60, 403))
+  for i in 0..count { Peers.store_broken("denied{i}", code) }
   Peers.store_steady(199 - count)
   Peers.store("slow", from_100(90, 110))
   with_server(() => {
@@ -829,10 +847,9 @@ test "one 401, or a group that gets a 403, doesn't look like an expired token" {
 
 test "a refusal's wait is announced, and a day is the longest" {
   Peers.store("steady", pairs(15, 15))
+  Peers.add_fault("steady", refusal(99_999_999))
   with_server(() => {
     since = scenarios.checkpoint()
-    headers: List<(Text, Text)> = [("retry-after", "99999999")]
-    set_peer_behavior("results", Behavior { path: "/samples", response: :status(429), headers })
     process = scenarios.start_command(usual)
     expect process.wait_for_exit(97h) == 4
     expect since.was_logged("the server refused a request, so waiting 86400s")
@@ -856,10 +873,12 @@ test "whatever fails, no regression passes, and the quota and the budget hold" {
 }
 
 test "requests that are refused together get one notice" {
-  for i in 0..8 { Peers.store("b{i}", pairs(15, 15)) }
-  with_server(() => {
-    set_peer_behavior("results", Behavior { path: "/samples", response: :status(429), delay: 1s })
+  Peers.store_steady(8)
+  for i in 0..8 {
+    Peers.add_fault("steady{i}", FakeResponse { status: 429, delay_ms: 1000 })
+  }
 
+  with_server(() => {
     // The first attempts share one. Each fetch's other four go alone, and get one each.
     expect run_command(usual).stderr.lines().size == 1 + 8 * 4
   })
@@ -889,21 +908,13 @@ fn FakeResults.set_throttle(edit self, take throttle: Throttle, delay_ms: Int) {
   @delay_ms = delay_ms
 }
 
-fn FakeResults.script(edit self, name: Str, take replies: List<FakeResponse>) {
-  @scripted[name] = replies
-}
-
-fn FakeResults.script_listing(edit self, take replies: List<FakeResponse>) {
-  @scripted_listing = replies
-}
-
 fn waiting(seconds: Int) -> Text {
   "regressions: the server refused a request, so waiting {seconds}s\n"
 }
 
 test "a refusal of the listing is announced and waited out" {
   Peers.store_steady(1)
-  Peers.script_listing([refusal(2)])
+  Peers.add_fault(listing, refusal(2), :next(1))
   with_server(() => {
     run = run_command(usual)
     expect run.exit_code == 0 and run.stderr == waiting(2) and arrival_seconds() == [0, 2, 2]
@@ -913,8 +924,8 @@ test "a refusal of the listing is announced and waited out" {
 
 test "a longer wait is announced as soon as its refusal comes" {
   for name in ["a", "b"] { Peers.store(name, pairs(15, 15)) }
-  Peers.script("a", [refusal(1, delay_ms: 100)])
-  Peers.script("b", [refusal(120, delay_ms: 300)])
+  Peers.add_fault("a", refusal(1, delay_ms: 100), :next(1))
+  Peers.add_fault("b", refusal(120, delay_ms: 300), :next(1))
   with_server(() => {
     process = scenarios.start_command(usual)
     expect process.wait_for_exit(400ms) is none and process.stderr() == waiting(1) + waiting(120)
@@ -925,7 +936,10 @@ test "a longer wait is announced as soon as its refusal comes" {
 
 test "eight benchmarks that are each refused once, together, get one notice" {
   Peers.store_steady(8)
-  for i in 0..8 { Peers.script("steady{i}", [refusal(5, delay_ms: 100 + i)]) }
+  for i in 0..8 {
+    Peers.add_fault("steady{i}", refusal(5, delay_ms: 100 + i), :next(1))
+  }
+
   with_server(() => {
     run = run_command(usual)
     expect run.exit_code == 0 and run.stderr == waiting(5)
@@ -970,7 +984,7 @@ test "refusals change no verdict, if the first request after a wait is answered 
 
 test "a benchmark that's always refused gets five attempts, and the others get one" {
   Peers.store_steady(200)
-  Peers.script("steady0", List.filled(9, refusal(1)))
+  Peers.add_fault("steady0", refusal(1))
   with_server(() => {
     run = run_command("{usual} --quota 1000")
     expect rows_of(run.stdout) == ["steady0 0 too few samples a fetch failed"]
@@ -984,7 +998,7 @@ test "after a refusal, requests go one at a time, and then build up to 8 again"
     with Peers = FakeResults { delay_ms: 1000 } {
   set_time_limit(120s)
   Peers.store_steady(400)
-  Peers.script("steady0", [refusal(5)])
+  Peers.add_fault("steady0", refusal(5), :next(1))
   with_server(() => {
     expect run_command("{usual} --quota 1000").exit_code == 0
 
@@ -998,8 +1012,8 @@ test "after a refusal, requests go one at a time, and then build up to 8 again"
 
 test "after a refusal, a fetch that waits to be retried doesn't hold up the others"
     with Peers = FakeResults { delay_ms: 10 } {
-  Peers.store_broken("broken")
-  Peers.script("broken", [refusal(5)])
+  Peers.add_fault("broken", refusal(5), :next(1))
+  Peers.store_broken("broken", 502)
   Peers.store_steady(20)
   with_server(() => {
     expect run_command(usual).stdout.contains("Passing: 20 of 21\n")
@@ -1117,7 +1131,7 @@ fn FakeResults.store_noisy(edit self) {
   @store("short", swings(10))
   @store("hidden", swings(10) + from_100(60, 125))
   @store("lost", swings(30))
-  @withhold_extras("lost", 404)
+  @add_fault("lost", status(404), :for_extras)
 }
 
 test "one that's neither flagged nor cleared is retested, which may settle it either way" {
@@ -1196,7 +1210,7 @@ test "with --rule-out, a regression rests on all of its pairs, if it can have mo
     ("--budget 0", false, "9.31e-10     30", 2),
   )
   Peers.store("slow", from_100(90, 110))
-  if is_withheld { Peers.withhold_extras("slow", 404) }
+  if is_withheld { Peers.add_fault("slow", status(404), :for_extras) }
   with_server(() => {
     run = run_command("{usual} --rule-out 5 {options}")
     expect run.stdout.starts_with("Regressions: 1\n") and run.exit_code == 1
@@ -1215,10 +1229,8 @@ test "one bad timing in a retest keeps all of its pairs from being used" {
 
     // A Pair can't hold a timing of 0.
     extras = most[30..].map(pair => json.encode(pair)) + [`{"baseline": 0, "candidate": 100}`]
-    Peers.script("b", [
-      FakeResponse { body: "\{\"pairs\": {json.encode(copy most[..30])}}" },
-      FakeResponse { body: "\{\"pairs\": [{extras.join(", ")}]}" },
-    ])
+    body = "\{\"pairs\": [{extras.join(", ")}]}"
+    Peers.add_fault("b", FakeResponse { body }, :for_extras)
     run = run_command("{usual} --rule-out 5")
     expect run.stdout.starts_with("Regressions: 1\n") and run.exit_code == 1
     expect run.stdout.ends_with("Requests spent: 3\n")
@@ -1380,7 +1392,7 @@ test "an accepted benchmark doesn't raise the cutoff for the others" {
 test "an accepted benchmark with too few samples is still undecided" {
   Peers.store("nine", from_100(9, 120))
   Peers.store("ten", from_100(10, 120))
-  Peers.store("gone", none)
+  Peers.store_broken("gone", 404)
   with_server(() => {
     stdout = """
       Regressions: 0
@@ -1473,8 +1485,12 @@ fn FakeResults.load(edit self, stored_suite: [model.Stored]) {
       Pair { baseline: F64(change.baseline), candidate: F64(change.candidate) }
     })
 
-    @store(stored.name, if stored.trouble is :missing { none } else { timings })
-    if stored.trouble is :no_extras { @withhold_extras(stored.name) }
+    @store(stored.name, timings)
+    match stored.trouble {
+      :no_trouble => {}
+      :missing => @add_fault(stored.name, status(404))
+      :no_extras => @add_fault(stored.name, status(410), :for_extras)
+    }
   }
 }
 
