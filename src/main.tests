@@ -1,201 +1,18 @@
 // These tests run the real main against a fake results server, on a simulated network and clock.
 import json
 import random
-import rate_limit { Bucket, BucketLimit }
-import server/scenarios {
-  CommandResult, FakeResponse, PeerRequest, Peers, peer_address, run_command,
-}
+import server/scenarios { CommandResult, FakeResponse, Peers, peer_address, run_command }
 import ./helpers { busiest_window, close_pairs, equal_pairs, from_100, pairs, steady_pairs }
 import ./model
 import ./timings { Pair }
+import ./runs/fake_results { FakeResults, listing, stall, status }
+import ./runs/fixtures { arrival_seconds, arrival_times, extra_fetches, rows_of, unlisted, usual }
+import ./runs/throttle { HarshThrottle, Throttle, per_second, refusal }
 
-with scenarios
+with scenarios, Peers = FakeResults {}
 
-// ## The fake server
-
-data Fetch { name: Text, offset: Int, limit: Int }
-
-fn Fetch.text(self) -> Text { "{@name} {@offset}+{@limit}" }
-
-// Which requests the server refuses, whatever they ask for.
-type Throttle = unthrottled | rate(BucketLimit, Bucket) | in_hand(limit: Int) | harsh(HarshThrottle)
-
-fn per_second(n: Int, burst: Int) -> Throttle {
-  limit = BucketLimit { n, per: 1s, burst }
-  :rate(limit, Bucket.full(limit, Clock.monotonic()))
-}
-
-fn status(code: Int) -> FakeResponse { FakeResponse { status: code } }
-
-// This comes after the tool has given up on the request.
-const stall = FakeResponse { delay_ms: 60_000 }
-
-fn refusal(seconds: Int, delay_ms: Int = 0) -> FakeResponse {
-  FakeResponse { status: 429, headers: [("retry-after", "{seconds}")], delay_ms }
-}
-
-// Answers the first request after its wait if that comes alone, and refuses others at random.
-type HarshThrottle {
-  rng: random.Rng,
-  refused_percent: Int,
-  wait_ends: MonotonicTime? = none,
-  alone_until: MonotonicTime = MonotonicTime.distant_past(),
-  was_crowded: Bool = false,  // a request that it had to answer turned out not to be alone
-}
-
-// `answer_ms` is how long an answer takes.
-fn HarshThrottle.refuse(
-  edit self,
-  now: MonotonicTime,
-  in_hand: Int,
-  answer_ms: Int,
-) -> FakeResponse? {
-  if now < @alone_until { @was_crowded = true }
-  if @wait_ends is some(end) and now >= end {
-    @wait_ends = none
-    if in_hand == 0 {
-      @alone_until = now + 1ms * answer_ms
-      return none
-    }
-  }
-
-  if @wait_ends is none and @rng.below(100) >= @refused_percent { return none }
-
-  // A 429 that names no wait means a window.
-  (code, seconds) = [(429, 1), (429, 7), (429, 0), (503, 2)][@rng.below(4)]
-  delay_ms = [0, 10, 3000][@rng.below(3)]
-  end = now + 1ms * delay_ms + if seconds == 0 { 10s } else { 1s * seconds }
-  @wait_ends = max(end, @wait_ends else end)
-  FakeResponse { ..refusal(seconds, delay_ms), status: code }
-}
-
-// Which of a benchmark's requests get a fault.
-type When = always | next(count: Size) | for_extras
-
-// A reply that takes the place of the right one.
-data Fault { benchmark: Text?, reply: FakeResponse, when: When }
-
-// This stands in for a benchmark's name, to give the listing a fault.
-const listing: Str? = none
-
-fn Fault.strikes(edit self, benchmark: Str?, offset: Int) -> Bool {
-  if benchmark != @benchmark { return false }
-
-  match @when {
-    :always => true
-    :for_extras => offset > 0
-    :next(0) => false
-    :next(count) => {
-      @when = :next(count - 1)
-      true
-    }
-  }
-}
-
-shared type FakeResults {
-  suite: Map<Text, List<Pair>> = Map(),
-  faults: List<Fault> = [],  // the first that strikes wins
-  throttle: Throttle = :unthrottled,
-  token: Text? = none,
-  delay_ms: Int = 0,  // how long an answer takes
-  arrivals: List<MonotonicTime> = [],
-  reply_times: List<MonotonicTime> = [],
-  fetches: List<Fetch> = [],
-}
-
-FakeResults is Peers {
-  fn respond(edit self, request: PeerRequest) -> FakeResponse {
-    now = Clock.monotonic()
-    @arrivals.push(now)
-    response = @refuse(now) else @answer(request)
-    @reply_times.push(now + 1ms * response.delay_ms)
-    response
-  }
-}
-
-fn FakeResults.in_hand(self, now: MonotonicTime) -> Int { @reply_times.count(at => at > now) }
-
-fn FakeResults.refuse(edit self, now: MonotonicTime) -> FakeResponse? {
-  in_hand = @in_hand(now)
-  match edit @throttle {
-    :unthrottled => none
-    :rate(limit, bucket) => if bucket.try_take(limit, now) is :allowed { none } else { refusal(1) }
-    :in_hand(limit) => if in_hand < limit { none } else { refusal(1) }
-    :harsh(harsh) => harsh.refuse(now, in_hand, @delay_ms)
-  }
-}
-
-fn FakeResults.answer(edit self, request: PeerRequest) -> FakeResponse {
-  if request.header("authorization") != @token.map(token => "Bearer {token}") { return status(401) }
-
-  if request.query["baseline"] != "v1" or request.query["candidate"] != "v2" { return status(404) }
-
-  if request.route == ["GET", "benchmarks"] {
-    if @faulty_reply(listing, 0) is some(reply) { return reply }
-    return FakeResponse {
-      body: "\{\"benchmarks\": {json.encode(@suite.keys())}}",
-      delay_ms: @delay_ms,
-    }
-  }
-
-  expect request.route == ["GET", "samples"]
-  name = request.query["benchmark"]
-  offset = request.query["offset"].to_int() else panic("the offset is a number")
-  limit = request.query["limit"].to_int() else panic("the limit is a number")
-  @fetches.push(Fetch { name, offset, limit })
-  if @faulty_reply(name, offset) is some(reply) { return reply }
-
-  stored = @suite[name]
-  page = stored[min(offset, stored.size)..].first_items(limit)
-  FakeResponse { body: "\{\"pairs\": {json.encode(copy page)}}", delay_ms: @delay_ms }
-}
-
-fn FakeResults.faulty_reply(edit self, benchmark: Str?, offset: Int) -> FakeResponse? {
-  for edit fault in @faults {
-    if fault.strikes(benchmark, offset) { return fault.reply }
-  }
-
-  none
-}
-
-with Peers = FakeResults {}
-
-fn FakeResults.store(edit self, name: Str, take stored: List<Pair>) { @suite[name] = stored }
-
-fn FakeResults.add_fault(
-  edit self,
-  benchmark: Str?,
-  take reply: FakeResponse,
-  when: When = :always,
-) {
-  @faults.push(Fault { benchmark, reply, when })
-}
-
-// Lists a benchmark that always gets this status.
-fn FakeResults.store_broken(edit self, name: Str, code: Int) {
-  @store(name, [])
-  @add_fault(name, status(code))
-}
-
-fn with_server(scene: fn()) {
+pub fn with_server(scene: fn()) {
   scenarios.run(main, autostart: false, settings: ["RESULTS_URL={peer_address("results")}"], scene)
-}
-
-fn extra_fetches() -> List<Text> {
-  extra = Peers.fetches.filter(fetch => fetch.offset > 0)
-  extra.map(fetch => fetch.text()).sorted()
-}
-
-// When each request arrived, counted from the first.
-fn arrival_times() -> List<Duration> { Peers.arrivals.map(at => at - Peers.arrivals[0]) }
-
-fn arrival_seconds() -> List<Int> { arrival_times().map(time => time.seconds()) }
-
-const usual = "v1 v2 --fdr 0.05 --quota 100"
-
-fn FakeResults.store_steady(edit self, count: Size) {
-  steady = steady_pairs(90)
-  for i in 0..count { @store("steady{i}", steady) }
 }
 
 // At first "real" has p = 0.008 and the flukes have 0.021. The cutoff falls 51-fold when they
@@ -903,11 +720,6 @@ test "the largest value of each option works" {
 
 // ## Refusals
 
-fn FakeResults.set_throttle(edit self, take throttle: Throttle, delay_ms: Int) {
-  @throttle = throttle
-  @delay_ms = delay_ms
-}
-
 fn waiting(seconds: Int) -> Text {
   "regressions: the server refused a request, so waiting {seconds}s\n"
 }
@@ -1427,10 +1239,6 @@ test "an accepted name is taken whole, whatever is in it" {
   })
 }
 
-fn unlisted(name: Str) -> Text {
-  "regressions: --accept \"{name}\": the server doesn't list it\n"
-}
-
 test "a name that the server doesn't list gets one warning, and changes no verdict" {
   Peers.store_auth_calm_and_parse()
   with_server(() => {
@@ -1492,16 +1300,6 @@ fn FakeResults.load(edit self, stored_suite: [model.Stored]) {
       :no_extras => @add_fault(stored.name, status(410), :for_extras)
     }
   }
-}
-
-// The rows of a section in the model's form, without the change, the p-value or a failure's status.
-fn rows_of(section: Str) -> List<Text> {
-  section.lines()
-    .filter(line => line.starts_with("  ") and not line.contains("p-value"))
-    .map(line => {
-      words = line.cut(':').0.replace(";", "").words().map(word => "{word}")
-      (words[..1] + words[3..]).join(" ")
-    })
 }
 
 fn compare_with_model(cases: [model.Case]) {
