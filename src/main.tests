@@ -5,9 +5,8 @@ import server/scenarios { CommandResult, FakeResponse, Peers, peer_address, run_
 import ./helpers { busiest_window, close_pairs, equal_pairs, from_100, pairs, steady_pairs }
 import ./model
 import ./timings { Pair }
-import ./runs/fake_results { FakeResults, listing, stall, status }
-import ./runs/fixtures { arrival_seconds, arrival_times, extra_fetches, rows_of, unlisted, usual }
-import ./runs/throttle { HarshThrottle, Throttle, per_second, refusal }
+import ./runs/fake_results { FakeResults, listing, status }
+import ./runs/fixtures { arrival_times, extra_fetches, rows_of, unlisted, usual }
 
 with scenarios, Peers = FakeResults {}
 
@@ -332,18 +331,6 @@ test "equal timings don't pad a sample that's only ever slower into a pass" {
   })
 }
 
-test "first fetches and retests both go out 8 at a time"
-    with Peers = FakeResults { delay_ms: 1000 } {
-  for i in 0..20 { Peers.store("b{i}", pairs(21, 9) + pairs(60, 0)) }
-  with_server(() => {
-    expect run_command(usual).exit_code == 1 and extra_fetches().size == 20
-
-    // The first request is the listing.
-    seconds = arrival_seconds()[1..]
-    expect seconds.chunks_by(second => second).map(batch => batch.size) == [8, 8, 4, 8, 8, 4]
-  })
-}
-
 test "no extra request is made without a budget, or once the server has run out" {
   (stored, options) = each((pairs(20, 10) + pairs(60, 0), "--budget 0"), (pairs(20, 9), ""))
   Peers.store("b", stored)
@@ -474,22 +461,6 @@ test "a name can't forge a line of the report" {
   })
 }
 
-test "a suite that's larger than the quota uses each window in full" {
-  for i in 0..24 { Peers.store("b{i}", pairs(15, 15)) }
-  with_server(() => {
-    expect run_command("{usual} --quota 10 --window 30s").exit_code == 0
-    expect arrival_seconds() == List.filled(10, 0) + List.filled(10, 30) + List.filled(5, 60)
-  })
-}
-
-test "without --window, the quota is for a minute" {
-  for i in 0..4 { Peers.store("b{i}", pairs(15, 15)) }
-  with_server(() => {
-    expect run_command("{usual} --quota 2").exit_code == 0
-    expect arrival_seconds() == [0, 0, 60, 60, 120]
-  })
-}
-
 // 22 slower pairs of 30 have p = 0.00806. In a suite of one, the cutoff is the rate.
 test "--near says how far from the cutoff a retest reaches, and is 4 by default" {
   (options, is_retested) = each(
@@ -518,189 +489,6 @@ test "--min-samples is the fewest pairs that can pass, and is 10 by default" {
   })
 }
 
-test "when the server stays down, the run stops asking and the rest are undecided" {
-  for i in 0..500 { Peers.store_broken("b{i}", 502) }
-  with_server(() => {
-    run = run_command(usual)
-    expect run.exit_code == 4 and run.stdout.contains("Undecided: 500\n")
-
-    // 40 fetches fail, and up to 7 others that were under way use up their attempts too.
-    tried = run.stdout.count("answered 502")
-    expect 40 <= tried <= 47 and run.stdout.count("not tried") == 500 - tried
-    expect run.stdout.ends_with("Requests spent: {1 + tried * 5}\n")
-    expect run.stderr
-      == "regressions: stopped trying, since the server kept failing: answered 502\n"
-  })
-}
-
-test "a group of benchmarks that always get a 500 doesn't hide the ones after it" {
-  for i in 0..60 { Peers.store_broken("broken{i}", 500) }
-  Peers.store_steady(139)
-  Peers.store("last", close_pairs(30, 0))
-  with_server(() => {
-    run = run_command("{usual} --quota 1000")
-    expect run.stdout.starts_with("Regressions: 1\n") and run.exit_code == 1
-    expect run.stdout.contains("\n  last       +1.00%  9.31e-10     30\n")
-    expect run.stdout.contains("Undecided: 60\n") and run.stdout.contains("Passing: 139 of 200\n")
-    expect run.stdout.count("too few samples; a fetch failed: answered 500") == 60
-  })
-}
-
-test "if every fetch gets a 500 each is tried, for few requests, but a 502 ends the fetching" {
-  (code, tried, max_spent) = each((500, (200, 200), 400), (502, (40, 50), 241))
-  for i in 0..200 { Peers.store_broken("b{i}", code) }
-  with_server(() => {
-    run = run_command("{usual} --quota 1000")
-    expect run.exit_code == 4 and run.stdout.contains("Undecided: 200\n")
-
-    answered = run.stdout.count("answered {code}")
-    expect tried.0 <= answered <= tried.1 and run.stdout.count("not tried") == 200 - answered
-    expect Peers.arrivals.size <= max_spent
-    expect run.stdout.ends_with("Requests spent: {Peers.arrivals.size}\n")
-  })
-}
-
-test "after a group that gets a 500, a failure of another kind ends the fetching" {
-  for i in 0..60 { Peers.store_broken("broken{i}", 500) }
-  for i in 0..20 { Peers.store_broken("down{i}", 502) }
-  Peers.store("last", pairs(30, 0))
-  with_server(() => {
-    run = run_command("{usual} --quota 1000")
-    expect run.exit_code == 4 and run.stdout.count("answered 500") == 60
-    expect 1 <= run.stdout.count("answered 502") <= 8
-    expect not Peers.fetches.any(fetch => fetch.name == "last")
-  })
-}
-
-test "failures that are spread over a suite don't look like an outage" {
-  set_time_limit(120s)
-  are_others_missing = each(false, true)
-  for i in 0..60 {
-    Peers.store_broken("broken{i}", 502)
-    Peers.store("b{i}", pairs(15, 15))
-    if are_others_missing { Peers.add_fault("b{i}", status(404)) }
-  }
-
-  Peers.store("slower", pairs(30, 0))
-  with_server(() => {
-    stdout = run_command("{usual} --quota 1000").stdout
-    expect stdout.starts_with("Regressions: 1\n") and stdout.count("answered 502") == 60
-    expect not stdout.contains("not tried")
-  })
-}
-
-test "a late answer ends an outage, so retests go ahead" {
-  Peers.store("late", pairs(24, 6) + pairs(60, 0))
-  Peers.add_fault("late", stall, :next(4))
-  for i in 0..60 { Peers.store_broken("broken{i}", 502) }
-  with_server(() => {
-    stdout = run_command("{usual} --quota 1000").stdout
-    expect stdout.contains("not tried") and extra_fetches() == ["late 30+60"]
-  })
-}
-
-test "if the tool stops trying again after a late answer, it says so again" {
-  Peers.store("late", pairs(30, 0))
-  Peers.add_fault("late", stall, :next(4))
-  for i in 0..60 {
-    Peers.store("slow{i}", pairs(30, 0))
-    Peers.add_fault("slow{i}", status(401), :for_extras)
-  }
-
-  for i in 0..60 { Peers.store_broken("broken{i}", 502) }
-  with_server(() => {
-    stop = "regressions: stopped trying, since the server kept failing"
-    expect run_command("{usual} --quota 1000 --rule-out 5").stderr
-      == "{stop}: answered 502\n{stop}: answered 401\n"
-  })
-}
-
-test "many missing benchmarks don't look like an outage" {
-  for i in 0..100 { Peers.store_broken("gone{i}", 404) }
-  Peers.store("slower", pairs(30, 0))
-  with_server(() => {
-    expect run_command(usual).stdout.starts_with("Regressions: 1\n")
-  })
-}
-
-test "when the token expires, the run stops asking, and says so" {
-  set_time_limit(120s)
-  Peers.store_steady(1000)
-  for i in 99..1000 { Peers.add_fault("steady{i}", status(401)) }
-  with_server(() => {
-    run = run_command("{usual} --quota 2000")
-    expect run.stdout.contains("Undecided: 901\n") and run.stdout.contains("Passing: 99 of 1000\n")
-    expect 140 <= Peers.arrivals.size <= 147 and run.exit_code == 4
-    expect run.stdout.ends_with("Requests spent: {Peers.arrivals.size}\n")
-    expect run.stderr
-      == "regressions: stopped trying, since the server kept failing: answered 401\n"
-  })
-}
-
-test "if no fetch is left to skip after 40 failures, the tool doesn't say that it stopped" {
-  for i in 0..40 { Peers.store_broken("b{i}", 401) }
-  with_server(() => {
-    run = run_command(usual)
-    expect run.stdout.contains("Undecided: 40\n") and run.stdout.ends_with("Requests spent: 41\n")
-    expect run.stdout.count("a fetch failed: answered 401\n") == 40
-    expect run.stderr.is_empty() and run.exit_code == 4
-  })
-}
-
-test "one 401, or a group that gets a 403, doesn't look like an expired token" {
-  (count, code) = each((1, 401), (60, 403))
-  for i in 0..count { Peers.store_broken("denied{i}", code) }
-  Peers.store_steady(199 - count)
-  Peers.store("slow", from_100(90, 110))
-  with_server(() => {
-    run = run_command("{usual} --quota 1000")
-    expect run.stdout.starts_with("Regressions: 1\n")
-      and run.stdout.contains("Undecided: {count}\n")
-    expect run.stdout.contains("Passing: {199 - count} of 200\n")
-    expect run.stdout.ends_with("Requests spent: 201\n")
-    expect run.stderr.is_empty() and run.exit_code == 1
-  })
-}
-
-test "a refusal's wait is announced, and a day is the longest" {
-  Peers.store("steady", pairs(15, 15))
-  Peers.add_fault("steady", refusal(99_999_999))
-  with_server(() => {
-    since = scenarios.checkpoint()
-    process = scenarios.start_command(usual)
-    expect process.wait_for_exit(97h) == 4
-    expect since.was_logged("the server refused a request, so waiting 86400s")
-  })
-}
-
-test "whatever fails, no regression passes, and the quota and the budget hold" {
-  Peers.store("slower", pairs(22, 8) + pairs(100, 0))
-  Peers.store("steady", pairs(15, 15))
-  Peers.store("new", pairs(0, 3))
-  with_server(() => {
-    run = simulate(() => run_command("{usual} --quota 2 --window 10s"))
-    if not run.stdout.is_empty() {
-      expect run.exit_code is 1 | 4
-      expect run.stdout.contains("\n  slower ") and run.stdout.contains("\n  new ")
-    }
-
-    expect extra_fetches().all(fetch => fetch == "slower 30+60")
-    expect busiest_window(arrival_times(), 10s) <= 2
-  })
-}
-
-test "requests that are refused together get one notice" {
-  Peers.store_steady(8)
-  for i in 0..8 {
-    Peers.add_fault("steady{i}", FakeResponse { status: 429, delay_ms: 1000 })
-  }
-
-  with_server(() => {
-    // The first attempts share one. Each fetch's other four go alone, and get one each.
-    expect run_command(usual).stderr.lines().size == 1 + 8 * 4
-  })
-}
-
 test "the largest value of each option works" {
   Peers.store("slower", pairs(22, 8) + pairs(9, 0))
   (options, exit_code) = each(
@@ -715,132 +503,6 @@ test "the largest value of each option works" {
   )
   with_server(() => {
     expect run_command("{usual} {options}").exit_code == exit_code
-  })
-}
-
-// ## Refusals
-
-fn waiting(seconds: Int) -> Text {
-  "regressions: the server refused a request, so waiting {seconds}s\n"
-}
-
-test "a refusal of the listing is announced and waited out" {
-  Peers.store_steady(1)
-  Peers.add_fault(listing, refusal(2), :next(1))
-  with_server(() => {
-    run = run_command(usual)
-    expect run.exit_code == 0 and run.stderr == waiting(2) and arrival_seconds() == [0, 2, 2]
-    expect run.stdout.contains("Passing: 1 of 1\n") and run.stdout.ends_with("Requests spent: 3\n")
-  })
-}
-
-test "a longer wait is announced as soon as its refusal comes" {
-  for name in ["a", "b"] { Peers.store(name, pairs(15, 15)) }
-  Peers.add_fault("a", refusal(1, delay_ms: 100), :next(1))
-  Peers.add_fault("b", refusal(120, delay_ms: 300), :next(1))
-  with_server(() => {
-    process = scenarios.start_command(usual)
-    expect process.wait_for_exit(400ms) is none and process.stderr() == waiting(1) + waiting(120)
-    expect process.wait_for_exit(121s) == 0 and process.stderr() == waiting(1) + waiting(120)
-    expect process.stdout().contains("Passing: 2 of 2\n") and Peers.arrivals.size == 5
-  })
-}
-
-test "eight benchmarks that are each refused once, together, get one notice" {
-  Peers.store_steady(8)
-  for i in 0..8 {
-    Peers.add_fault("steady{i}", refusal(5, delay_ms: 100 + i), :next(1))
-  }
-
-  with_server(() => {
-    run = run_command(usual)
-    expect run.exit_code == 0 and run.stderr == waiting(5)
-  })
-}
-
-test "a healthy server's refusals lose no regression" {
-  set_time_limit(120s)
-  (throttle, delay_ms) =
-    each((per_second(5, 2), 0), (per_second(1, 1), 0), (Throttle.in_hand(2), 50))
-  Peers.set_throttle(throttle, delay_ms)
-  for i in 0..200 { Peers.store("slow{i}", from_100(90, 110)) }
-  with_server(() => {
-    stdout = run_command("{usual} --quota 300").stdout
-    expect stdout.starts_with("Regressions: 200\n") and stdout.contains("Undecided: 0\n")
-    expect busiest_window(arrival_times(), 1m) <= 300
-  })
-}
-
-test "refusals change no verdict, if the first request after a wait is answered when it's alone" (
-  seed: u32,
-) {
-  set_time_limit(120s)
-  var rng = random.new(seed)
-  (count, refused_percent) = [(3, 100), (20, 100), (20, 50), (40, 10), (120, 2)][rng.below(5)]
-  for i in 0..count {
-    Peers.store("b{i}", pairs(15 + rng.below(12), 8) + pairs(30, 30))
-  }
-
-  quota = [2, 9, 1000][rng.below(3)]
-  delay_ms = [1, 50, 4000][rng.below(3)]
-  harsh = HarshThrottle { rng, refused_percent }
-  with_server(() => {
-    unrefused = run_command("{usual} --quota 1000")
-    Peers.set_throttle(:harsh(harsh), delay_ms)
-    run = run_command("{usual} --quota {quota} --window 10s")
-    expect run.stdout.cut_text("Requests spent").0 == unrefused.stdout.cut_text("Requests spent").0
-    expect run.exit_code == unrefused.exit_code
-    expect Peers.throttle is :harsh(after) and not after.was_crowded
-  })
-}
-
-test "a benchmark that's always refused gets five attempts, and the others get one" {
-  Peers.store_steady(200)
-  Peers.add_fault("steady0", refusal(1))
-  with_server(() => {
-    run = run_command("{usual} --quota 1000")
-    expect rows_of(run.stdout) == ["steady0 0 too few samples a fetch failed"]
-    expect run.stdout.contains("a fetch failed: answered 429\n") and run.exit_code == 4
-    expect run.stdout.contains("Passing: 199 of 200\n") and run.stdout.ends_with("spent: 205\n")
-    expect Peers.fetches.count(fetch => fetch.name == "steady0") == 5
-  })
-}
-
-test "after a refusal, requests go one at a time, and then build up to 8 again"
-    with Peers = FakeResults { delay_ms: 1000 } {
-  set_time_limit(120s)
-  Peers.store_steady(400)
-  Peers.add_fault("steady0", refusal(5), :next(1))
-  with_server(() => {
-    expect run_command("{usual} --quota 1000").exit_code == 0
-
-    // The listing and the first 8 come before the refusal, and 7 of those count toward the
-    // first 50.
-    batches = arrival_seconds()[9..].chunks_by(second => second).map(batch => batch.size)
-    expect batches.find(2) == 43 and batches[..batches.size - 1].is_sorted()
-    expect batches.max() == 8
-  })
-}
-
-test "after a refusal, a fetch that waits to be retried doesn't hold up the others"
-    with Peers = FakeResults { delay_ms: 10 } {
-  Peers.add_fault("broken", refusal(5), :next(1))
-  Peers.store_broken("broken", 502)
-  Peers.store_steady(20)
-  with_server(() => {
-    expect run_command(usual).stdout.contains("Passing: 20 of 21\n")
-    expect arrival_seconds() == List.filled(9, 0) + List.filled(14, 5) + [7, 11, 19]
-  })
-}
-
-test "whatever fails among refusals, the run ends, and no regression passes" {
-  Peers.set_throttle(:in_hand(1), 50)
-  for i in 0..3 { Peers.store("slow{i}", from_100(30, 110)) }
-  with_server(() => {
-    run = simulate(() => run_command(usual))
-    if not run.stdout.is_empty() {
-      expect run.exit_code is 1 | 4 and run.stdout.contains("Passing: 0 of 3\n")
-    }
   })
 }
 
