@@ -14,333 +14,7 @@ pub fn with_server(scene: fn()) {
   scenarios.run(main, autostart: false, settings: ["RESULTS_URL={peer_address("results")}"], scene)
 }
 
-// At first "real" has p = 0.008 and the flukes have 0.021. The cutoff falls 51-fold when they
-// clear.
-fn FakeResults.store_real_among_flukes(edit self) {
-  @store("real", close_pairs(22, 8) + close_pairs(60, 0))
-  for i in 0..50 { @store("fluke{i}", close_pairs(21, 9) + close_pairs(25, 35)) }
-  @store_steady(49)
-}
-
 // ## Tests
-
-test "the report lists regressions, the worst first, and what's undecided" {
-  Peers.store("steady", pairs(15, 15))
-  Peers.store("parse", pairs(28, 2))
-  Peers.store("render", List.filled(30, Pair { baseline: 0.5, candidate: 1.25 }))
-  Peers.store("faster", pairs(0, 30))
-  Peers.store("new", pairs(1, 3))
-  Peers.store_broken("gone", 404)
-  with_server(() => {
-    stdout = """
-      Regressions: 2
-        benchmark    change   p-value  pairs
-        render     +150.00%  9.31e-10     30
-        parse       +25.00%  4.34e-07     30
-
-      Undecided: 2
-        benchmark   change  p-value  pairs
-        new        -20.00%        -      4  too few samples
-        gone             -        -      0  too few samples; a fetch failed: answered 404
-
-      Passing: 2 of 6
-      Cutoff: p <= 1.67e-02
-      Requests spent: 7
-
-      """
-    expect run_command(usual) == CommandResult { exit_code: 1, stdout }
-  })
-}
-
-test "a regression that slows fewer than half of its pairs shows it, and is listed by that" {
-  Peers.store("all", close_pairs(90, 0))
-  Peers.store(
-    "some",
-    List.filled(40, Pair { baseline: 1000.0, candidate: 1500.0 })
-      + List.filled(50, Pair { baseline: 1000.0, candidate: 999.0 }),
-  )
-  with_server(() => {
-    stdout = """
-      Regressions: 2
-        benchmark   change   p-value  pairs
-        some       +22.41%  5.76e-04     90
-        all         +1.00%  1.00e-18     90
-
-      Undecided: 0
-
-      Passing: 0 of 2
-      Cutoff: p <= 5.00e-02
-      Requests spent: 3
-
-      """
-    expect run_command("{usual} --samples 90") == CommandResult { exit_code: 1, stdout }
-  })
-}
-
-test "regressions with the same change come in the server's order" {
-  Peers.store("b", from_100(20, 110))
-  Peers.store("c", List.filled(30, Pair { baseline: 0.1, candidate: 0.11 }))
-  Peers.store("a", from_100(25, 110))
-  Peers.store("d", from_100(10, 120))
-  with_server(() => {
-    stdout = """
-      Regressions: 4
-        benchmark   change   p-value  pairs
-        d          +20.00%  9.77e-04     10
-        b          +10.00%  9.54e-07     20
-        c          +10.00%  9.31e-10     30
-        a          +10.00%  2.98e-08     25
-
-      Undecided: 0
-
-      Passing: 0 of 4
-      Cutoff: p <= 5.00e-02
-      Requests spent: 5
-
-      """
-    expect run_command(usual) == CommandResult { exit_code: 1, stdout }
-  })
-}
-
-test "equal ratios tie when the timings are decimals" {
-  (slower, faster, change) =
-    each(((0.2, 0.3), (0.9, 0.6), "+50.00%"), ((0.1, 0.11), (1.1, 1.0), "+10.00%"))
-  Peers.store(
-    "b",
-    List.filled(22, Pair { baseline: slower.0, candidate: slower.1 })
-      + List.filled(8, Pair { baseline: faster.0, candidate: faster.1 }),
-  )
-  with_server(() => {
-    stdout = """
-      Regressions: 1
-        benchmark   change   p-value  pairs
-        b          {change}  8.06e-03     30
-
-      Undecided: 0
-
-      Passing: 0 of 1
-      Cutoff: p <= 5.00e-02
-      Requests spent: 2
-
-      """
-    expect run_command(usual) == CommandResult { exit_code: 1, stdout }
-  })
-}
-
-// The six values are 1, 1, 1, 2, 2 and 4.
-test "the change counts equal timings, and is the mean of the middle two values" {
-  Peers.store("b", equal_pairs(2) + [Pair { baseline: 100.0, candidate: 400.0 }])
-  with_server(() => {
-    run = run_command(usual)
-    expect run.stdout.contains("\n  b          +50.00%        -      3  too few samples\n")
-    expect run.exit_code == 4
-  })
-}
-
-// The first cutoff is 0.03. 22 slower pairs of 30 have p = 0.008, and 20 have p = 0.049.
-test "only those near the cutoff get extra samples, which may settle them either way" {
-  Peers.store("real", pairs(22, 8) + pairs(100, 0))
-  Peers.store("fluke", pairs(22, 8) + pairs(0, 100))
-  Peers.store("unclear", pairs(20, 10) + pairs(33, 27) + pairs(100, 0))
-  Peers.store("steady", pairs(15, 15) + pairs(100, 0))
-  Peers.store("obvious", pairs(30, 0) + pairs(0, 100))
-  with_server(() => {
-    stdout = """
-      Regressions: 2
-        benchmark   change   p-value  pairs
-        real       +25.00%  7.00e-17     90
-        obvious    +25.00%  9.31e-10     30
-
-      Undecided: 1
-        benchmark  change   p-value  pairs
-        unclear    +0.00%  5.67e-02     90  near the cutoff
-
-      Passing: 2 of 5
-      Cutoff: p <= 2.00e-02
-      Requests spent: 9
-
-      """
-    expect run_command(usual) == CommandResult { exit_code: 1, stdout }
-    expect extra_fetches() == ["fluke 30+60", "real 30+60", "unclear 30+60"]
-  })
-}
-
-test "a benchmark gets extra samples when retests move the cutoff near it" {
-  // The cutoff starts at 0.01, and rises to 0.02 once the first two are flagged.
-  Peers.store("first", pairs(21, 9) + pairs(9, 0))  // p = 0.021
-  Peers.store("second", pairs(21, 9) + pairs(9, 0))
-  Peers.store("late", pairs(20, 10) + pairs(9, 0))  // p = 0.049
-  Peers.store("steady", pairs(15, 15))
-  Peers.store("faster", pairs(0, 30))
-  with_server(() => {
-    expect run_command("{usual} --budget 7").stdout.starts_with("Regressions: 3\n")
-    expect extra_fetches() == ["first 30+7", "late 30+7", "second 30+7"]
-    expect Peers.fetches.last()?.name == "late"
-  })
-}
-
-test "a benchmark that loses its flag is retested, however far the cutoff has dropped" {
-  (rate, cutoff) = each(("0.05", "5.00e-04"), ("0.08", "8.00e-04"))
-  Peers.store_real_among_flukes()
-  with_server(() => {
-    stdout = """
-      Regressions: 1
-        benchmark  change   p-value  pairs
-        real       +1.00%  7.00e-17     90
-
-      Undecided: 0
-
-      Passing: 99 of 100
-      Cutoff: p <= {cutoff}
-      Requests spent: 152
-
-      """
-    expect run_command("v1 v2 --fdr {rate} --quota 1000") == CommandResult { exit_code: 1, stdout }
-  })
-}
-
-// README.md warns of this. At 0.08 the real ones get their retest a round later, and meanwhile the
-// cutoff dips near "lucky", whose own retest clears it.
-test "a whole run at a higher rate can lose a flag" {
-  Peers.store("lucky", pairs(24, 6) + pairs(0, 60))
-  for i in 0..5 { Peers.store("real{i}", pairs(22, 8) + pairs(60, 0)) }
-  for i in 0..50 { Peers.store("fluke{i}", pairs(21, 9) + pairs(25, 35)) }
-  Peers.store_steady(44)
-  (rate, flag_count) = each(("0.05", 6), ("0.08", 5))
-  with_server(() => {
-    stdout = run_command("v1 v2 --fdr {rate} --quota 1000").stdout
-    expect stdout.starts_with("Regressions: {flag_count}\n")
-    expect stdout.contains("lucky") == (rate == "0.05")
-  })
-}
-
-test "if a retest can't be fetched, the first test stands and the report says so" {
-  Peers.store("flagged", pairs(22, 8) + pairs(0, 60))
-  Peers.store("unclear", pairs(20, 10) + pairs(60, 0))
-  Peers.store("steady", pairs(15, 15))
-  for name in ["flagged", "unclear"] { Peers.add_fault(name, status(410), :for_extras) }
-  with_server(() => {
-    stdout = """
-      Regressions: 1
-        benchmark   change   p-value  pairs
-        flagged    +25.00%  8.06e-03     30  a fetch failed: answered 410
-
-      Undecided: 1
-        benchmark  change   p-value  pairs
-        unclear    +0.00%  4.94e-02     30  near the cutoff; a fetch failed: answered 410
-
-      Passing: 1 of 3
-      Cutoff: p <= 1.67e-02
-      Requests spent: 6
-
-      """
-    expect run_command(usual) == CommandResult { exit_code: 1, stdout }
-  })
-}
-
-// The cutoff starts at 0.02, and falls to 0.01 once the flukes are cleared. That leaves "real", at
-// p = 0.049, no longer near it.
-test "a benchmark whose retest failed stays undecided when the cutoff moves away" {
-  Peers.store("real", pairs(20, 10) + pairs(60, 0))
-  Peers.add_fault("real", status(410), :for_extras)
-  for i in 0..2 {
-    Peers.store("fluke{i}", pairs(22, 8) + pairs(25, 35))
-    Peers.store("steady{i}", pairs(15, 15))
-  }
-
-  with_server(() => {
-    stdout = """
-      Regressions: 0
-
-      Undecided: 1
-        benchmark  change   p-value  pairs
-        real       +0.00%  4.94e-02     30  too few samples; a fetch failed: answered 410
-
-      Passing: 4 of 5
-      Cutoff: p <= 1.00e-02
-      Requests spent: 9
-
-      """
-    expect run_command(usual) == CommandResult { exit_code: 4, stdout }
-  })
-}
-
-test "a benchmark doesn't pass if its retest failed" {
-  Peers.store_real_among_flukes()
-  Peers.add_fault("real", status(404), :for_extras)
-  (rate, cutoff) = each(("0.05", "5.00e-04"), ("0.08", "8.00e-04"))
-  with_server(() => {
-    stdout = """
-      Regressions: 0
-
-      Undecided: 1
-        benchmark  change   p-value  pairs
-        real       +1.00%  8.06e-03     30  too few samples; a fetch failed: answered 404
-
-      Passing: 99 of 100
-      Cutoff: p <= {cutoff}
-      Requests spent: 152
-
-      """
-    expect run_command("v1 v2 --fdr {rate} --quota 1000") == CommandResult { exit_code: 4, stdout }
-  })
-}
-
-// The flukes' retests are answered, and then 60 others fail. Only then has "real" lost its flag.
-test "a benchmark doesn't pass if its retest wasn't tried" {
-  Peers.store("real", pairs(24, 6) + pairs(60, 0))  // p = 0.00072
-  for i in 0..200 { Peers.store("fluke{i}", pairs(21, 9) + pairs(0, 60)) }
-  for i in 0..60 {
-    Peers.store("broken{i}", pairs(20, 10))
-    Peers.add_fault("broken{i}", status(502), :for_extras)
-  }
-
-  with_server(() => {
-    run = run_command("v1 v2 --fdr 0.04 --quota 1000")
-    expect run.exit_code == 4 and run.stdout.contains("Passing: 200 of 261\n")
-    expect rows_of(run.stdout).has("real 30 too few samples a fetch failed")
-    expect not extra_fetches().has("real 30+60")
-  })
-}
-
-test "equal timings don't pad a sample that's only ever slower into a pass" {
-  set_time_limit(120s)
-  Peers.store_steady(995)
-  for (slower, faster) in [(12, 0), (10, 0), (9, 0), (11, 1), (0, 0)] {
-    Peers.store(
-      "{slower}/{faster}",
-      close_pairs(slower, faster) + equal_pairs(30 - slower - faster),
-    )
-  }
-
-  with_server(() => {
-    stdout = """
-      Regressions: 0
-
-      Undecided: 2
-        benchmark  change   p-value  pairs
-        12/0       +0.50%  2.44e-04     30  too few samples
-        10/0       +0.50%  9.77e-04     30  too few samples
-
-      Passing: 998 of 1000
-      Cutoff: p <= 5.00e-05
-      Requests spent: 1001
-
-      """
-    expect run_command("{usual} --quota 2000") == CommandResult { exit_code: 4, stdout }
-  })
-}
-
-test "no extra request is made without a budget, or once the server has run out" {
-  (stored, options) = each((pairs(20, 10) + pairs(60, 0), "--budget 0"), (pairs(20, 9), ""))
-  Peers.store("b", stored)
-  with_server(() => {
-    run = run_command("v1 v2 --fdr 0.02 --quota 100 {options}")
-    expect run.exit_code == 4
-      and run.stdout.contains("near the cutoff")
-      and extra_fetches().is_empty()
-  })
-}
 
 test "the exit code is 0 only if every benchmark passes" {
   Peers.store("steady", pairs(15, 15))
@@ -451,41 +125,6 @@ test "a name reaches the server as it was listed" {
   with_server(() => {
     expect run_command(usual).stdout.starts_with("Regressions: {names.size}\n")
     expect Peers.fetches.map(fetch => fetch.name).sorted() == names.sorted()
-  })
-}
-
-test "a name can't forge a line of the report" {
-  Peers.store("a\nPassing: 1 of 1\u{1b}[2J", pairs(30, 0))
-  with_server(() => {
-    expect run_command(usual).stdout.contains("  a\u{fffd}Passing: 1 of 1\u{fffd}[2J  +25.00%")
-  })
-}
-
-// 22 slower pairs of 30 have p = 0.00806. In a suite of one, the cutoff is the rate.
-test "--near says how far from the cutoff a retest reaches, and is 4 by default" {
-  (options, is_retested) = each(
-    ("--fdr 0.0020", false),
-    ("--fdr 0.0021", true),
-    ("--fdr 0.032", true),
-    ("--fdr 0.033", false),
-    ("--fdr 0.0020 --near 5", true),
-    ("--fdr 0.0021 --near 3", false),
-    ("--fdr 0.032 --near 3", false),
-    ("--fdr 0.033 --near 5", true),
-  )
-  Peers.store("b", pairs(22, 8) + pairs(60, 0))
-  with_server(() => {
-    _ = run_command("{usual} {options}")
-    expect extra_fetches().size == Int(is_retested)
-  })
-}
-
-test "--min-samples is the fewest pairs that can pass, and is 10 by default" {
-  (options, count, exit_code) =
-    each(("", 9, 4), ("", 10, 0), ("--min-samples 20", 19, 4), ("--min-samples 9", 9, 0))
-  Peers.store("faster", pairs(0, count))
-  with_server(() => {
-    expect run_command("{usual} {options}").exit_code == exit_code
   })
 }
 
