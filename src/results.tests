@@ -12,6 +12,8 @@ with Log = FakeLog.new(), fake_net, Http = client.new_pool(quiet: true), Turns =
 const one_pair = `{"pairs": [{"baseline": 100, "candidate": 125.5}]}`
 const roomy = WindowLimit { n: 100, per: 1m }
 
+// ## Making calls
+
 type Scheme = http | https
 
 fn test_server(quota: WindowLimit, scheme: Scheme = :http) -> Server {
@@ -64,10 +66,34 @@ fn run_calls(
 
 fn Run.seconds(self) -> List<Int> { @arrivals.map(arrival => arrival.at_ms / 1000) }
 
-fn refusal(status: Int, retry_after: Int) -> List<Step> {
-  head = "HTTP/1.1 {status} No\r\nretry-after: {retry_after}\r\ncontent-length: 0\r\n\r\n"
-  [test_peers.send(0, head), Step { action: :close }]
+// ## Scripted replies
+
+// HTTP's three ways to mark where a body ends, and the last of them in HTTP/1.0 too.
+type Framing = length | chunks | closing | closing_in_1_0
+
+// `head` is the status and any headers, each with its line break.
+fn Framing.reply(self, head: Str, body: Str) -> List<u8> {
+  rest = match self {
+    :length => "content-length: {body.size}\r\n\r\n{body}"
+    :chunks => "transfer-encoding: chunked\r\n\r\n{body.size.hex(1)}\r\n{body}\r\n0\r\n\r\n"
+    :closing | :closing_in_1_0 => "\r\n{body}"
+  }
+
+  version = if self is :closing_in_1_0 { "1.0" } else { "1.1" }
+  concat(["HTTP/{version} {head}", rest])
 }
+
+fn send_and_close(bytes: [u8]) -> List<Step> {
+  [Step { action: :send(copy bytes) }, Step { action: :close }]
+}
+
+fn without_body(head: Str) -> List<Step> { send_and_close(Framing.length.reply(head, "")) }
+
+fn refusal(status: Int, retry_after: Int) -> List<Step> {
+  without_body("{status} No\r\nretry-after: {retry_after}\r\n")
+}
+
+// ## Requests and retries
 
 test "a request names the benchmark, the builds and the range" {
   run = run_calls(1, :pairs, _ => response_steps(5, 200, one_pair))
@@ -121,36 +147,18 @@ test "only a status that may pass is retried" {
 }
 
 test "a server can say that a retry won't help" {
-  head = "HTTP/1.1 500 No\r\nx-should-retry: false\r\ncontent-length: 0\r\n\r\n"
-  run = run_calls(1, :pairs, _ => [test_peers.send(0, head), Step { action: :close }])
+  head = "500 No\r\nx-should-retry: false\r\n"
+  run = run_calls(1, :pairs, _ => without_body(head))
   expect run.answers[0].contains("500") and run.spent == 1
 }
 
 test "a redirect isn't followed, since the quota wouldn't count that request" {
-  head = "HTTP/1.1 {each(302, 307)} Moved\r\nlocation: /moved\r\ncontent-length: 0\r\n\r\n"
-  run = run_calls(1, :pairs, _ => [test_peers.send(0, head), Step { action: :close }])
+  head = "{each(302, 307)} Moved\r\nlocation: /moved\r\n"
+  run = run_calls(1, :pairs, _ => without_body(head))
   expect run.answers[0].contains("answered 30") and run.arrivals.size == 1 and run.spent == 1
 }
 
-test "a reply that breaks off is asked for again, and none of it is used" {
-  cut = "HTTP/1.1 200 OK\r\ncontent-length: {one_pair.size + 1}\r\n\r\n\{\"pairs\": []}"
-  run = run_calls(1, :pairs, arrivals => {
-    if arrivals.size > 1 { return response_steps(5, 200, one_pair) }
-    [test_peers.send(0, cut), Step { action: :close }]
-  })
-
-  expect run.answers == ["1 fetched"] and run.spent == 2
-}
-
-test "a reply that gave no length is asked for again if it breaks off" {
-  cut = "HTTP/1.0 200 OK\r\n\r\n{one_pair.first_bytes(20)}"
-  run = run_calls(1, :pairs, arrivals => {
-    if arrivals.size > 1 { return response_steps(5, 200, one_pair) }
-    [test_peers.send(0, cut), Step { action: :close }]
-  })
-
-  expect run.answers == ["1 fetched"] and run.spent == 2
-}
+// ## Refusals and the quota
 
 test "a refusal holds back every call, for as long as the server asks or else for a window" {
   (reply, wait) = each(
@@ -262,24 +270,6 @@ test "a request that's lost after a kept-alive reply isn't sent again behind the
 
 // ## Replies that break off
 
-// HTTP's three ways to mark where a body ends.
-type Framing = length | chunks | closing
-
-// `head` is the status and any headers, each with its line break.
-fn Framing.reply(self, head: Str, body: Str) -> List<u8> {
-  rest = match self {
-    :length => "content-length: {body.size}\r\n\r\n{body}"
-    :chunks => "transfer-encoding: chunked\r\n\r\n{body.size.hex(1)}\r\n{body}\r\n0\r\n\r\n"
-    :closing => "\r\n{body}"
-  }
-
-  concat(["HTTP/1.1 {head}", rest])
-}
-
-fn send_and_close(bytes: [u8]) -> List<Step> {
-  [Step { action: :send(copy bytes) }, Step { action: :close }]
-}
-
 // Closes without TLS's close_notify. A scripted peer's `:close` always sends that, so this breaks
 // the stream once the bytes have arrived, and has `Tls` give the reason for a plain close.
 fn send_and_drop(bytes: [u8]) -> List<Step> {
@@ -306,8 +296,18 @@ test "however a reply is framed and wherever it breaks off, the call gets the wh
     if is_dropped { send_and_drop(bytes) } else { send_and_close(bytes) }
   }, scheme: scheme)
 
-  expect run.answers == [answer]
+  expect run.answers == [answer] and run.spent == run.arrivals.size
   expect run.seconds() == if size == whole.size { [0] } else { [0, 1] }
+}
+
+test "a reply that's short of its length isn't used, even if what came is valid JSON" {
+  cut = "HTTP/1.1 200 OK\r\ncontent-length: {one_pair.size + 1}\r\n\r\n\{\"pairs\": []}"
+  run = run_calls(1, :pairs, arrivals => {
+    if arrivals.size > 1 { return response_steps(5, 200, one_pair) }
+    send_and_close(cut)
+  })
+
+  expect run.answers == ["1 fetched"] and run.spent == 2
 }
 
 test "however a reply is framed, one that's whole but wrong isn't asked for again" {
