@@ -24,10 +24,13 @@ fn test_server(quota: WindowLimit, scheme: Scheme = :http) -> Server {
 
 type Call = names | pairs
 
+// Returns what was fetched, or why nothing was.
 fn Call.make(self, server: Server) -> Text {
   match self {
     :names => server.benchmark_names().join(" ")
     :pairs => "{server.pairs("a&b c", 30, 2).size} fetched"
+  } catch e {
+    e.message
   }
 }
 
@@ -56,7 +59,7 @@ fn run_calls(
       respond(arrivals)
     },
     () => with Quota = pacer.Pacer.new(quota), Outage = copy streak {
-      answers = tasks.map_index(count, _ => call.make(server) catch e { e.message })
+      answers = tasks.map_index(count, _ => call.make(server))
       (answers, Quota.requests_spent())
     },
   )
@@ -65,6 +68,21 @@ fn run_calls(
 }
 
 fn Run.seconds(self) -> List<Int> { @arrivals.map(arrival => arrival.at_ms / 1000) }
+
+data Fetch { answer: Text, attempts: Size }
+
+// Makes a fetch for each list of replies, one after another. With no sockets, it's much quicker
+// than `run_calls`.
+fn fetch_in_order(scripts: [List<web.SendResult>]) -> List<Fetch> {
+  server = test_server(roomy)
+  with Quota = pacer.Pacer.new(roomy), Outage = outage.Streak.new() {
+    scripts.map(replies => {
+      var http = web.FakeHttp { replies }
+      answer = with Http = edit http { Call.pairs.make(server) }
+      Fetch { answer, attempts: http.sent.size }
+    })
+  }
+}
 
 // ## Scripted replies
 
@@ -133,15 +151,10 @@ test "a server that never answers gets 30 s for each attempt" {
 }
 
 test "only a status that may pass is retried" {
-  server = test_server(roomy)
   for status in 201..600 {
-    var http = web.FakeHttp { replies: [web.reply(u16(status)), web.reply(200, one_pair)] }
-    answer = with Http = edit http, Quota = pacer.Pacer.new(roomy), Outage = outage.Streak.new() {
-      Call.pairs.make(server) catch e { e.message }
-    }
-
+    fetch = fetch_in_order([[web.reply(u16(status)), web.reply(200, one_pair)]])[0]
     is_retried = status is 408 | 425 | 429 | 499 | 500..=599
-    expect (status, answer == "1 fetched", http.sent.size)
+    expect (status, fetch.answer == "1 fetched", fetch.attempts)
       == (status, is_retried, 1 + Int(is_retried))
   }
 }
@@ -379,19 +392,25 @@ table Ending            | statuses: List<u16> {
   forbidden             | [403]
 }
 
-// Makes a fetch for each ending, one after another. Returns whether one more is then sent.
-fn is_tried_after(endings: [Ending]) -> Bool {
-  server = test_server(roomy)
-  statuses = endings.flat_map(ending => ending.statuses) + [200]
-  var http = web.FakeHttp { replies: statuses.map(status => web.reply(status, one_pair)) }
-  with Http = edit http, Quota = pacer.Pacer.new(roomy), Outage = outage.Streak.new() {
-    for _ in 0..=endings.size {
-      _ = Call.pairs.make(server) catch e { e.message }
-    }
-  }
+// Makes a fetch for each ending, and returns how many requests each one sent.
+fn attempts_at(endings: [Ending]) -> List<Int> {
+  scripts = endings.map(ending => ending.statuses.map(status => web.reply(status, one_pair)))
+  fetch_in_order(scripts).map(fetch => Int(fetch.attempts))
+}
 
-  expect http.sent.size >= statuses.size - 1
-  http.sent.size == statuses.size
+// Whether one more fetch is sent, after these have each run their course.
+fn is_tried_after(endings: [Ending]) -> Bool {
+  attempts = attempts_at(endings + [Ending.answered])
+  for i, ending in endings { expect attempts[i] == ending.statuses.size }
+  attempts[endings.size] == 1
+}
+
+fn stop_notice(status: Int) -> Text {
+  "regressions: stopped trying, since the server kept failing: answered {status}"
+}
+
+fn stop_notices() -> List<Text> {
+  Log.lines.filter(notice => not notice.contains("so waiting"))
 }
 
 test "the 40th fetch in a row to use up its attempts is the last" {
@@ -435,16 +454,6 @@ test "after 40 fetches got a 500, one that's under way is retried only if anothe
 type Stretch = one(Ending) | many(Ending)
 type Stretches = List<Stretch> where it.size <= 8
 
-// Makes one fetch, and returns how many requests it sent.
-fn attempts_at(server: Server, ending: Ending) -> Int {
-  var http = web.FakeHttp { replies: ending.statuses.map(status => web.reply(status, one_pair)) }
-  with Http = edit http {
-    _ = Call.pairs.make(server) catch e { e.message }
-  }
-
-  http.sent.size
-}
-
 test "whatever the earlier fetches got, each has its attempts, and a stop is announced once" (
   stretches: Stretches,
 ) {
@@ -453,55 +462,39 @@ test "whatever the earlier fetches got, each has its attempts, and a stop is ann
     :many(ending) => List.filled(39, ending)
   })
 
-  server = test_server(roomy)
-  var failures = List<u16>()  // the last status of each fetch since the latest answer
+  attempts = attempts_at(endings)
+  var streak = List<u16>()  // the last status of each fetch since the latest answer
   var stops = List<Text>()
-  with Quota = pacer.Pacer.new(roomy), Outage = outage.Streak.new() {
-    for ending in endings {
-      if failures.size >= 40 and failures.last() != 500 {
-        expect attempts_at(server, ending) == 0
-        if failures.last() is some(latest) { stops = [stop_notice(latest)] }
-        continue
-      }
-
-      last = ending.statuses.find_where(status => {
-        status is 200 | 401 | 403 | 404 or (failures.size >= 40 and status != 429)
-      }) else 4
-
-      expect attempts_at(server, ending) == last + 1
-
-      status = ending.statuses[last]
-      if status is 200 | 403 | 404 { failures.clear() } else { failures.push(status) }
+  for i, ending in endings {
+    if streak.size >= 40 and streak.last() != 500 {
+      expect attempts[i] == 0
+      if streak.last() is some(latest) { stops = [stop_notice(latest)] }
+      continue
     }
+
+    last = ending.statuses.find_where(status => {
+      status is 200 | 401 | 403 | 404 or (streak.size >= 40 and status != 429)
+    }) else 4
+
+    expect attempts[i] == last + 1
+
+    status = ending.statuses[last]
+    if status is 200 | 403 | 404 { streak.clear() } else { streak.push(status) }
   }
 
   expect stop_notices() == stops
 }
 
-fn stop_notice(status: Int) -> Text {
-  "regressions: stopped trying, since the server kept failing: answered {status}"
-}
-
-fn stop_notices() -> List<Text> {
-  Log.lines.filter(notice => not notice.contains("so waiting"))
-}
-
 test "whatever status the server keeps giving, the tool goes on, or else stops and says so once" {
   set_time_limit(120s)
-  server = test_server(roomy)
   var stops = List<Text>()
   for status in 300..600 {
-    var http = web.FakeHttp {
-      replies: List.filled(45 * failures.max_attempts, web.reply(u16(status))),
-    }
-
-    with Http = edit http, Quota = pacer.Pacer.new(roomy), Outage = outage.Streak.new() {
-      answers = List.filled_by(45, _ => Call.pairs.make(server) catch e { e.message })
-      should_stop = status is 401 | 408 | 425 | 429 | 499 | 501..=599
-      expect (status, answers.count(answer => answer.starts_with("not tried")))
-        == (status, if should_stop { 5 } else { 0 })
-      if should_stop { stops.push(stop_notice(status)) }
-    }
+    replies = List.filled(failures.max_attempts, web.reply(u16(status)))
+    fetches = fetch_in_order(List.filled(45, replies))
+    should_stop = status is 401 | 408 | 425 | 429 | 499 | 501..=599
+    expect (status, fetches.count(fetch => fetch.answer.starts_with("not tried")))
+      == (status, if should_stop { 5 } else { 0 })
+    if should_stop { stops.push(stop_notice(status)) }
   }
 
   expect stop_notices() == stops
