@@ -3,7 +3,6 @@
 # with a plain model that works in exact fractions. It does so without --min-change and --rule-out,
 # then with both, and then with --accept for most of the suite.
 import os
-import subprocess
 import sys
 from bisect import bisect_left, bisect_right
 from fractions import Fraction
@@ -75,16 +74,9 @@ def names_in(section):
 
 
 def check(options, margin, rule_out, accept=frozenset()):
-    options = options + [word for name in sorted(accept) for word in ("--accept", name)]
-    server.arrivals.clear()
-    server.fetches.clear()
-    run = subprocess.run(
-        [os.environ["PROGRAM"], *"v1 v2 --fdr 0.05 --quota 400 --window 500ms".split(), *options],
-        env={"RESULTS_URL": f"http://127.0.0.1:{server.server_port}"},
-        capture_output=True,
-        text=True,
-        timeout=300,
-    )
+    options += "".join(f" --accept {name}" for name in sorted(accept))
+    with ResultsServer(int(os.environ["PORT"]), SIZE, quota=400, window=0.5) as server:
+        run = server.run_tool(f"v1 v2 --fdr 0.05 --quota 400 --window 500ms {options}", timeout=300)
     unlisted = sorted(accept - set(server.names))
     warnings = "".join(f'regressions: --accept "{name}": the server doesn\'t list it\n' for name in unlisted)
     assert (run.returncode, run.stderr) == (1, warnings), run
@@ -107,9 +99,8 @@ def check(options, margin, rule_out, accept=frozenset()):
     assert f"Requests spent: {len(server.arrivals)}\n" in totals, totals
 
 
-server = ResultsServer(int(os.environ["PORT"]), SIZE, quota=400, window=0.5)
-check([], "0", None)
-check("--min-change 1 --rule-out 1.75".split(), "1", "1.75")
+check("", "0", None)
+check("--min-change 1 --rule-out 1.75", "1", "1.75")
 
 # Half of these names aren't listed.
-check([], "0", None, {f"suite/case_{i}" for i in range(2 * SIZE) if i % 7})
+check("", "0", None, {f"suite/case_{i}" for i in range(2 * SIZE) if i % 7})

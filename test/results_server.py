@@ -1,32 +1,20 @@
 # A results server with made-up timings, which enforces its quota. large_suite.py uses it. To try
 # the tool by hand, run `python3 test/results_server.py PORT`, which serves for ten minutes.
-import http.server
-import json
 import random
 import sys
-import threading
 import time
-import urllib.parse
+
+from harness import Server, pairs_body
 
 
-class ResultsServer(http.server.ThreadingHTTPServer):
-    request_queue_size = 64
-
+class ResultsServer(Server):
     def __init__(self, port, size, quota, window):
-        super().__init__(("127.0.0.1", port), Handler)
-        self.names = [f"suite/case_{i}" for i in range(size)]
+        super().__init__([f"suite/case_{i}" for i in range(size)], samples, port)
         self.quota, self.window = quota, window
-        self.arrivals, self.refusals, self.fetches = [], 0, []
-        self.lock = threading.Lock()
-        threading.Thread(target=self.serve_forever, daemon=True).start()
 
     def admit(self):
-        with self.lock:
-            now = time.monotonic()
-            self.arrivals.append(now)
-            is_over = len(self.arrivals) > self.quota and now - self.arrivals[-self.quota - 1] < self.window
-            self.refusals += is_over
-            return not is_over
+        arrivals = self.arrivals
+        return len(arrivals) <= self.quota or arrivals[-1] - arrivals[-self.quota - 1] >= self.window
 
 
 # Of each hundred benchmarks, one is much slower and one is slower by about as much as the noise.
@@ -44,30 +32,10 @@ def stored_pairs(name, count):
     ]
 
 
-class Handler(http.server.BaseHTTPRequestHandler):
-    def do_GET(self):
-        if not self.server.admit():
-            return self.reply(429, {})
-        url = urllib.parse.urlsplit(self.path)
-        if url.path == "/benchmarks":
-            return self.reply(200, {"benchmarks": self.server.names})
-        query = dict(urllib.parse.parse_qsl(url.query))
-        name, offset, limit = query["benchmark"], int(query["offset"]), int(query["limit"])
-        self.server.fetches.append((name, offset, limit))
-        pairs = stored_pairs(name, offset + limit)[offset:]
-        self.reply(200, {"pairs": [{"baseline": b, "candidate": c} for b, c in pairs]})
-
-    def reply(self, status, value):
-        body = json.dumps(value).encode()
-        self.send_response(status)
-        self.send_header("Content-Length", str(len(body)))
-        self.end_headers()
-        self.wfile.write(body)
-
-    def log_message(self, *_):
-        pass
+def samples(request):
+    return pairs_body(stored_pairs(request.name, request.offset + request.limit)[request.offset :])
 
 
 if __name__ == "__main__":
-    ResultsServer(int(sys.argv[1]), size=200, quota=100, window=1)
-    time.sleep(600)
+    with ResultsServer(int(sys.argv[1]), size=200, quota=100, window=1):
+        time.sleep(600)
