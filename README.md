@@ -1,21 +1,18 @@
 # regressions
 
-Tells you which of thousands of benchmarks got slower between two builds, without a flood of false
-alarms. It fetches paired timings from a results server within your quota, gives each benchmark a
-one-sided Wilcoxon signed-rank test, and applies the Benjamini-Hochberg procedure to the whole suite.
-A benchmark whose p-value is near the cutoff gets extra samples and a second test. So does one that was
-flagged, and loses its flag when other retests lower the cutoff. You can also say how big a slowdown
-matters, and accept one that you meant.
+This command tells you which of thousands of benchmarks got slower between two builds, without a flood of
+false alarms. It fetches their timings from a results server, and keeps within that server's quota.
 
 ## Try it
-This builds the tool, and runs it against a demo server with made-up timings.
+These commands build the tool, start a demo server that lasts ten minutes, and compare build v1 with v2.
 
     stet build
     python3 test/results_server.py 8080 &
+    export RESULTS_URL=http://127.0.0.1:8080
     sleep 1
-    RESULTS_URL=http://127.0.0.1:8080 tmp/main v1 v2 --fdr 0.05 --quota 100 --window 1s
+    tmp/main v1 v2 --fdr 0.05 --quota 100 --window 1s
 
-It prints:
+The tool prints this report.
 
     Regressions: 4
       benchmark        change   p-value  pairs
@@ -32,22 +29,23 @@ It prints:
     Cutoff: p <= 1.00e-03
     Requests spent: 204
 
-`change` is the effect size, by the Hodges-Lehmann estimate. Take each pair's ratio of candidate to
-baseline, and the geometric mean of every two of those ratios. `change` is the median of the ratios and
-the means together. If a fetch fails, its benchmark never passes, and is listed with the reason.
+A pair is one timing from each build. `change` is the typical slowdown, by the Hodges-Lehmann estimate, and
+the p-value is from a one-sided Wilcoxon signed-rank test. The Benjamini-Hochberg procedure then sets one
+cutoff for the suite, to keep the expected share of false flags within `--fdr`. A benchmark that's near the
+cutoff, or loses its flag when the cutoff moves, is retested once with extra pairs. One with too few samples
+or a failed fetch never passes.
 
-Pairs with equal timings count as samples, but a benchmark with at least `--min-samples` slower pairs and
-no faster one never passes. A coarse timer can still hide a regression: one faster pair, or too few slower
-ones among the equal ones, can be enough to pass. Many equal pairs also pull `change` toward 0, so a
-regression with 25 pairs that are 50% slower and 65 equal ones shows +0.00%.
+A coarse timer can hide a regression, since equal timings count as samples. One faster pair, or fewer than
+`--min-samples` slower ones, can then be enough to pass. Equal pairs also pull `change` toward 0.
 
 ## Saying how big a slowdown matters
-This ignores anything under 2%, and passes nothing that could be 10% slower:
+This run ignores anything under 2%, and passes nothing that could be 10% slower. The `sleep` lets the
+server's quota renew after the last run.
 
-    RESULTS_URL=http://127.0.0.1:8080 tmp/main v1 v2 --fdr 0.05 --quota 100 --window 1s \
-      --min-change 2 --rule-out 10
+    sleep 1
+    tmp/main v1 v2 --fdr 0.05 --quota 100 --window 1s --min-change 2 --rule-out 10
 
-Against the demo server, only the two large regressions are left, and the report ends with:
+Only the two large regressions are left, and the report ends like this.
 
     Passing: 197 of 200
     Cutoff: p <= 5.00e-04
@@ -55,44 +53,23 @@ Against the demo server, only the two large regressions are left, and the report
     Rule out: 10.00%
     Requests spent: 203
 
-`--min-change` is a margin that a slowdown must exceed. Each pair's ratio is divided by 1 + PERCENT/100
-before it's ranked, so the p-values and the flags are about slowdowns beyond the margin. `change` still
-compares the candidate with the baseline itself. The rule on equal timings becomes: a benchmark never passes
-if at least `--min-samples` pairs are above the margin, and no pair is below it except equal ones.
+With `--rule-out`, a benchmark only passes if it's *cleared*, which means that an upper bound on its `change`
+is below that percentage. Every benchmark that's flagged or isn't cleared is retested, for one request each.
 
-`--rule-out` makes a pass mean that a slowdown of that size is ruled out. Each benchmark gets an upper
-bound on its `change`, rounded to two decimals, and is cleared if that's below PERCENT. One that isn't
-cleared gets its retest. If it ends uncleared, and would otherwise have passed, it's undecided, with a
-reason such as "could be +11.80%". Fewer than 5 pairs have no bound, and are "too few samples".
-
-With `--rule-out`, a benchmark that's flagged in any round gets its retest too, however far it is from the
-cutoff. That costs a request for each flag, and keeps false alarms within the rate. Here's how many of
-10,000 runs flagged anything at `--fdr 0.05`, on 20 unchanged benchmarks with 5% lognormal noise. Each
-share is good to about 0.4 points either way, and `slow/false_alarms.py` measures them.
-
-| Options | Runs with a false alarm |
-|-|-|
-| The defaults | 2.2% |
-| `--rule-out 5` | 2.0% |
-| `--rule-out 1` | 4.9% |
-| `--rule-out 1 --near 1` | 4.9% |
-
-They have limits:
-- A margin alone lets more real regressions pass, even ones above the margin, since it takes more evidence
-  to flag them. So use `--rule-out` with it.
-- The bound is a 95% one for each benchmark, and isn't corrected for the retest or the suite's size. So of
-  many benchmarks that really are PERCENT slower, some can still pass.
+- `--min-change` alone lets more real regressions pass, even above the margin, so use `--rule-out` with it.
+- The bound is a 95% one, and isn't corrected for the retest or the suite's size. So of many benchmarks that
+  really are that much slower, some can still pass.
+- The bound isn't on the mean or the slowest pair. Equal timings pull it toward 0, and a slowdown in only a
+  few pairs can be cleared. Fewer than 5 pairs have no bound, and can't pass.
 - A `--rule-out` close to the noise costs many retests, and leaves many undecided.
-- The bound is on `change`, and not on the mean or the slowest pair. So many equal timings pull it toward 0
-  too, and a slowdown in only a few of the pairs can be cleared.
 
 ## Accepting a slowdown that you meant
-`--accept` names a benchmark whose change you still want to see, but which shouldn't hold up the build:
+`--accept` names a benchmark whose change you still want to see, but which shouldn't hold up the build.
 
-    RESULTS_URL=http://127.0.0.1:8080 tmp/main v1 v2 --fdr 0.05 --quota 100 --window 1s \
-      --accept suite/case_0 --accept suite/case_100
+    sleep 1
+    tmp/main v1 v2 --fdr 0.05 --quota 100 --window 1s --accept suite/case_0 --accept suite/case_100
 
-Against the demo server, the report ends with:
+The report now ends like this.
 
     Accepted: 2
       benchmark        change  p-value  pairs
@@ -103,19 +80,13 @@ Against the demo server, the report ends with:
     Cutoff: p <= 2.50e-04
     Requests spent: 202
 
-An accepted benchmark gets its first fetch and no retest, even with `--rule-out`. It counts toward the size
-of the suite with a p-value of 1, so it's never flagged. Those under `Accepted` aren't counted as passing,
-and have no say in the exit code. If the server doesn't list a name, standard error says so.
-
-It has limits:
-- **It accepts a slowdown of any size,** including one that comes later and that you didn't mean. So take
-  the name out once the baseline has moved.
-- An accepted benchmark with too few samples is still undecided, so the exit code isn't 0. That's if its
-  fetch failed, or it has fewer pairs than `--min-samples`, or too few to reach the cutoff.
+- **It accepts a slowdown of any size,** even a later one that you didn't mean. So take the name out once
+  the baseline has moved.
+- An accepted benchmark with too few samples or a failed fetch is still undecided.
 - An accepted benchmark no longer raises the cutoff, so a borderline regression elsewhere can lose its flag.
-  Above, `suite/case_101` now passes.
+  Here, `suite/case_101` now passes.
 
-## Options
+## Options and exit codes
 The operands are the baseline build and the candidate. `RESULTS_URL` is the server's address. If
 `RESULTS_TOKEN` is set, it's sent as a bearer token, which needs https or a server on this machine.
 
@@ -144,7 +115,7 @@ matched exactly. If it starts with a dash, write `--accept=NAME`.
 | 4 | There's no regression, but some benchmarks are undecided |
 
 ## The server
-Its API is these two routes:
+The server has to offer these two routes.
 
     GET /benchmarks?baseline=A&candidate=B
       {"benchmarks": ["parse/json", "render/svg"]}
@@ -152,87 +123,65 @@ Its API is these two routes:
     GET /samples?benchmark=NAME&baseline=A&candidate=B&offset=0&limit=30
       {"pairs": [{"baseline": 101.5, "candidate": 117}]}
 
-Timings are positive numbers, in any unit. They're taken as the decimals that they're written as, so equal
-ratios tie. That's exact for up to 15 significant digits, from 1e-307 to 1e308.
+A benchmark's pairs keep their order, and a reply has fewer than `limit` only if there are no more. Timings
+are positive numbers, in any unit. They're taken as the decimals that they're written as, which is exact for
+up to 15 significant digits, from 1e-307 to 1e308.
 
-A benchmark's pairs keep their order, and a reply has fewer than `limit` only if there are no more. The
-server refuses a request with 429, and may add `Retry-After`.
+The quota is counted per run, so runs that overlap or follow one another within a window have to divide it.
+A server that stalls can also see a request after the tool has given up on it, and count it in a later window.
 
-The quota is counted per run. Runs that overlap, or that follow one another within a window, have to divide
-it between them. A server that stalls can also see a request late, after the tool has given up on it, and
-so count it in a later window.
+The server refuses a request with 429, and may add `Retry-After`. The tool then pauses all requests, and goes
+on one at a time for a while. A server that refuses everything costs about 200 pauses before the tool stops.
 
-A refusal pauses all requests for as long as the server asks. Standard error announces the wait, and any
-later one that ends more than a second past it. Requests then go one at a time, and build up to 8 at once
-again over some 350 fetches. So no benchmark is lost to refusals alone, if the server always answers the
-first request after its wait when that comes alone. A server that refuses everything costs a pause for each
-attempt, which is about 200 pauses before the tool stops trying.
+A fetch gets up to 5 attempts. After 40 fetches in a row have used those up or got a 401, the tool stops
+trying, and the remaining benchmarks are undecided. It only goes on if the latest failure was a 500. So a
+large group of benchmarks that fail in another way, such as a 502 or a timeout, hides the later ones.
 
-A fetch gets 5 attempts. Once 40 fetches in a row have failed, each further one gets a single attempt, for
-as long as the latest failure was a 500. So a group of broken benchmarks doesn't hide the ones after it. A
-refusal is still waited out and retried, and an answer brings retries back. But at that point a failure of
-any other kind, such as a 502 or a timeout, ends the fetching, and the benchmarks that are left are
-undecided. So a large group that fails in another way still hides the later ones.
+## What's proved
+These rules are proved for all inputs.
+- Given p-values and a rate, the procedure flags exactly those ranked at or below the largest rank that meets
+  its threshold, and raising the rate never removes a flag. A whole run at a higher rate can still lose one,
+  because it retests other benchmarks.
+- Each listed benchmark is judged once, on pairs that were fetched for its own name. With fewer than
+  `--min-samples` pairs it's undecided. Otherwise it's a regression exactly when the procedure flags it.
+- A benchmark passes unless one of these is true, and then it never does.
+  - It's flagged, near the cutoff or accepted, or one of its fetches failed.
+  - It has fewer than `--min-samples` pairs, or too few to reach the cutoff.
+  - At least `--min-samples` of its pairs are above the margin, and none with unequal timings is below it.
+  - With `--rule-out`, it isn't cleared.
+- Apart from `--help`, the exit code is never 0 if a fetch failed, or if a benchmark is flagged, is below
+  `--min-samples` or, with `--rule-out`, is neither cleared nor accepted.
+- Just the benchmarks that `--accept` names are accepted. They're never regressions or retested, and their
+  timings change neither which others a round retests nor their verdicts.
+- A benchmark is only retested if, in some round, it's near the cutoff, has lost a flag or, with `--rule-out`,
+  is flagged or isn't cleared. If it ends the run like that, its retest was tried, unless it's accepted, the
+  budget is 0, or its first fetch failed or was short. A retest that fails, or isn't sent because the server
+  kept failing, counts as tried.
+- No fetch asks for more extra pairs than the budget. No benchmark ends up with more either, since every
+  reply's size is checked as it comes.
+- A request starts only if it fits in `--quota`, along with the run's requests that are under way or that
+  ended within the last `--window`, by the tool's own clock. Every request counts, unless nothing was sent.
 
-A 401 isn't retried, but it counts as such a failure, so an expired token ends the fetching too. When the
-tool stops trying, one line on standard error says so, and gives the latest failure.
+The proofs rely on the claims of Stet's libraries. They stop at the HTTP library and at the parsed reply, and
+don't say that any fetch succeeds.
 
-## What's proved, and what's tested
-Proved, for all inputs:
-- **The procedure.** Given p-values and a rate, the flagged ones are exactly those ranked at or below the
-  largest rank that meets its threshold, and raising the rate never removes a flag. That's only about
-  given p-values: a whole run at a higher rate can still lose a flag, because it retests other benchmarks.
-  The cutoff is the threshold for the number that are flagged, and is never above the rate.
-- **What's judged.** Each name in the server's list is judged once, and no other is. A benchmark's pairs
-  all came from fetches of its own name. Its p-value and any upper bound are from all of the pairs that it
-  has, except that the p-value is 1 if it's accepted or below `--min-samples`.
-- **Regressions.** A benchmark with fewer than `--min-samples` pairs is undecided. Any other is a regression
-  exactly when the procedure flags it.
-- **Passing.** A benchmark passes exactly when all of these hold:
-  - It isn't accepted, and none of its fetches failed.
-  - Its p-value is above the cutoff, and isn't near it.
-  - It has at least `--min-samples` pairs, and enough that it could have reached the cutoff. Pairs that are
-    exactly at the margin (equal ones, by default) count here, though they're no evidence either way.
-  - If `--min-samples` or more of its pairs are above the margin, some pair with unequal timings is below it.
-  - With `--rule-out`, it's cleared: its upper bound is below that percentage.
-- **The exit code.** Apart from `--help`, it's never 0 if a fetch failed, or if a benchmark is flagged or is
-  below `--min-samples`. With `--rule-out`, it's never 0 unless every benchmark is cleared or accepted.
-- **Accepting.** The accepted benchmarks are just those that `--accept` names. Each is judged accepted, or
-  undecided if it has too few samples, so it's never a regression. No extra pairs are asked for it. Its
-  timings change neither which others a round retests, nor their verdicts.
-- **Retests.** A benchmark is only retested if, in some round, it was near the cutoff, the cutoff had dropped
-  past it, or, with `--rule-out`, it was flagged or wasn't cleared. If it ends the run in one of those
-  states, its retest was tried, unless it's accepted, the budget is 0, or its first fetch failed or was short.
-  With those exceptions, `--rule-out` reports no regression until its retest has been tried. A retest that
-  fails, or isn't sent because the server kept failing, counts as tried.
-- **The budget.** No fetch asks for more extra pairs than the budget. No benchmark ends up with more either,
-  since every reply's size is checked as it comes.
-- **The quota.** A request starts only if it fits in `--quota`, along with the run's requests that are under
-  way or that ended within the last `--window`. That's by the tool's own clock. Every request counts,
-  unless nothing was sent.
+## What's only tested
+- The arithmetic that the proved rules start from is only tested. That covers p-values and the smallest one
+  that a sample can give, changes, bounds, decimal timings, and which side of a margin above 0 a pair is on.
+- So is the exchange with the server: the addresses, reading replies and using all of their pairs, retries,
+  pauses, giving up, losing nothing to refusals, and the number of requests that the server sees.
+- So are the options and their defaults, the report's text, standard error, and the other exit codes. Whole
+  runs are compared with plain models, on generated suites and on 5,000 benchmarks over real sockets.
 
-The proofs rely on the claims of Stet's libraries. They stop at the HTTP library, and at the reply as it
-was parsed. They don't say that any fetch reaches the server or succeeds.
+The rate of false alarms is only tested too, because a retest isn't corrected for looking twice.
+`slow/false_alarms.py` measured it over 10,000 runs at `--fdr 0.05`, on 20 unchanged benchmarks with
+independent 5% lognormal noise. Each share is good to about 0.4 points either way.
 
-Only tested:
-- That the server itself sees no more than the quota, against one that refuses, delays and hangs up. Also
-  that the quota gets used, and that at most 8 requests are under way.
-- The arithmetic that the proved rules start from: p-values, effect sizes, upper bounds, which side of a
-  margin above 0 a pair is on, and that n pairs can't give a p-value below 1 in 2^n. The bound's 95% is
-  tried on simulated noise.
-- That timings are ranked as the decimals that they're written as, and that multiplying them all by a power
-  of ten changes nothing in the report.
-- That false discoveries stay under the rate when there are retests, in simulated suites with independent
-  noise. A retest isn't corrected for looking twice, so the procedure's guarantee doesn't cover it. With
-  `--rule-out`, the rate is measured above, and a test checks that nothing is flagged that one test of all
-  the pairs wouldn't flag.
-- The options' defaults, and that the statistics get the values that the user gave.
-- The requests' addresses, the reading of replies, and that no pair which was fetched is left out.
-- Retries, including of replies that break off, pauses, giving up on a server that stays down or on an
-  expired token and saying so, going on past a broken group, and the count of requests.
-- That no benchmark is lost to refusals, against servers that limit the rate, that limit the requests in
-  hand, and that refuse at random. `slow/throttles.py` tries the first two kinds in real time.
-- The warnings about accepted names that the server doesn't list.
-- The report's text, and the exit code in other cases. Whole runs are compared with a plain model on
-  generated suites and options, and a script compares a real run of 5,000 benchmarks with an exact one. Both
-  are done with and without `--min-change`, `--rule-out` and `--accept`.
+| Options | Runs with a false alarm |
+|-|-|
+| The defaults | 2.2% |
+| `--rule-out 5` | 2.0% |
+| `--rule-out 1` | 4.9% |
+| `--rule-out 1 --near 1` | 4.9% |
+
+To check a change, run `stet prove` and `stet test --scripts`. NOTES.md has the finer rules.
